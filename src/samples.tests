@@ -1,0 +1,37 @@
+// Chromosomes and flies that several modules' tests use.
+import ./genotype { Chromosome, Genotype }
+
+pub fn chromosomes() -> Map<Text, Chromosome> {
+  all: List<Chromosome> = [
+    Chromosome { name: "w", kind: :x, recessive: ["white"] },
+    Chromosome { name: "FM7", kind: :x, dominant: ["Bar"], recessive: ["white"] },
+    Chromosome { name: "l(1)", kind: :x, lethals: ["l(1)"] },
+    Chromosome { name: "BsY", kind: :y, dominant: ["Bar"] },
+    Chromosome { name: "CyO", kind: :second, dominant: ["Curly"], lethals: ["CyO"] },
+    Chromosome { name: "Sp", kind: :second, dominant: ["Sternopleural"], lethals: ["Sp"] },
+    Chromosome { name: "UAS", kind: :second, hides: ["white"] },
+    Chromosome { name: "GAL4", kind: :third, hides: ["white"] },
+    Chromosome { name: "Sb", kind: :third, dominant: ["Stubble"], lethals: ["Sb"] },
+    Chromosome {
+      name: "TM3",
+      kind: :third,
+      dominant: ["Stubble"],
+      recessive: ["ebony"],
+      lethals: ["TM3", "Sb"],
+    },
+    Chromosome {
+      name: "TM6B",
+      kind: :third,
+      dominant: ["Humeral"],
+      recessive: ["ebony"],
+      lethals: ["TM6B"],
+    },
+    Chromosome { name: "ey", kind: :fourth, recessive: ["eyeless"] },
+  ]
+
+  Map.of(all, each => (each.name, each))
+}
+
+pub fn fly(text: Str) -> Genotype {
+  genotype.parse(text, chromosomes()) catch e { panic("a sample is well formed") }
+}
