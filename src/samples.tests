@@ -35,3 +35,25 @@ pub fn chromosomes() -> Map<Text, Chromosome> {
 pub fn fly(text: Str) -> Genotype {
   genotype.parse(text, chromosomes()) catch e { panic("a sample is well formed") }
 }
+
+// A generated fly. Each number picks one of the chromosomes that could go in its place.
+pub data Fly { picks: [u8; 8] }
+
+fn Fly.pick(self, place: Int, names: [Str]) -> Text { names[Int(@picks[place]) % names.size] }
+
+const x_names: List<Str> = ["+", "w", "FM7", "l(1)"]
+
+fn Fly.with_partner(self, partner: Str) -> Genotype {
+  second: List<Str> = ["+", "CyO", "Sp", "UAS"]
+  third: List<Str> = ["+", "GAL4", "Sb", "TM3", "TM6B"]
+  fourth: List<Str> = ["+", "ey"]
+  var text = "{@pick(0, x_names)}/{partner}"
+  for at, names in [second, third, fourth] {
+    text.add("; {@pick(2 * at + 2, names)}/{@pick(2 * at + 3, names)}")
+  }
+
+  fly(text)
+}
+
+pub fn Fly.female(self) -> Genotype { @with_partner(@pick(1, x_names)) }
+pub fn Fly.male(self) -> Genotype { @with_partner(@pick(1, ["Y", "BsY"])) }

@@ -1,0 +1,97 @@
+// The classes of offspring that a cross gives, and the exact fraction of each.
+import ./genotype { Genotype, Pair }
+
+// For each of the four pairs, a child gets one of its mother's two chromosomes and one of its
+// father's. That makes 4^4 outcomes, which are equally likely.
+pub const outcomes = 256
+
+// `share` is how many of the outcomes give this genotype.
+pub data Class { genotype: Genotype, share: Int }
+
+// The low bit of `choice` picks the mother's chromosome, and the next bit picks the father's.
+fn inherit(mother: Pair, father: Pair, choice: Int) -> Pair {
+  Pair(
+    if choice % 2 == 0 { mother.first } else { mother.second },
+    if choice / 2 % 2 == 0 { father.first } else { father.second },
+  )
+}
+
+fn child(mother: Genotype, father: Genotype, outcome: Int) -> Genotype {
+  Genotype {
+    sex_pair: inherit(mother.sex_pair, father.sex_pair, outcome / 64),
+    second: inherit(mother.second, father.second, outcome / 16),
+    third: inherit(mother.third, father.third, outcome / 4),
+    fourth: inherit(mother.fourth, father.fourth, outcome),
+  }
+}
+
+// Returns every class, including those that die.
+pub fn classes(mother: Genotype, father: Genotype) -> List<Class> {
+  // The fractions add up to one.
+  claim result.sum(class => class.share) == outcomes
+
+  // Each is exactly the part of the outcomes that give its genotype.
+  claim every class in result {
+    class.share == range_list(0, outcomes)
+      .map(outcome => child(mother, father, outcome))
+      .count(each => each == class.genotype)
+  }
+
+  tally(List.filled_by(outcomes, outcome => child(mother, father, outcome)))
+}
+
+fn tally(children: [Genotype]) -> List<Class> {
+  claim result.sum(class => class.share) == children.size
+
+  // Each child is in a class, no genotype is in two, and a class's share is its number of children.
+  claim every each in children { result.any(class => class.genotype == each) }
+  claim every i in 0..result.size {
+    every j in 0..i { result[i].genotype != result[j].genotype }
+  }
+
+  claim every class in result {
+    class.share > 0 and class.share == children.count(each => each == class.genotype)
+  }
+
+  var found = List<Class>()
+  for at, each in children {
+    invariant found.sum(class => class.share) == at
+    invariant every seen in children[..at] { found.any(class => class.genotype == seen) }
+    invariant every i in 0..found.size {
+      every j in 0..i { found[i].genotype != found[j].genotype }
+    }
+
+    invariant every class in found {
+      class.share > 0 and class.share == children[..at].count(seen => seen == class.genotype)
+    }
+
+    if found.find_where(class => class.genotype == each) is some(index) {
+      found[index].share += 1
+    } else {
+      found.push(Class { genotype: each, share: 1 })
+    }
+  }
+
+  found
+}
+
+// The number of outcomes in which the fly lives.
+pub fn living_share(all: [Class]) -> Int {
+  all.filter(class => class.genotype.is_viable()).sum(class => class.share)
+}
+
+pub data Fraction { numerator: Int, denominator: Int }
+
+pub fn Fraction.new(part: Int, whole: Int) -> Fraction {
+  require 0 <= part <= whole and 0 < whole <= outcomes
+
+  // Reducing a fraction doesn't round it.
+  claim result.denominator > 0 and result.numerator * whole == part * result.denominator
+
+  divisor = part.gcd(whole)
+  Fraction { numerator: part / divisor, denominator: whole / divisor }
+}
+
+pub Fraction is Shown {
+  fn text(self) -> Text { "{@numerator}/{@denominator}" }
+}
