@@ -1,0 +1,75 @@
+// Decides whether a class can be picked out of a vial by eye, and by which markers.
+import ./genotype { Genotype, Look, Sex }
+import ./offspring { Class }
+
+// What the bench list tells a person to look for.
+pub data Guide { sex: Sex, present: List<Text>, absent: List<Text> }
+
+fn Guide.fits(self, look: Look) -> Bool {
+  look.sex == @sex
+    and @present.all(marker => look.markers.has(marker))
+    and not @absent.any(marker => look.markers.has(marker))
+}
+
+pub Guide is Shown {
+  fn text(self) -> Text {
+    flies = if @sex == :female { "females" } else { "males" }
+    traits = @present + @absent.map(marker => "not {marker}")
+    if traits.is_empty() { "all {flies}" } else { "{flies} that are {traits.join(", ")}" }
+  }
+}
+
+// A class that can be told from all others in its vial. Only this module can make one, and nothing
+// else is ever presented as selectable.
+pub type Selection {
+  pub readonly class: Class,
+  pub readonly guide: Guide,
+  pub readonly among: List<Class>,
+}
+  claim @among.has(@class) and @class.genotype.is_viable()
+
+  // No other living class looks the same.
+  claim every other in @among {
+    if other.genotype.is_viable() and other.genotype.look() == @class.genotype.look() {
+      other.genotype == @class.genotype
+    }
+  }
+
+  // Someone who follows the guide keeps the wanted flies, and no others.
+  claim every other in @among {
+    if other.genotype.is_viable() {
+      @guide.fits(other.genotype.look()) == (other.genotype == @class.genotype)
+    }
+  }
+
+pub type Obstacle = never_born | dies | looks_like(Genotype)
+
+pub fn select(all: [Class], wanted: Genotype) -> Selection {
+  claim if succeeds { result.class.genotype == wanted and result.among == all }
+
+  class = all.first_where(each => each.genotype == wanted) else fail Obstacle.never_born
+  if not wanted.is_viable() { fail Obstacle.dies }
+
+  others = all.filter(each => each.genotype.is_viable() and each.genotype != wanted)
+  guide = guide_to(wanted.look(), others.map(each => each.genotype.look()))
+  if others.first_where(each => guide.fits(each.genotype.look())) is some(twin) {
+    fail Obstacle.looks_like(twin.genotype)
+  }
+
+  Selection { class, guide, among: all }
+}
+
+// Names just the markers that vary among the flies of the wanted sex.
+fn guide_to(wanted: Look, others: [Look]) -> Guide {
+  claim result.fits(wanted)
+
+  rivals = others.filter(look => look.sex == wanted.sex)
+  var seen = rivals.flat_map(look => copy look.markers).sorted()
+  seen.dedup()
+
+  Guide {
+    sex: wanted.sex,
+    present: wanted.markers.filter(marker => rivals.any(look => not look.markers.has(marker))),
+    absent: seen.filter(marker => not wanted.markers.has(marker)),
+  }
+}
