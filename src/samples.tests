@@ -1,5 +1,7 @@
 // Chromosomes and flies that several modules' tests use.
 import ./genotype { Chromosome, Genotype }
+import ./scheme { Scheme }
+import ./scheme_file
 
 pub fn chromosomes() -> Map<Text, Chromosome> {
   all: List<Chromosome> = [
@@ -57,3 +59,11 @@ fn Fly.with_partner(self, partner: Str) -> Genotype {
 
 pub fn Fly.female(self) -> Genotype { @with_partner(@pick(1, x_names)) }
 pub fn Fly.male(self) -> Genotype { @with_partner(@pick(1, ["Y", "BsY"])) }
+
+const example_bytes: [u8] = embed "../example/crosses.txt"
+
+pub fn example_text() -> Text { example_bytes.utf8() else panic("the example is UTF-8") }
+
+pub fn scheme_of(text: Str) -> Scheme {
+  scheme_file.parse(text) catch e { panic("a sample is well formed") }
+}

@@ -1,0 +1,239 @@
+// Reads a scheme from the text that the researcher writes. README.md describes the format.
+import ./genotype { Chromosome, Genotype, Kind, Sex }
+import ./offspring { Class }
+import ./scheme { Count, Cross, HoldDays, Keep, Parent, Scheme }
+import ./selection
+import ./temperature { Temperature }
+
+// If a class can't be kept, `classes` has what its cross gives instead.
+pub data Mistake { line: Int, message: Text, classes: List<Class> = [] }
+
+// A cross whose parents are still being read.
+data Draft {
+  name: Text,
+  line: Int,
+  temperature: Temperature = :standard,
+  flies_per_vial: Count = 60,
+  virgins: Parent? = none,
+  males: Parent? = none,
+}
+
+type Reader {
+  scheme: Scheme = Scheme {},
+  chromosomes: Map<Text, Chromosome> = Map(),
+  draft: Draft? = none,
+  line: Int = 0,
+
+  // Some mistakes only show at the end of the file, and need the line that each name came from.
+  chromosome_lines: Map<Text, Int> = Map(),
+  keep_lines: List<Int> = [],
+}
+
+pub fn parse(text: Str) -> Scheme {
+  var reader = Reader {}
+  for index, line in text.trim_prefix("\u{feff}").lines() {
+    reader.line = index + 1
+    reader.read_line(line.cut('#').0.words().list())
+  }
+
+  reader.check_no_draft()
+  reader.check_hidden_markers()
+  reader.check_keeps_are_wanted()
+  reader.scheme
+}
+
+fn Reader.mistake(self, message: Str) -> Mistake { Mistake { line: @line, message } }
+
+fn Reader.read_line(edit self, words: [Str]) {
+  keyword = words.first() else return
+  rest = words[1..]
+  match keyword {
+    "chromosome" => @read_chromosome(rest)
+    "cross" => @read_cross(rest)
+    "virgins" => @read_parent(:female, rest)
+    "males" => @read_parent(:male, rest)
+    "keep" => @read_keep(rest.join(" "))
+    "hold" => @read_hold(rest.join(" "))
+    else => fail @mistake("expected chromosome, cross, virgins, males, keep or hold")
+  }
+}
+
+fn Reader.read_hold(edit self, days: Str) {
+  malformed = @mistake("expected a number of days from 0 to 100")
+  number = days.to_int() else fail malformed
+  @scheme.hold_days = HoldDays.of(number) else fail malformed
+}
+
+fn Reader.read_chromosome(edit self, words: [Str]) {
+  [name, "on", label, ..] = words else fail @mistake("expected: chromosome NAME on X, Y, 2, 3 or 4")
+  kind = Kind.all.first_where(each => each.label == label)
+    else fail @mistake("a chromosome is on X, Y, 2, 3 or 4")
+  if name == "+" or name == "Y" or name.has('/') or name.has(';') {
+    fail @mistake("a chromosome's name can't be + or Y, or have a / or a ; in it")
+  }
+
+  if @chromosomes.has(name) { fail @mistake("there's already a chromosome named {name}") }
+
+  var chromosome = Chromosome { name, kind }
+  for word in words[3..] {
+    match word.cut('=') {
+      ("dominant", some(list)) => chromosome.dominant += @names(list)
+      ("recessive", some(list)) => chromosome.recessive += @names(list)
+      ("hides", some(list)) => chromosome.hides += @names(list)
+      ("lethal", some(list)) => chromosome.lethals += @names(list)
+      ("lethal", none) => chromosome.lethals.push(name)
+      else => fail @mistake("expected dominant=, recessive=, hides= or lethal, and not {word}")
+    }
+  }
+
+  if kind == :y and not (chromosome.recessive.is_empty() and chromosome.lethals.is_empty()) {
+    fail @mistake("a Y has no partner, so it can only have dominant= and hides=")
+  }
+
+  @chromosomes[name] = chromosome
+  @chromosome_lines[name] = @line
+}
+
+fn Reader.names(self, list: Str) -> List<Text> {
+  names: List<Text> = list.split(',').map(name => "{name}")
+  if names.has("") {
+    fail @mistake("write a list with commas and no spaces, as in Stubble,Serrate")
+  }
+
+  names
+}
+
+fn Reader.read_cross(edit self, words: [Str]) {
+  @check_no_draft()
+  name = words.first() else fail @mistake("expected: cross NAME")
+  if @scheme.find_cross(name) is not none { fail @mistake("there's already a cross named {name}") }
+
+  var draft = Draft { name, line: @line }
+  for word in words[1..] {
+    match word.cut('=') {
+      ("at", some(degrees)) => draft.temperature =
+        Temperature.read(degrees) else fail @mistake("the temperature {temperature.choices}")
+      ("yield", some(flies)) => draft.flies_per_vial = @count(flies)
+      else => fail @mistake("expected at= or yield=, and not {word}")
+    }
+  }
+
+  @draft = draft
+}
+
+fn Reader.count(self, digits: Str) -> Count {
+  if digits.to_int() is some(number) and Count.of(number) is some(count) { return count }
+  fail @mistake("expected a number of flies from 1 to {scheme.max_flies}, and not {digits}")
+}
+
+fn Reader.genotype(self, text: Str) -> Genotype {
+  genotype.parse(text, @chromosomes) catch e { fail @mistake(e.message) }
+}
+
+fn Reader.read_parent(edit self, sex: Sex, words: [Str]) {
+  misplaced = @mistake("each cross has one line for its virgins and one for its males")
+  var draft = @draft.take() else fail misplaced
+  parent = @parent(words)
+  if parent.genotype.sex() != sex {
+    fail @mistake("{parent.genotype} isn't {sex.name}: a male has a Y, as in w/Y")
+  }
+
+  edit slot = if sex == :female { draft.virgins } else { draft.males }
+  if slot is not none { fail misplaced }
+  slot = parent
+
+  if draft.virgins is some(virgins) and draft.males is some(males) {
+    @scheme.crosses.push(Cross {
+      name: draft.name,
+      temperature: draft.temperature,
+      flies_per_vial: draft.flies_per_vial,
+      virgins,
+      males,
+      classes: offspring.classes(virgins.genotype, males.genotype),
+    })
+  } else {
+    @draft = draft
+  }
+}
+
+fn Reader.parent(self, words: [Str]) -> Parent {
+  match words {
+    [count, "stock", _, ..] => {
+      fly = @genotype(words[2..].join(" "))
+      if not fly.is_viable() { fail @mistake("{fly} dies, so it can't be a parent") }
+      Parent { genotype: fly, count: @count(count), keep: none }
+    }
+    [count, "from", name] => {
+      index = @scheme.find_keep(name) else fail @mistake("no cross above keeps {name}")
+      keep = @scheme.keeps[index]
+      if keep.goal is not none { fail @mistake("{name} is a parent, so leave out its number") }
+      Parent { genotype: keep.genotype(), count: @count(count), keep: index }
+    }
+    else => fail @mistake("expected a number, and then `stock GENOTYPE` or `from NAME`")
+  }
+}
+
+fn Reader.read_keep(edit self, text: Str) {
+  @check_no_draft()
+  cross = Size.of(@scheme.crosses.size - 1) else fail @mistake("keep has to follow a cross")
+  malformed = @mistake("expected `keep NAME: GENOTYPE`, or `keep NUMBER NAME: GENOTYPE`")
+  (head, some(tail)) = text.cut(':') else fail malformed
+  words = head.words().list()
+  if not (1 <= words.size <= 2) { fail malformed }
+  name = words[words.size - 1]
+  goal: Count? = if words.size == 2 { @count(words[0]) } else { none }
+  wanted = @genotype(tail)
+
+  for other in @scheme.keeps {
+    if other.name == name { fail @mistake("the name {name} is already taken") }
+    if other.cross == cross and other.genotype() == wanted {
+      fail @mistake("this class is already kept as {other.name}")
+    }
+  }
+
+  classes = @scheme.crosses[cross].classes
+  selected = selection.select(classes, wanted) catch obstacle {
+    reason = match obstacle {
+      :never_born => "this cross doesn't give {wanted}"
+      :dies => "{wanted} dies"
+      :looks_like(twin) => "{wanted} looks the same as {twin}"
+    }
+
+    fail Mistake { line: @line, message: "{name} can't be selected: {reason}", classes }
+  }
+
+  @scheme.keeps.push(Keep { name, cross, selection: selected, goal })
+  @keep_lines.push(@line)
+}
+
+fn Reader.check_no_draft(self) {
+  if @draft is some(draft) {
+    fail Mistake {
+      line: draft.line,
+      message: "{draft.name} needs virgins and males, before any keep",
+    }
+  }
+}
+
+// A misspelled marker would stay visible, and classes would seem to differ by it.
+fn Reader.check_hidden_markers(self) {
+  markers = Set.of(@chromosomes.values().flat_map(each => each.dominant + each.recessive))
+  for name, line in @chromosome_lines {
+    if @chromosomes[name].hides.first_where(marker => not markers.has(marker)) is some(unknown) {
+      fail Mistake { line, message: "no chromosome has a marker named {unknown} to hide" }
+    }
+  }
+}
+
+// A class with no use and no number would never come up on the bench list.
+fn Reader.check_keeps_are_wanted(self) {
+  used = Set.of(@scheme.crosses.flat_map(cross => cross.parents().filter_map(each => each.keep)))
+  for index, keep in @scheme.keeps {
+    if keep.goal is none and not used.has(index) {
+      fail Mistake {
+        line: @keep_lines[index],
+        message: "no cross uses {keep.name}, so say how many you want, as in: keep 20 {keep.name}",
+      }
+    }
+  }
+}

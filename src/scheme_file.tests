@@ -1,0 +1,86 @@
+import ./samples { example_text }
+
+const first_cross = """
+  chromosome CyO on 2 dominant=Curly lethal
+  chromosome UAS on 2
+  cross a
+    virgins 5 stock +; UAS/CyO
+    males 3 stock +/Y; +/CyO
+  """
+
+// Adds lines after the five above, and says what's wrong with them.
+fn mistake_in(lines: Str) -> Text {
+  _ = parse("{first_cross}\n{lines}") catch e { return "{e.line}: {e.message}" }
+  "none"
+}
+
+test "the example is read" {
+  example = parse(example_text())
+  expect example.crosses.map(cross => (cross.temperature.degrees, Int(cross.flies_per_vial)))
+    == [(18, 60), (25, 60), (25, 80)]
+  expect example.crosses[2].males.keep == 1
+  expect "{example.crosses[2].males.genotype}" == "w/Y; +/Sp; GAL4/TM6B"
+  expect example.keeps[2].goal == 4
+  expect parse("\u{feff}" + example_text().replace("\n", "\r\n")).keeps.size == 3
+}
+
+test "hold sets how long parents keep" {
+  expect parse("").hold_days == 10
+  expect parse("hold 14 # at 18 degrees").hold_days == 14
+  expect mistake_in(each("hold", "hold -1", "hold 101"))
+    == "6: expected a number of days from 0 to 100"
+}
+
+test "chromosomes that share a lethal can't be paired" {
+  expect mistake_in("chromosome SM6 on 2 lethal=CyO\ncross b\nvirgins 5 stock +; SM6/CyO")
+    == "8: +; CyO/SM6; + dies, so it can't be a parent"
+}
+
+test "a class that can't be selected can't be kept" {
+  expect mistake_in("keep 5 k: +; UAS/+") == "none"
+  expect mistake_in("keep 5 k: +; UAS/CyO")
+    == "6: k can't be selected: +; UAS/CyO; + looks the same as +; +/CyO; +"
+  expect mistake_in("keep 5 k: +; CyO") == "6: k can't be selected: +; CyO; + dies"
+  expect mistake_in("keep 5 k: +; UAS")
+    == "6: k can't be selected: this cross doesn't give +; UAS; +"
+}
+
+test "each mistake is reported with its line" {
+  (lines, expected) = each(
+    ("cros b", "6: expected chromosome, cross,"),
+    ("chromosome TM3", "6: expected: chromosome NAME on"),
+    ("chromosome TM3 on 5", "6: a chromosome is on"),
+    ("chromosome a/b on 3", "6: a chromosome's name can't"),
+    ("chromosome CyO on 2", "6: there's already a chromosome"),
+    ("chromosome TM3 on 3 Stubble", "6: expected dominant="),
+    ("chromosome TM3 on 3 dominant=Sb, Ser", "6: write a list with commas"),
+    ("chromosome BsY on Y lethal", "6: a Y has no partner"),
+    ("chromosome GAL4 on 3 hides=Curley", "6: no chromosome has a marker named Curley"),
+    ("cross a", "6: there's already a cross"),
+    ("cross b at=24", "6: the temperature must be"),
+    ("cross b yield=0", "6: expected a number of flies"),
+    ("cross b\nvirgins 5 stock +", "6: b needs virgins and males"),
+    ("cross b\nvirgins 5 stock +\nkeep 1 k: +", "6: b needs virgins and males"),
+    ("cross b\nvirgins 5 stock +\nvirgins 5 stock +", "8: each cross has one line"),
+    ("males 3 stock +/Y", "6: each cross has one line"),
+    ("cross b\nmales 3 stock +", "7: +; +; + isn't male"),
+    ("cross b\nmales 3 +/Y", "7: expected a number, and then"),
+    ("cross b\nmales 3 from k", "7: no cross above keeps k"),
+    ("keep k: +; UAS/+\ncross b\nmales 3 from k", "8: +; +/UAS; + isn't male"),
+    ("keep 5 k: +; UAS/+\ncross b\nvirgins 3 from k", "8: k is a parent"),
+    ("keep k +; UAS/+", "6: expected `keep NAME: GENOTYPE`"),
+    ("keep k: +; UAS/+", "6: no cross uses k"),
+    ("keep 5 k: +; UAS/+\nkeep 5 k: +/Y; UAS/+", "7: the name k is already taken"),
+    ("keep 5 k: +; UAS/+\nkeep 5 j: +; +/UAS", "7: this class is already kept as k"),
+  )
+
+  expect mistake_in(lines).first_bytes(expected.size) == expected
+}
+
+test "a damaged scheme is read or refused" (position: u16, new_byte: u8?) {
+  var damaged = example_text().into_bytes()
+  index = Int(position) % damaged.size
+  if new_byte is some(byte) { damaged[index] = byte } else { damaged.truncate(index) }
+  text = damaged.utf8_lossy()
+  _ = parse(text) catch e { expect 1 <= e.line <= text.lines().size }
+}
