@@ -1,4 +1,5 @@
 // Chromosomes and flies that several modules' tests use.
+import time { Date }
 import ./genotype { Chromosome, Genotype }
 import ./scheme { Scheme }
 import ./scheme_file
@@ -66,4 +67,9 @@ pub fn example_text() -> Text { example_bytes.utf8() else panic("the example is 
 
 pub fn scheme_of(text: Str) -> Scheme {
   scheme_file.parse(text) catch e { panic("a sample is well formed") }
+}
+
+// Day 0 is Monday, 5 January 2026.
+pub fn day(offset: Int) -> Date {
+  Date.of(2026, 1, 5)?.plus_days(offset) else panic("a sample's day is in range")
 }

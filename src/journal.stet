@@ -1,0 +1,42 @@
+// What was done at the bench, in the form in which it's saved. Genotypes are given by their keys.
+import json { Json }
+import time { Date }
+import ./scheme { max_flies }
+import ./temperature { Temperature }
+
+// Unlike a count in the scheme, this may be 0, which says that a vial was searched in vain.
+pub type Tally = Int where 0 <= it <= max_flies
+
+pub data Journal { entries: List<Entry> = [] }
+
+pub type Entry = started(Start) | collected(Flies) | discarded(Discard) | lost(Loss)
+
+// The parents' genotypes are saved so that a later edit to the scheme can't relabel the vial.
+// `parents` lists the collected flies that went into it, and leaves out those from stocks.
+pub data Start {
+  vial: Int,
+  date: Date,
+  cross: Text,
+  temperature: Temperature,
+  mother: Text,
+  father: Text,
+  parents: List<Flies>,
+}
+
+// Some flies of one class, which were collected from a vial on a date.
+pub data Flies { vial: Int, date: Date, genotype: Text, count: Tally }
+
+pub data Discard { vial: Int, date: Date }
+pub data Loss { date: Date, flies: List<Flies> }
+
+pub Journal is Json { is_saved = true }
+pub Entry is Json { tag = :member("event") }
+
+pub fn Entry.date(self) -> Date {
+  match self {
+    :started(start) => start.date
+    :collected(flies) => flies.date
+    :discarded(discard) => discard.date
+    :lost(loss) => loss.date
+  }
+}

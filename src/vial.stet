@@ -1,0 +1,102 @@
+// One vial: when flies may be collected from it, and what has become of them.
+import time { Date }
+import ./journal { Flies, Start }
+import ./refusal { Refusal }
+
+// The flies of one class that a vial gave on one day. `gone` of them have been used or lost.
+pub data Lot { date: Date, genotype: Text, collected: Size, gone: Size = 0 }
+
+pub type Vial {
+  pub readonly start: Start,
+  pub readonly lots: List<Lot> = [],
+  pub readonly discarded: Date? = none,
+}
+  // No fly on record can be one of the parents, or one of the following generation.
+  claim every lot in @lots { has_only_offspring(@start, lot.date) }
+
+  // No more flies are used than were collected.
+  claim every lot in @lots { lot.gone <= lot.collected }
+
+// Offspring may have emerged by this date, but the offspring of the very first of them can't have,
+// even if those laid eggs on the day that they emerged.
+pub spec fn has_only_offspring(start: Start, date: Date) -> Bool {
+  first_child = Int(start.date.day_number()) + start.temperature.earliest_day
+  first_grandchild = first_child + start.temperature.earliest_day
+  first_child <= date.day_number() < first_grandchild
+}
+
+pub type Stage = developing | emerging | too_old | discarded
+
+pub fn Vial.new(start: Start) -> Vial { Vial { start } }
+
+pub fn Vial.age(self, date: Date) -> Int { Int(date.day_number()) - @start.date.day_number() }
+
+pub fn Vial.date_at(self, age: Int) -> Date {
+  @start.date.plus_days(age) else panic("a vial's days are far from the calendar's ends")
+}
+
+pub fn Vial.first_date(self) -> Date { @date_at(@start.temperature.earliest_day) }
+pub fn Vial.last_date(self) -> Date { @date_at(@start.temperature.last_day()) }
+
+pub fn Vial.stage(self, date: Date) -> Stage {
+  claim (result == :emerging) == (has_only_offspring(@start, date) and not @is_discarded_by(date))
+
+  age = @age(date)
+  if @is_discarded_by(date) {
+    :discarded
+  } else if age < @start.temperature.earliest_day {
+    :developing
+  } else if age <= @start.temperature.last_day() {
+    :emerging
+  } else {
+    :too_old
+  }
+}
+
+fn Vial.is_discarded_by(self, date: Date) -> Bool { @discarded is some(day) and day <= date }
+
+fn Vial.refusal(self, reason: Str) -> Refusal { Refusal { message: "vial {@start.vial} {reason}" } }
+
+pub fn Vial.collect(edit self, flies: Flies) {
+  match @stage(flies.date) {
+    :emerging => {}
+    :developing => fail @refusal("can't have offspring before {@first_date()}")
+    :too_old => fail @refusal("may hold the following generation after {@last_date()}")
+    :discarded => fail @refusal("has been discarded")
+  }
+
+  if @find_lot(flies) is some(index) {
+    @lots[index].collected += flies.count
+  } else {
+    @lots.push(Lot { date: flies.date, genotype: flies.genotype, collected: flies.count })
+  }
+}
+
+fn Vial.find_lot(self, flies: Flies) -> Size? {
+  @lots.find_where(lot => lot.date == flies.date and lot.genotype == flies.genotype)
+}
+
+// Records that flies from this vial were used or lost on a date.
+pub fn Vial.use_up(edit self, flies: Flies, date: Date) {
+  if flies.date <= date and @find_lot(flies) is some(index) {
+    if flies.count <= @lots[index].collected - @lots[index].gone {
+      @lots[index].gone += flies.count
+      return
+    }
+  }
+
+  fail @refusal("hadn't given those flies by {date}")
+}
+
+pub fn Vial.discard(edit self, date: Date) {
+  if @discarded is not none { fail @refusal("has been discarded") }
+  if date < @start.date or @lots.any(lot => lot.date > date) {
+    fail @refusal("has later entries than {date}")
+  }
+
+  @discarded = date
+}
+
+pub fn Vial.yield_of(self, genotype: Str) -> Int {
+  @lots.filter(lot => lot.genotype == genotype).sum(lot => Int(lot.collected))
+}
