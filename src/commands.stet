@@ -1,7 +1,23 @@
 // The commands, as functions from what was typed to what's printed. They use no ports.
+import time { Date }
 import ./class_report
+import ./holding
+import ./journal { Entry, Flies, Start, Tally }
+import ./lab { Lab }
 import ./refusal { Refusal }
-import ./scheme { Scheme }
+import ./scheme { Count, Keep, Parent, Scheme }
+import ./temperature { Temperature }
+import ./vial { Vial }
+
+// An entry for the journal, and what to print once it's saved.
+pub data Logged { entry: Entry, message: Text }
+
+// The ways in which a vial differs from what the scheme says of its cross.
+pub data Overrides {
+  temperature: Temperature? = none,
+  virgins: Count? = none,
+  males: Count? = none,
+}
 
 pub fn classes(scheme: Scheme, only: Text?) -> Text {
   if only is some(name) {
@@ -9,6 +25,66 @@ pub fn classes(scheme: Scheme, only: Text?) -> Text {
   }
 
   List.filled_by(scheme.crosses.size, index => class_report.of_cross(scheme, index)).join("\n")
+}
+
+pub fn start(scheme: Scheme, lab: Lab, date: Date, name: Str, overrides: Overrides) -> Logged {
+  cross = scheme.crosses[cross_named(scheme, name)]
+  virgins = Parent { ..cross.virgins, count: overrides.virgins else cross.virgins.count }
+  males = Parent { ..cross.males, count: overrides.males else cross.males.count }
+  started = Start {
+    vial: lab.next_number(),
+    date,
+    cross: cross.name,
+    temperature: overrides.temperature else cross.temperature,
+    mother: virgins.genotype.key(),
+    father: males.genotype.key(),
+    parents: pick_parents(scheme, lab, date, virgins) + pick_parents(scheme, lab, date, males),
+  }
+
+  vial = Vial(started)
+  label = "vial {started.vial}: {cross.name}, started {date} at {started.temperature}°C"
+  Logged {
+    entry: :started(started),
+    message: "Label {label}.\nCollect from {vial.first_date()} through {vial.last_date()}.\n",
+  }
+}
+
+fn pick_parents(scheme: Scheme, lab: Lab, date: Date, parent: Parent) -> List<Flies> {
+  index = parent.keep else return []
+  pick(scheme, lab, date, scheme.keeps[index], parent.count)
+}
+
+fn pick(scheme: Scheme, lab: Lab, date: Date, keep: Keep, count: Count) -> List<Flies> {
+  held = holding.in_hand(scheme, lab, keep, date)
+  holding.oldest(held, count) else fail Refusal {
+    message: "that takes {count} of {keep.name}, and you have {holding.total(held)} in hand",
+  }
+}
+
+pub fn collect(
+  scheme: Scheme,
+  lab: Lab,
+  date: Date,
+  number: Int,
+  name: Str,
+  count: Tally,
+) -> Logged {
+  keep = keep_named(scheme, name)
+  cross = scheme.crosses[keep.cross]
+  if not lab.vial(number).is_of(cross) {
+    fail Refusal { message: "{name} comes from {cross.name}, and vial {number} had other parents" }
+  }
+
+  in_hand = holding.total(holding.in_hand(scheme, lab, keep, date)) + count
+  Logged {
+    entry: :collected(Flies { vial: number, date, genotype: keep.genotype().key(), count }),
+    message: "Collected {count} of {name} from vial {number}. You have {in_hand} in hand.\n",
+  }
+}
+
+fn keep_named(scheme: Scheme, name: Str) -> read Keep fails Refusal {
+  index = scheme.find_keep(name) else fail Refusal { message: "no cross keeps {name}" }
+  scheme.keeps[index]
 }
 
 fn cross_named(scheme: Scheme, name: Str) -> Int {

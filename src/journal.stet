@@ -7,6 +7,9 @@ import ./temperature { Temperature }
 // Unlike a count in the scheme, this may be 0, which says that a vial was searched in vain.
 pub type Tally = Int where 0 <= it <= max_flies
 
+// This catches a mistyped year, and leaves room in the calendar for any plan.
+pub type BenchDate = Date where 1900 <= it.year <= 2999, "must be between 1900 and 2999"
+
 pub data Journal { entries: List<Entry> = [] }
 
 pub type Entry = started(Start) | collected(Flies) | discarded(Discard) | lost(Loss)
@@ -15,7 +18,7 @@ pub type Entry = started(Start) | collected(Flies) | discarded(Discard) | lost(L
 // `parents` lists the collected flies that went into it, and leaves out those from stocks.
 pub data Start {
   vial: Int,
-  date: Date,
+  date: BenchDate,
   cross: Text,
   temperature: Temperature,
   mother: Text,

@@ -45,18 +45,10 @@ pub fn Lab.next_number(self) -> Int {
   number
 }
 
-// If a cross has been given other parents since a vial was started, the scheme no longer says what
-// that vial holds.
-pub fn is_of(vial: Vial, cross: Cross) -> Bool {
-  vial.start.cross == cross.name
-    and vial.start.mother == cross.virgins.genotype.key()
-    and vial.start.father == cross.males.genotype.key()
-}
-
 pub fn Lab.vials_of(self, cross: Cross) -> List<Vial> {
   var found = List<Vial>()
   for _, vial in @vials {
-    if is_of(vial, cross) { found.push(vial) }
+    if vial.is_of(cross) { found.push(vial) }
   }
 
   found

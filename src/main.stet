@@ -1,19 +1,43 @@
 // The `flies` command. It works in the current folder, where the researcher keeps crosses.txt.
 import cli
 import io
+import json
+import system
+import time { Date }
+import zone
 import ./class_report
-import ./commands
+import ./commands { Logged, Overrides }
+import ./journal { BenchDate, Journal, Tally }
+import ./lab { Lab }
 import ./refusal { Refusal }
-import ./scheme { Scheme }
+import ./scheme { Count, Scheme }
 import ./scheme_file
+import ./temperature { Temperature }
 
-// Follows the fruit fly crosses that are described in ./crosses.txt.
-data Options { command: Command }
+// Follows the fruit fly crosses that are described in ./crosses.txt, and logs them in ./vials.json.
+data Options {
+  date: BenchDate?,  // the day that this is about, if it isn't today
+  command: Command,
+}
 
 type Command =
-  | classes(cross: Text?)  // show the offspring of every cross, or of one
+  | classes(cross: Text?)                         // show the offspring of every cross, or of one
+  | start(cross: Text, StartOptions)              // log a new vial of a cross
+  | collect(vial: Int, name: Text, count: Tally)  // log the flies that you kept, even if 0
 
-Options is cli.Cli { command as "COMMAND" }
+data StartOptions {
+  at: Temperature?,  // the temperature, if it isn't the scheme's
+  virgins: Count?,   // how many went in, if it isn't the scheme's number
+  males: Count?,     // the same for males
+}
+
+Options is cli.Cli { date as "--date YYYY-MM-DD", command as "COMMAND" }
+StartOptions is cli.Cli { at as "--at DEGREES" }
+
+fn today() -> Date {
+  local = zone.local(system.time_zone()) catch e { fail Refusal { message: "{e}" } }
+  local.to_local(Clock.now()).date
+}
 
 fn load_scheme() -> Scheme {
   text = io.read_text("crosses.txt") catch io.Error { reason: :missing, .. } {
@@ -30,9 +54,59 @@ fn load_scheme() -> Scheme {
   }
 }
 
+// A journal that can't be read is never taken for an empty one, since the next save would erase it.
+fn decode_journal(saved: [u8]?) -> Journal {
+  contents = saved else return Journal {}
+  json.decode_saved<Journal>(contents) catch e {
+    fail Refusal { message: "vials.json is damaged: {e}" }
+  }
+}
+
+fn replay(entries: [journal.Entry]) -> Lab {
+  Lab(entries) catch e {
+    fail Refusal { message: "vials.json is damaged: {e.message}" }
+  }
+}
+
+// Every change goes through here. Other runs wait their turn, and a failure saves nothing.
+fn change_journal(change: pure fn(edit Journal) -> Text fails Refusal) -> Text {
+  var message = ""
+  io.update("vials.json", saved => {
+    var changed = decode_journal(saved)
+    message = change(edit changed)
+    "{json.pretty(json.encode(changed))}\n".into_bytes()
+  })
+
+  message
+}
+
+fn log(backdate: Date?, command: pure fn(Scheme, Lab, Date) -> Logged fails Refusal) -> Text {
+  now = today()
+  date = backdate else now
+  if date > now {
+    fail Refusal { message: "{date} hasn't come yet, so it can't be logged" }
+  }
+
+  crosses = load_scheme()
+  change_journal((edit changed) => {
+    var vials = replay(changed.entries)
+    logged = command(crosses, vials, date)
+    vials.apply(logged.entry)
+    changed.entries.push(logged.entry)
+    logged.message
+  })
+}
+
 fn run(options: Options) -> Text {
   match options.command {
     :classes(cross) => commands.classes(load_scheme(), cross)
+    :start(cross, given) => {
+      overrides = Overrides { temperature: given.at, virgins: given.virgins, males: given.males }
+      log(options.date, (scheme, lab, date) => commands.start(scheme, lab, date, cross, overrides))
+    }
+    :collect(vial, name, count) => log(options.date, (scheme, lab, date) => {
+      commands.collect(scheme, lab, date, vial, name, count)
+    })
   }
 }
 

@@ -1,9 +1,30 @@
 // These tests run the real main on a simulated machine.
 import server/scenarios { CommandResult, run_command, write_file }
-import ./samples { example_text }
+import ./samples { day, example_text }
 
+// The machine's date is day 100, so that the days before it can be logged.
 fn with_example(scene: fn()) {
-  scenarios.run(main, autostart: false, files: [("crosses.txt", example_text().bytes)], scene)
+  scenarios.run(main, autostart: false, files: [("crosses.txt", example_text().bytes)], () => {
+    scenarios.move_clock(day(100).start_of_day() + 12h - Clock.now())
+    scene()
+  })
+}
+
+fn on(offset: Int, command: Str) -> CommandResult { run_command("--date {day(offset)} {command}") }
+
+fn log_all(commands: List<(Int, Str)>) {
+  for (offset, command) in commands { expect on(offset, command).stderr == "" }
+}
+
+// Leaves 5 virgins and 4 males in hand on day 20.
+fn collect_both_parents() {
+  log_all([
+    (0, "start reporter"),
+    (9, "start driver"),
+    (19, "collect 1 reporter-virgins 2"),
+    (20, "collect 1 reporter-virgins 3"),
+    (20, "collect 2 driver-males 4"),
+  ])
 }
 
 fn printed(text: Str) -> CommandResult { CommandResult { stdout: "{text}\n" } }
@@ -65,5 +86,96 @@ test "a cross may have no living offspring of one sex, or a scheme no file" with
     scenarios.remove_file("crosses.txt")
     expect run_command("classes")
       == refused("this folder has no crosses.txt to describe your crosses")
+  })
+}
+
+test "a new vial gets a label, and the dates for collecting" with scenarios {
+  with_example(() => {
+    expect on(0, "start driver") == printed("""
+      Label vial 1: driver, started 2026-01-05 at 25°C.
+      Collect from 2026-01-14 through 2026-01-22.
+      """)
+    expect run_command("start driver --at 29") == printed("""
+      Label vial 2: driver, started 2026-04-15 at 29°C.
+      Collect from 2026-04-22 through 2026-04-28.
+      """)
+    expect run_command("TZ=LINT-14 start driver").stdout.contains("started 2026-04-16")
+  })
+}
+
+test "a collection has to fit its vial" with scenarios {
+  with_example(() => {
+    log_all([(0, "start driver")])
+    expect on(17, "collect 1 driver-males 2")
+      == printed("Collected 2 of driver-males from vial 1. You have 2 in hand.")
+
+    saved = scenarios.read_file("vials.json")
+    expect on(18, "collect 1 driver-males 2")
+      == refused("vial 1 may hold the following generation after 2026-01-22")
+    expect on(12, "collect 1 labeled 2")
+      == refused("labeled comes from combine, and vial 1 had other parents")
+    expect on(12, "collect 1 males 2") == refused("no cross keeps males")
+    expect on(12, "collect 2 driver-males 2") == refused("there's no vial 2")
+    expect on(101, "start driver") == refused("2026-04-16 hasn't come yet, so it can't be logged")
+    for bad in [
+      "collect 1 driver-males -1",
+      "start driver --at 30",
+      "start driver --date 0226-01-05",
+    ] {
+      expect run_command(bad).exit_code == 2
+    }
+
+    expect scenarios.read_file("vials.json") == saved
+  })
+}
+
+test "starting a vial uses up its parents, oldest first" with scenarios {
+  with_example(() => {
+    collect_both_parents()
+    expect on(19, "start combine")
+      == refused("that takes 4 of reporter-virgins, and you have 2 in hand")
+    log_all([(20, "start combine")])
+    expect on(20, "start combine")
+      == refused("that takes 4 of reporter-virgins, and you have 1 in hand")
+
+    // The virgin that's left is from day 20, so she keeps through day 30.
+    expect on(31, "start combine --virgins 1 --males 1")
+      == refused("that takes 1 of reporter-virgins, and you have 0 in hand")
+    log_all([(30, "start combine --virgins 1 --males 1")])
+  })
+}
+
+test "a vial isn't relabeled when its cross is given other parents" with scenarios {
+  with_example(() => {
+    log_all([(0, "start driver")])
+    write_file("crosses.txt", example_text().replace("w/Y; +; GAL4", "+/Y; +; GAL4"))
+    expect on(10, "collect 1 driver-males 2")
+      == refused("driver-males comes from driver, and vial 1 had other parents")
+  })
+}
+
+test "a damaged journal is reported, and left as it is" with scenarios {
+  with_example(() => {
+    collect_both_parents()
+    saved = scenarios.read_file("vials.json") else panic("it was just saved")
+    damaged = each("", saved.first_bytes(300), saved.replace("2026-01-24", "2026-03-24"))
+    write_file("vials.json", damaged)
+    expect run_command("start driver").stderr.starts_with("flies: vials.json is damaged: ")
+    expect scenarios.read_file("vials.json") == damaged
+  })
+}
+
+test "two commands at once act as if one ran after the other" with scenarios {
+  with_example(() => {
+    collect_both_parents()
+    other = each("start combine", "collect 2 driver-males 1")
+    scenarios.check_concurrent("--date {day(20)} start combine", "--date {day(20)} {other}")
+  })
+}
+
+test "whatever fails, the journal is the old one or the new one" with scenarios {
+  with_example(() => {
+    collect_both_parents()
+    scenarios.check_all_or_nothing("--date {day(20)} start combine")
   })
 }

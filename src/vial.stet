@@ -2,6 +2,7 @@
 import time { Date }
 import ./journal { Flies, Start }
 import ./refusal { Refusal }
+import ./scheme { Cross }
 
 // The flies of one class that a vial gave on one day. `gone` of them have been used or lost.
 pub data Lot { date: Date, genotype: Text, collected: Size, gone: Size = 0 }
@@ -28,6 +29,14 @@ pub spec fn has_only_offspring(start: Start, date: Date) -> Bool {
 pub type Stage = developing | emerging | too_old | discarded
 
 pub fn Vial.new(start: Start) -> Vial { Vial { start } }
+
+// If a cross has been given other parents since a vial was started, the scheme no longer says what
+// that vial holds.
+pub fn Vial.is_of(self, cross: Cross) -> Bool {
+  @start.cross == cross.name
+    and @start.mother == cross.virgins.genotype.key()
+    and @start.father == cross.males.genotype.key()
+}
 
 pub fn Vial.age(self, date: Date) -> Int { Int(date.day_number()) - @start.date.day_number() }
 
