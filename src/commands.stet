@@ -2,7 +2,7 @@
 import time { Date }
 import ./class_report
 import ./holding
-import ./journal { Entry, Flies, Start, Tally }
+import ./journal { Discard, Entry, Flies, Journal, Loss, Start, Tally }
 import ./lab { Lab }
 import ./refusal { Refusal }
 import ./scheme { Count, Keep, Parent, Scheme }
@@ -80,6 +80,32 @@ pub fn collect(
     entry: :collected(Flies { vial: number, date, genotype: keep.genotype().key(), count }),
     message: "Collected {count} of {name} from vial {number}. You have {in_hand} in hand.\n",
   }
+}
+
+pub fn discard(date: Date, vial: Int) -> Logged {
+  Logged { entry: :discarded(Discard { vial, date }), message: "Discarded vial {vial}.\n" }
+}
+
+pub fn lose(scheme: Scheme, lab: Lab, date: Date, name: Str, count: Count) -> Logged {
+  keep = keep_named(scheme, name)
+  flies = pick(scheme, lab, date, keep, count)
+  in_hand = holding.total(holding.in_hand(scheme, lab, keep, date)) - count
+  Logged {
+    entry: :lost(Loss { date, flies }),
+    message: "Lost {count} of {name}. You have {in_hand} in hand.\n",
+  }
+}
+
+pub fn undo(edit journal: Journal) -> Text {
+  entry = journal.entries.pop() else fail Refusal { message: "nothing has been logged" }
+  what = match entry {
+    :started(started) => "the start of vial {started.vial}"
+    :collected(flies) => "the collection of {flies.count} from vial {flies.vial}"
+    :discarded(discarded) => "the discarding of vial {discarded.vial}"
+    :lost(loss) => "the loss of {loss.flies.sum(flies => Int(flies.count))}"
+  }
+
+  "Took back {what} on {entry.date()}.\n"
 }
 
 fn keep_named(scheme: Scheme, name: Str) -> read Keep fails Refusal {

@@ -13,6 +13,7 @@ import ./refusal { Refusal }
 import ./scheme { Count, Scheme }
 import ./scheme_file
 import ./temperature { Temperature }
+import ./vial_report
 
 // Follows the fruit fly crosses that are described in ./crosses.txt, and logs them in ./vials.json.
 data Options {
@@ -24,6 +25,10 @@ type Command =
   | classes(cross: Text?)                         // show the offspring of every cross, or of one
   | start(cross: Text, StartOptions)              // log a new vial of a cross
   | collect(vial: Int, name: Text, count: Tally)  // log the flies that you kept, even if 0
+  | lose(name: Text, count: Count)                // log collected flies that died or escaped
+  | discard(vial: Int)                            // log a vial that's been thrown out
+  | undo                                          // take back the last thing that was logged
+  | vials                                         // show each vial's age and yield
 
 data StartOptions {
   at: Temperature?,  // the temperature, if it isn't the scheme's
@@ -68,6 +73,12 @@ fn replay(entries: [journal.Entry]) -> Lab {
   }
 }
 
+// Returns the vials as they were at the end of a day.
+fn load_lab(date: Date) -> Lab {
+  saved = io.read("vials.json") catch io.Error { reason: :missing, .. } { return replay([]) }
+  replay(decode_journal(saved).entries.filter(entry => entry.date() <= date))
+}
+
 // Every change goes through here. Other runs wait their turn, and a failure saves nothing.
 fn change_journal(change: pure fn(edit Journal) -> Text fails Refusal) -> Text {
   var message = ""
@@ -107,6 +118,14 @@ fn run(options: Options) -> Text {
     :collect(vial, name, count) => log(options.date, (scheme, lab, date) => {
       commands.collect(scheme, lab, date, vial, name, count)
     })
+    :lose(name, count) =>
+      log(options.date, (scheme, lab, date) => { commands.lose(scheme, lab, date, name, count) })
+    :discard(vial) => log(options.date, (_, _, date) => commands.discard(date, vial))
+    :undo => change_journal((edit changed) => commands.undo(edit changed))
+    :vials => {
+      date = options.date else today()
+      vial_report.of_lab(load_scheme(), load_lab(date), date)
+    }
   }
 }
 

@@ -154,6 +154,56 @@ test "a vial isn't relabeled when its cross is given other parents" with scenari
   })
 }
 
+test "vials shows each one's age and yield, as of any day" with scenarios {
+  with_example(() => {
+    expect on(0, "vials") == printed("No vial has been started.")
+    collect_both_parents()
+    log_all([(20, "start combine"), (21, "start driver")])
+    expect on(22, "discard 4") == printed("Discarded vial 4.")
+    expect on(27, "vials") == printed("""
+      vial  cross     started     at    day  state                       yield
+         1  reporter  2026-01-05  18°C   27  collect through 2026-02-07  5 reporter-virgins
+         2  driver    2026-01-14  25°C   18  too old                     4 driver-males
+         3  combine   2026-01-25  25°C    7  collect from 2026-02-03     0 labeled
+         4  driver    2026-01-26  25°C    6  discarded                   0 driver-males
+      """)
+    expect on(19, "vials") == printed("""
+      vial  cross     started     at    day  state                       yield
+         1  reporter  2026-01-05  18°C   19  collect through 2026-02-07  2 reporter-virgins
+         2  driver    2026-01-14  25°C   10  collect through 2026-01-31  0 driver-males
+      """)
+  })
+}
+
+test "flies that are lost can't be parents" with scenarios {
+  with_example(() => {
+    collect_both_parents()
+    expect on(20, "lose driver-males 5")
+      == refused("that takes 5 of driver-males, and you have 4 in hand")
+    expect on(20, "lose driver-males 2") == printed("Lost 2 of driver-males. You have 2 in hand.")
+    expect on(20, "start combine")
+      == refused("that takes 3 of driver-males, and you have 2 in hand")
+  })
+}
+
+test "undo takes back the last entry, and only that" with scenarios {
+  with_example(() => {
+    expect run_command("undo") == refused("nothing has been logged")
+    collect_both_parents()
+    saved = scenarios.read_file("vials.json")
+    (command, what) = each(
+      ("start combine", "the start of vial 3"),
+      ("collect 2 driver-males 40", "the collection of 40 from vial 2"),
+      ("discard 1", "the discarding of vial 1"),
+      ("lose reporter-virgins 3", "the loss of 3"),
+    )
+
+    log_all([(21, command)])
+    expect run_command("undo") == printed("Took back {what} on 2026-01-26.")
+    expect scenarios.read_file("vials.json") == saved
+  })
+}
+
 test "a damaged journal is reported, and left as it is" with scenarios {
   with_example(() => {
     collect_both_parents()
@@ -168,7 +218,7 @@ test "a damaged journal is reported, and left as it is" with scenarios {
 test "two commands at once act as if one ran after the other" with scenarios {
   with_example(() => {
     collect_both_parents()
-    other = each("start combine", "collect 2 driver-males 1")
+    other = each("start combine", "collect 2 driver-males 1", "undo", "vials")
     scenarios.check_concurrent("--date {day(20)} start combine", "--date {day(20)} {other}")
   })
 }

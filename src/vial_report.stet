@@ -1,0 +1,44 @@
+// Shows each vial's age and yield as a table.
+import time { Date }
+import unicode
+import ./lab { Lab }
+import ./scheme { Scheme }
+import ./vial { Vial }
+
+pub fn of_lab(scheme: Scheme, lab: Lab, date: Date) -> Text {
+  if lab.vials.is_empty() { return "No vial has been started.\n" }
+
+  var rows: List<List<Text>> = [["vial", "cross", "started", "at", "day", "state", "yield"]]
+  for number, vial in lab.vials {
+    var row: List<Text> = [
+      "{number}",
+      vial.start.cross,
+      "{vial.start.date}",
+      "{vial.start.temperature}°C",
+      "{vial.age(date)}",
+    ]
+
+    if scheme.crosses.find_where(cross => vial.is_of(cross)) is some(cross) {
+      yields = scheme.keeps
+        .filter(keep => keep.cross == cross)
+        .map(keep => { "{vial.yield_of(keep.genotype().key())} {keep.name}" })
+
+      row += [state(vial, date), yields.join(", ")]
+    } else {
+      row.push("not in the scheme")
+    }
+
+    rows.push(row)
+  }
+
+  unicode.format_table(rows, [:right, :left, :left, :left, :right])
+}
+
+fn state(vial: Vial, date: Date) -> Text {
+  match vial.stage(date) {
+    :developing => "collect from {vial.first_date()}"
+    :emerging => "collect through {vial.last_date()}"
+    :too_old => "too old"
+    :discarded => "discarded"
+  }
+}
