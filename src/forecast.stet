@@ -1,0 +1,73 @@
+// How many flies of a class the vials can be expected to give, in a Supply's units.
+import time { Date }
+import ./holding
+import ./lab { Lab }
+import ./offspring
+import ./scheme { Cross, Keep, Scheme }
+import ./supply { Supply, fly }
+import ./temperature { Temperature }
+import ./vial { Vial }
+
+// The scheme's yield weighs as much as this many days of a vial's own record, so that one poor
+// morning doesn't write the vial off.
+const days_of_trust = 2
+
+// What a vial should give each day, going by the scheme alone.
+pub fn planned_rate(cross: Cross, keep: Keep, temperature: Temperature) -> Int {
+  whole = offspring.living_share(keep.selection.among) * temperature.yielding_days()
+  (cross.flies_per_vial * fly * keep.selection.class.share).ceil_div(whole)
+}
+
+// What a vial should give each day from now on, and the first age that hasn't been logged.
+fn pace(cross: Cross, keep: Keep, vial: Vial) -> (Int, Int) {
+  temperature = vial.start.temperature
+  planned = planned_rate(cross, keep, temperature)
+  genotype = keep.genotype().key()
+  logged_ages = vial.lots.filter(lot => lot.genotype == genotype).map(lot => vial.age(lot.date))
+  last_logged = logged_ages.max() else return (planned, temperature.usual_day)
+
+  next_age = max(last_logged + 1, temperature.usual_day)
+  days_seen = next_age - temperature.usual_day
+  rate = (vial.yield_of(genotype) * fly + planned * days_of_trust) / (days_seen + days_of_trust)
+  (rate, next_age)
+}
+
+// Returns what a vial has yet to give, as pairs of a day and an amount. Days that went by with no
+// collection are written off, since the females that emerged then are no longer virgins.
+fn still_to_come(cross: Cross, keep: Keep, vial: Vial, today: Date) -> List<(Int, Int)> {
+  if vial.stage(today) == :discarded { return [] }
+
+  (rate, next_age) = pace(cross, keep, vial)
+  age_today = vial.age(today)
+  var amounts = List<(Int, Int)>()
+  for age in max(next_age, age_today)..=vial.start.temperature.last_day() {
+    amounts.push((age - age_today, rate))
+  }
+
+  amounts
+}
+
+// Says whether a vial is finished, or is on course to give fewer flies than the scheme expects.
+pub fn is_spent_or_behind(cross: Cross, keep: Keep, vial: Vial, today: Date) -> Bool {
+  if vial.stage(today) is :too_old | :discarded { return true }
+
+  temperature = vial.start.temperature
+  given = vial.yield_of(keep.genotype().key()) * fly
+  coming = still_to_come(cross, keep, vial, today).sum(((_, amount)) => amount)
+  given + coming < planned_rate(cross, keep, temperature) * temperature.yielding_days()
+}
+
+// `lab` has no entries after today.
+pub fn supply_of(scheme: Scheme, lab: Lab, keep: Keep, today: Date) -> Supply {
+  var supply = Supply(if keep.goal is none { Int(scheme.hold_days) } else { none })
+  for held in holding.in_hand(scheme, lab, keep, today) {
+    supply.add(time.days_between(today, held.date), held.count * fly)
+  }
+
+  cross = scheme.crosses[keep.cross]
+  for vial in lab.vials_of(cross) {
+    for (day, amount) in still_to_come(cross, keep, vial, today) { supply.add(day, amount) }
+  }
+
+  supply
+}

@@ -1,0 +1,65 @@
+// The flies of one class that are in hand or expected, by the day on which they're collected.
+// Days count from today, which is 0. Amounts are in thousandths of a fly, since a vial may be
+// expected to give less than one fly of a class in a day.
+
+pub const fly = 1000
+
+data Portion { day: Int, amount: Int }
+
+// `hold_days` is none for flies that never grow too old. The portions are in order of day.
+pub type Supply { pub readonly hold_days: Int?, portions: List<Portion> = [] }
+
+pub fn Supply.new(hold_days: Int?) -> Supply { Supply { hold_days } }
+
+pub fn Supply.add(edit self, day: Int, amount: Int) {
+  at = @portions.partition_point(portion => portion.day < day)
+  if at < @portions.size and @portions[at].day == day {
+    @portions[at].amount += amount
+  } else {
+    @portions.insert(at, Portion { day, amount })
+  }
+}
+
+// Says whether flies that are collected on one day can be used on another.
+pub fn Supply.is_usable(self, collected: Int, used: Int) -> Bool {
+  collected <= used and not (@hold_days is some(days) and used - collected > days)
+}
+
+pub fn Supply.usable_on(self, day: Int) -> Int {
+  @portions.sum(portion => if @is_usable(portion.day, day) { portion.amount } else { 0 })
+}
+
+// The most that will be usable at once, on this day or on any later one.
+pub fn Supply.peak_from(self, day: Int) -> Int {
+  var peak = @usable_on(day)
+  for portion in @portions {
+    if portion.day > day { peak = max(peak, @usable_on(portion.day)) }
+  }
+
+  peak
+}
+
+// Sets flies aside for use on a day, oldest first.
+pub fn Supply.reserve(edit self, day: Int, amount: Int) {
+  require amount <= @usable_on(day)
+
+  var missing = amount
+  for at in 0..@portions.size {
+    if not @is_usable(@portions[at].day, day) { continue }
+    taken = min(missing, @portions[at].amount)
+    @portions[at].amount -= taken
+    missing -= taken
+  }
+}
+
+test "flies are usable from the day they're collected until they're too old" {
+  var supply = Supply(2)
+  supply.add(3, 20)
+  supply.add(1, 4)
+  supply.add(1, 6)
+  expect List.filled_by(7, day => supply.usable_on(day)) == [0, 10, 10, 30, 20, 20, 0]
+  expect List.filled_by(7, day => supply.peak_from(day)) == [30, 30, 30, 30, 20, 20, 0]
+
+  supply.reserve(3, 15)
+  expect List.filled_by(7, day => supply.usable_on(day)) == [0, 0, 0, 15, 15, 15, 0]
+}
