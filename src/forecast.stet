@@ -1,4 +1,5 @@
 // How many flies of a class the vials can be expected to give, in a Supply's units.
+// Rates are rounded up, so that three days at a third of a fly do make a whole one.
 import time { Date }
 import ./holding
 import ./lab { Lab }
@@ -28,8 +29,8 @@ fn pace(cross: Cross, keep: Keep, vial: Vial) -> (Int, Int) {
 
   next_age = max(last_logged + 1, temperature.usual_day)
   days_seen = next_age - temperature.usual_day
-  rate = (vial.yield_of(genotype) * fly + planned * days_of_trust) / (days_seen + days_of_trust)
-  (rate, next_age)
+  weighted = vial.yield_of(genotype) * fly + planned * days_of_trust
+  (weighted.ceil_div(days_seen + days_of_trust), next_age)
 }
 
 // Returns what a vial has yet to give, as pairs of a day and an amount. Days that went by with no

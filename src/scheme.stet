@@ -24,6 +24,7 @@ pub data Cross {
   virgins: Parent,
   males: Parent,
   classes: List<Class>,
+  keeps: List<Size> = [],  // These are indexes in the scheme's keeps.
 }
 
 // `count` flies go in each vial. `keep` is an index in the scheme's keeps, or none for a stock.
@@ -43,11 +44,16 @@ pub fn Scheme.find_cross(self, name: Str) -> Size? {
 
 pub fn Scheme.find_keep(self, name: Str) -> Size? { @keeps.find_where(keep => keep.name == name) }
 
-// Returns the indexes of the classes that are kept from a cross.
-pub fn Scheme.keeps_of(self, cross: Int) -> List<Size> {
-  var found = List<Size>()
-  for index, keep in @keeps {
-    if keep.cross == cross { found.push(index) }
+// Returns a cross and all those that it descends from, the latest first.
+pub fn Scheme.lineage(self, last: Size) -> List<Size> {
+  var found = List<Size>(), is_needed = List.filled(last + 1, false)
+  is_needed[last] = true
+  for index in reverse 0..=last {
+    if not is_needed[index] { continue }
+    found.push(index)
+    for parent in @crosses[index].parents() {
+      if parent.keep is some(keep) { is_needed[@keeps[keep].cross] = true }
+    }
   }
 
   found

@@ -202,6 +202,7 @@ fn Reader.read_keep(edit self, text: Str) {
     fail Mistake { line: @line, message: "{name} can't be selected: {reason}", classes }
   }
 
+  @scheme.crosses[cross].keeps.push(@scheme.keeps.size)
   @scheme.keeps.push(Keep { name, cross, selection: selected, goal })
   @keep_lines.push(@line)
 }
