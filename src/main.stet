@@ -5,6 +5,7 @@ import json
 import system
 import time { Date }
 import zone
+import ./bench
 import ./class_report
 import ./commands { Logged, Overrides }
 import ./journal { BenchDate, Journal, Tally }
@@ -18,17 +19,18 @@ import ./vial_report
 // Follows the fruit fly crosses that are described in ./crosses.txt, and logs them in ./vials.json.
 data Options {
   date: BenchDate?,  // the day that this is about, if it isn't today
-  command: Command,
+  command: Command = :today,
 }
 
 type Command =
-  | classes(cross: Text?)                         // show the offspring of every cross, or of one
-  | start(cross: Text, StartOptions)              // log a new vial of a cross
+  | today  // print the bench list, which is what happens with no command
+  | classes(cross: Text?)  // show the offspring of every cross, or of one
+  | start(cross: Text, StartOptions)  // log a new vial of a cross
   | collect(vial: Int, name: Text, count: Tally)  // log the flies that you kept, even if 0
-  | lose(name: Text, count: Count)                // log collected flies that died or escaped
-  | discard(vial: Int)                            // log a vial that's been thrown out
-  | undo                                          // take back the last thing that was logged
-  | vials                                         // show each vial's age and yield
+  | lose(name: Text, count: Count)  // log collected flies that died or escaped
+  | discard(vial: Int)  // log a vial that's been thrown out
+  | undo  // take back the last thing that was logged
+  | vials  // show each vial's age and yield
 
 data StartOptions {
   at: Temperature?,  // the temperature, if it isn't the scheme's
@@ -110,6 +112,10 @@ fn log(backdate: Date?, command: pure fn(Scheme, Lab, Date) -> Logged fails Refu
 
 fn run(options: Options) -> Text {
   match options.command {
+    :today => {
+      date = options.date else today()
+      bench.list(load_scheme(), load_lab(date), date)
+    }
     :classes(cross) => commands.classes(load_scheme(), cross)
     :start(cross, given) => {
       overrides = Overrides { temperature: given.at, virgins: given.virgins, males: given.males }

@@ -89,6 +89,14 @@ test "a cross may have no living offspring of one sex, or a scheme no file" with
   })
 }
 
+test "the bench list is for today, unless a date is given" with scenarios {
+  with_example(() => {
+    expect run_command(each("", "today")).stdout.starts_with("Bench list for Wed 2026-04-15\n")
+    expect on(200, "today").stdout.starts_with("Bench list for Fri 2026-07-24\n")
+    expect scenarios.read_file("vials.json") is none
+  })
+}
+
 test "a new vial gets a label, and the dates for collecting" with scenarios {
   with_example(() => {
     expect on(0, "start driver") == printed("""

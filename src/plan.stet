@@ -50,8 +50,16 @@ pub fn make(scheme: Scheme, lab: Lab, today: Date) -> Plan {
     plan.needs.extend(draft.plan.needs)
   }
 
-  plan.batches.sort_by(batch => (batch.day, batch.cross))
+  plan.batches = merged(plan.batches)
   plan
+}
+
+// Puts batches in order of day, with one for each cross on each day.
+fn merged(batches: [Batch]) -> List<Batch> {
+  ordered = batches.sorted_by(batch => (batch.day, batch.cross))
+  ordered
+    .chunks_by(batch => (batch.day, batch.cross))
+    .map(same => Batch { ..same[0], vials: same.sum(batch => batch.vials) })
 }
 
 fn open_goals(scheme: Scheme, lab: Lab, today: Date, cross: Size) -> List<Need> {

@@ -1,0 +1,197 @@
+// The daily bench list.
+import time { Date }
+import zone
+import ./forecast
+import ./holding
+import ./lab { Lab }
+import ./plan { Batch, Plan }
+import ./scheme { Cross, Parent, Scheme }
+import ./vial { Vial, has_only_offspring }
+
+// How many days ahead to mention work that takes more than a day, or can be done on any of them.
+const days_of_notice = 3
+
+type Day { scheme: read Scheme, lab: read Lab, date: Date, plan: Plan }
+
+// A kept class to look for in a vial.
+pub data Pick { vial: Vial, keep: Size }
+
+// `lab` has no entries after `date`.
+pub fn list(scheme: Scheme, lab: Lab, date: Date) -> Text {
+  day = Day { scheme, lab, date, plan: plan.make(scheme, lab, date) }
+  work = section("Collect", day.collecting())
+    + section("Start", day.starting())
+    + section("Tidy", day.tidying())
+
+  "Bench list for {day.name(0)}\n"
+    + (if work.is_empty() { "\nNothing to do today.\n" } else { work })
+    + section("Coming up", day.coming_up())
+    + section("Goals", day.goals())
+}
+
+// Parents are worth collecting until all that descends from them is done, since spare ones save a
+// generation when a later cross fails.
+pub fn picks(scheme: Scheme, lab: Lab, plan: Plan, date: Date) -> List<Pick> {
+  // Nobody is sent to a vial that could hold the following generation.
+  claim every pick in result { has_only_offspring(pick.vial.start, date) }
+
+  var wanted = Set<Size>()
+  for need in plan.needs {
+    keep = scheme.keeps[need.keep]
+    if keep.goal is none { continue }
+    wanted.add(need.keep)
+    for cross in scheme.lineage(keep.cross) {
+      wanted.extend(scheme.crosses[cross].parents().filter_map(parent => parent.keep))
+    }
+  }
+
+  var found = List<Pick>()
+  for _, vial in lab.vials {
+    if vial.stage(date) != :emerging { continue }
+    cross = scheme.crosses.first_where(each => vial.is_of(each)) else continue
+    for keep in cross.keeps {
+      if wanted.has(keep) { found.push(Pick { vial, keep }) }
+    }
+  }
+
+  found
+}
+
+fn section(title: Str, lines: [Text]) -> Text {
+  if lines.is_empty() { "" } else { "\n{title}\n  {lines.join("\n  ")}\n" }
+}
+
+fn date_name(date: Date) -> Text { zone.format("%a %Y-%m-%d", date.start_of_day()) }
+
+fn Day.name(self, offset: Int) -> Text {
+  date_name(@date.plus_days(offset) else panic("a plan ends long before the calendar does"))
+}
+
+fn Day.title(self, vial: Vial) -> Text {
+  "Vial {vial.start.vial} ({vial.start.cross}, day {vial.age(@date)})"
+}
+
+fn Day.in_hand(self, keep: Size) -> Int {
+  holding.total(holding.in_hand(@scheme, @lab, @scheme.keeps[keep], @date))
+}
+
+fn Day.collecting(self) -> List<Text> {
+  var lines = List<Text>()
+  for group in picks(@scheme, @lab, @plan, @date).chunks_by(pick => pick.vial.start.vial) {
+    vial = group[0].vial
+    lines.push("{@title(vial)}, until {date_name(vial.last_date())}")
+    for pick in group { lines += @describe(pick) }
+  }
+
+  for batch in @plan.batches {
+    cross = @scheme.crosses[batch.cross]
+    if 0 < batch.day <= days_of_notice and cross.virgins.keep is none {
+      virgins = (batch.vials * cross.virgins.count).with_noun("virgin", "virgins")
+      lines.push("Stock {cross.virgins.genotype}: {virgins} for {cross.name} by {@name(batch.day)}")
+    }
+  }
+
+  lines
+}
+
+fn Day.describe(self, pick: Pick) -> List<Text> {
+  keep = @scheme.keeps[pick.keep]
+  is_mother = keep.goal is none and keep.genotype().sex() == :female
+  needed = @plan.needs.filter(need => need.keep == pick.keep).sum(need => need.flies)
+  purpose = if needed == 0 { "as spares for a restart" } else { "{needed} needed" }
+  given = pick.vial.yield_of(keep.genotype().key())
+  [
+    "  {keep.name}{if is_mother { " (virgins only)" } else { "" }}: {keep.selection.guide}",
+    "    {@in_hand(pick.keep)} in hand, {purpose}. This vial has given {given}.",
+  ]
+}
+
+fn Day.starting(self) -> List<Text> {
+  var lines = List<Text>()
+  for batch in @plan.batches.filter(each => each.day == 0) {
+    cross = @scheme.crosses[batch.cross]
+    lines.push("{@batch_title(batch)}, {if batch.vials > 1 { "each " } else { "" }}with")
+    lines.push("  {cross.virgins.count.with_noun("virgin", "virgins")} {@source(cross.virgins)}")
+    lines.push("  {cross.males.count.with_noun("male", "males")} {@source(cross.males)}")
+    if @is_backup(batch) {
+      need = batch.need
+      outlook = "{need.flies} needed by {@name(need.day)}, and {batch.expected} expected"
+      lines.push("  {@scheme.keeps[need.keep].name} is falling short: {outlook}.")
+    }
+  }
+
+  lines
+}
+
+fn Day.source(self, parent: Parent) -> Text {
+  keep = parent.keep else return "from stock {parent.genotype}"
+  in_hand = @in_hand(keep)
+  needed = @plan.needs.filter(need => need.keep == keep and need.day == 0).sum(need => need.flies)
+  caution = if in_hand < needed { ", if today's collecting makes that {needed}" } else { "" }
+  "from {@scheme.keeps[keep].name} ({in_hand} in hand{caution})"
+}
+
+fn Day.is_backup(self, batch: Batch) -> Bool {
+  cross = @scheme.crosses[batch.cross]
+  keep = @scheme.keeps[batch.need.keep]
+  @lab.vials_of(cross).any(vial => forecast.is_spent_or_behind(cross, keep, vial, @date))
+}
+
+fn Day.batch_title(self, batch: Batch) -> Text {
+  cross = @scheme.crosses[batch.cross]
+  noun = if @is_backup(batch) { "backup vial" } else { "vial" }
+  "{batch.vials.with_noun(noun, "{noun}s")} of {cross.name} at {cross.temperature}°C"
+}
+
+fn Day.tidying(self) -> List<Text> {
+  var lines = List<Text>()
+  for _, vial in @lab.vials {
+    if @chore(vial) is some(chore) { lines.push("{@title(vial)}: {chore}") }
+  }
+
+  lines
+}
+
+fn Day.chore(self, vial: Vial) -> Text? {
+  stage = vial.stage(@date)
+  if stage == :discarded { return none }
+  if stage == :too_old {
+    return "discard it, since the following generation could emerge."
+  }
+
+  if not @scheme.crosses.any(cross => vial.is_of(cross)) {
+    return "not followed, since the scheme no longer has this cross with these parents."
+  }
+
+  earliest = vial.start.temperature.earliest_day
+  if not (earliest - days_of_notice <= vial.age(@date) < earliest) { return none }
+  "take the parents out, since offspring can emerge on {date_name(vial.first_date())}."
+}
+
+fn Day.coming_up(self) -> List<Text> {
+  var events = List<(Int, Text)>()
+  for _, vial in @lab.vials {
+    if vial.stage(@date) == :developing and @scheme.crosses.any(cross => vial.is_of(cross)) {
+      offset = time.days_between(@date, vial.first_date())
+      events.push((offset, "check vial {vial.start.vial} ({vial.start.cross}) for its first flies"))
+    }
+  }
+
+  for batch in @plan.batches {
+    if batch.day > 0 { events.push((batch.day, "start {@batch_title(batch)}")) }
+  }
+
+  events.sorted_by(event => event.0).map(((offset, what)) => "{@name(offset)}  {what}")
+}
+
+fn Day.goals(self) -> List<Text> {
+  var lines = List<Text>()
+  for index, keep in @scheme.keeps {
+    goal = keep.goal else continue
+    open = @plan.needs.first_where(need => need.keep == index)
+    outlook = if open is some(need) { "expected by {@name(need.day)}" } else { "done" }
+    lines.push("{keep.name}: {@in_hand(index)} of {goal}, {outlook}")
+  }
+
+  lines
+}

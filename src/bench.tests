@@ -1,0 +1,114 @@
+import ./sample_bench { Bench }
+import ./samples { day, example_text, scheme_of }
+
+fn Bench.on(self, today: Int) -> Text { list(@scheme, @lab, day(today)).trim_end() }
+
+fn both_sides_started() -> Bench {
+  var bench = Bench(example_text())
+  bench.start(0, "reporter")
+  bench.start(0, "reporter")
+  bench.start(10, "driver")
+  bench
+}
+
+test "the first day starts the slow side, and shows what follows" {
+  expect Bench(example_text()).on(0) == """
+    Bench list for Mon 2026-01-05
+
+    Start
+      2 vials of reporter at 18°C, each with
+        5 virgins from stock w; CyO/Sp; TM3/TM6B
+        3 males from stock w/Y; UAS-GFP; +
+
+    Coming up
+      Thu 2026-01-15  start 1 vial of driver at 25°C
+      Sat 2026-01-31  start 2 vials of combine at 25°C
+
+    Goals
+      labeled: 0 of 4, expected by Mon 2026-02-16
+    """
+}
+
+test "a side that falls short gets a backup, and the list says why" {
+  var bench = both_sides_started()
+  bench.collect(23, 1, "reporter-virgins", 5)
+  bench.discard(23, 2)
+  bench.collect(23, 3, "driver-males", 3)
+  bench.collect(25, 3, "driver-males", 0)
+  expect bench.on(25) == """
+    Bench list for Fri 2026-01-30
+
+    Collect
+      Vial 1 (reporter, day 25), until Sat 2026-02-07
+        reporter-virgins (virgins only): females that are Curly, Stubble, not Humeral, not Sternopleural
+          5 in hand, 8 needed. This vial has given 5.
+      Vial 3 (driver, day 15), until Sun 2026-02-01
+        driver-males: males that are Humeral, Sternopleural, not Curly, not Stubble
+          3 in hand, 6 needed. This vial has given 3.
+
+    Start
+      1 backup vial of driver at 25°C, with
+        5 virgins from stock w; CyO/Sp; TM3/TM6B
+        3 males from stock w/Y; +; GAL4
+        driver-males is falling short: 3 needed by Tue 2026-02-10, and 1 expected.
+      1 vial of combine at 25°C, with
+        4 virgins from reporter-virgins (5 in hand)
+        3 males from driver-males (3 in hand)
+
+    Coming up
+      Tue 2026-02-10  start 1 vial of combine at 25°C
+
+    Goals
+      labeled: 0 of 4, expected by Tue 2026-02-24
+    """
+}
+
+test "a start that counts on today's flies says so" {
+  var bench = both_sides_started()
+  bench.collect(20, 1, "reporter-virgins", 4)
+  bench.collect(20, 3, "driver-males", 2)
+  expect bench.on(21)
+    .contains("3 males from driver-males (2 in hand, if today's collecting makes that 3)")
+}
+
+test "a vial is cleared of its parents, collected from, and then thrown out" {
+  var bench = Bench(example_text())
+  bench.start(0, "driver")
+  for today in 0..25 {
+    text = bench.on(today)
+    expect text.contains("take the parents out") == (6 <= today <= 8)
+    expect text.contains("Vial 1 (driver, day {today}), until Thu 2026-01-22") == (9 <= today <= 17)
+    expect text.contains("discard it") == (today >= 18)
+  }
+
+  bench.discard(25, 1)
+  expect not bench.on(25).contains("Vial 1")
+}
+
+test "a stock's virgins are collected in the days before their cross" {
+  var bench = Bench(example_text())
+  bench.start(0, "reporter")
+  bench.start(0, "reporter")
+  expect bench.on(6).contains("Nothing to do today.")
+  expect bench.on(7).contains("Stock w; CyO/Sp; TM3/TM6B: 5 virgins for driver by Thu 2026-01-15")
+}
+
+test "spare parents are kept until the goal is met" {
+  var bench = both_sides_started()
+  bench.collect(20, 1, "reporter-virgins", 8)
+  bench.collect(20, 3, "driver-males", 6)
+  bench.start(20, "combine")
+  bench.start(20, "combine")
+  expect bench.on(30).contains("0 in hand, as spares for a restart.")
+
+  bench.collect(30, 4, "labeled", 5)
+  expect not bench.on(30).contains("Collect")
+  expect bench.on(300).ends_with("labeled: 5 of 4, done")
+}
+
+test "no markers are given for a vial whose cross has since been changed" {
+  var bench = both_sides_started()
+  bench.scheme = scheme_of(example_text().replace("w/Y; +; GAL4", "+/Y; +; GAL4"))
+  expect bench.on(20).contains("Vial 3 (driver, day 10): not followed")
+  expect not bench.on(20).contains("driver-males: males")
+}
