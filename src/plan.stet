@@ -29,6 +29,8 @@ pub data Plan {
   needs: List<Need> = [],
 }
 
+pub fn Plan.vials(self) -> Int { @batches.sum(batch => batch.vials) }
+
 // A plan in the making, and the flies of each kept class that it hasn't yet spoken for.
 type Draft {
   scheme: read Scheme,
@@ -71,24 +73,47 @@ fn open_goals(scheme: Scheme, lab: Lab, today: Date, cross: Size) -> List<Need> 
   })
 }
 
-// This ends, since a day that's far enough off leaves time to start the whole lineage afresh.
+// Finds the first day that works if flies that are on their way are waited for. That search ends,
+// since a day that's far enough off leaves time to start the whole lineage afresh.
+//
+// Waiting is meant to save vials, but it doesn't when the flies trickle in too slowly to be used
+// together. So an earlier day wins if it takes no more vials.
 fn soonest(scheme: Scheme, supplies: [Supply], lineage: [Size], goals: [Need]) -> Draft {
-  keeps = lineage.flat_map(cross => copy scheme.crosses[cross].keeps)
   var day = 0
   loop {
-    var draft = Draft {
-      scheme,
-      supplies: Map.of(keeps, keep => (Int(keep), supplies[keep])),
-      unmet: goals.map(goal => Need { ..goal, day }),
+    if draft_for(scheme, supplies, lineage, goals, day, may_wait: true) is some(patient) {
+      for earlier in 0..day {
+        hasty = draft_for(scheme, supplies, lineage, goals, earlier, may_wait: false) else continue
+        if hasty.plan.vials() <= patient.plan.vials() { return hasty }
+      }
+
+      return patient
     }
 
-    if draft.work_back(lineage) { return draft }
     day += 1
   }
 }
 
+fn draft_for(
+  scheme: Scheme,
+  supplies: [Supply],
+  lineage: [Size],
+  goals: [Need],
+  day: Int,
+  may_wait: Bool,
+) -> Draft? {
+  keeps = lineage.flat_map(cross => copy scheme.crosses[cross].keeps)
+  var draft = Draft {
+    scheme,
+    supplies: Map.of(keeps, keep => (Int(keep), supplies[keep])),
+    unmet: goals.map(goal => Need { ..goal, day }),
+  }
+
+  if draft.work_back(lineage, may_wait) { draft } else { none }
+}
+
 // Each cross is reached after all those that use its offspring, so its needs are complete by then.
-fn Draft.work_back(edit self, lineage: [Size]) -> Bool {
+fn Draft.work_back(edit self, lineage: [Size], may_wait: Bool) -> Bool {
   for cross in lineage {
     keeps = @scheme.crosses[cross].keeps
     all = @unmet.filter(need => keeps.has(need.keep))
@@ -99,7 +124,7 @@ fn Draft.work_back(edit self, lineage: [Size]) -> Bool {
     // Only the first day may wait for flies. A later one could wait forever on this draft's own
     // vials, which move along with the finishing day.
     for day in days {
-      if not @provide(cross, total_on(day, all), may_wait: day == days[0]) { return false }
+      if not @provide(cross, total_on(day, all), may_wait and day == days[0]) { return false }
     }
   }
 
@@ -117,6 +142,7 @@ fn total_on(day: Int, needs: [Need]) -> List<Need> {
 }
 
 // Meets one day's needs from a cross with the fewest new vials, or says that the day is too soon.
+// With `may_wait`, it makes do with the offspring and the parents that are already on their way.
 fn Draft.provide(edit self, cross: Size, needs: [Need], may_wait: Bool) -> Bool {
   batch = needs.map(need => @batch_for(cross, need, may_wait)).max_by(each => each.vials)
     else panic("a day is only provided for if it has a need")
@@ -125,7 +151,8 @@ fn Draft.provide(edit self, cross: Size, needs: [Need], may_wait: Bool) -> Bool 
     fail Refusal { message: "{name} would need over {max_vials} vials, so check the yields" }
   }
 
-  rest = Batch { ..batch, vials: batch.vials - @start_as_parents_come(batch) }
+  started = if may_wait { @start_as_parents_come(batch) } else { 0 }
+  rest = Batch { ..batch, vials: batch.vials - started }
   if rest.vials > 0 and not @start_just_in_time(rest, needs) { return false }
   if not needs.all(need => @shortage(need) <= 0) { return false }
 
