@@ -19,3 +19,27 @@
 5. If I follow the bench list, both parents of each cross are ready together, and a cross that falls
    short is restarted.
 6. What I've logged is never lost or half written, even if two commands run at once.
+
+## Other rules
+- Flies look the same if they have the same sex and markers. One copy of a mini-white looks like two,
+  and like a wild-type eye.
+- A mistake anywhere in crosses.txt stops every command but `undo`.
+- A kept class is a goal or a parent, and not both. A goal's flies count however old they are.
+- Stocks are always at hand. Their virgins are listed for the three days before their cross, and
+  aren't logged.
+- A vial's flies are expected evenly from its usual first day through its last. Once a class is logged
+  from it, its own pace takes over, with the scheme's yield weighing as much as two days. Nothing is
+  expected from days that were missed. Fewer parents than the scheme's don't lower the forecast.
+- The plan starts no extra vial just to be quicker, and starts a cross of two stocks as late as it
+  can. Collected parents are used as soon as there are enough for a vial, unless its offspring would
+  come too early, or starting the vials together would finish sooner.
+- Goals are planned in the order of the file, so an earlier one has first call on shared flies, and a
+  later one's date may move.
+- A vial to start is called a backup if an earlier one of its cross is finished or behind.
+- Parents are listed for collecting, as spares, until every goal that descends from them is met.
+- Starting a vial, or losing flies, takes the oldest in hand. It's refused if there are too few.
+- Vials are numbered from 1. Nothing can be logged for a future day, by the machine's time zone.
+- If a cross is renamed or given other parents, its earlier vials and their flies stop counting, until
+  that's changed back. Renaming a kept class, or correcting markers, changes nothing in the log.
+- A number of flies is at most 100,000, `hold` is at most 100 days, and dates are from 1900 to 2999.
+  A plan that needs over 100,000 vials of a cross at once is refused.
