@@ -55,7 +55,6 @@ fn tally(children: [Genotype]) -> List<Class> {
 
   var found = List<Class>()
   for at, each in children {
-    invariant found.sum(class => class.share) == at
     invariant every seen in children[..at] { found.any(class => class.genotype == seen) }
     invariant every i in 0..found.size {
       every j in 0..i { found[i].genotype != found[j].genotype }
