@@ -38,6 +38,13 @@ pub fn Pair.new(one: Chromosome, other: Chromosome) -> Pair {
   }
 }
 
+// It makes no difference which parent gave which. In a scheme, no two chromosomes share a name.
+pub proof fn pair_is_unordered(one: Chromosome, other: Chromosome) {
+  require one == other or one.name != other.name
+
+  claim Pair(one, other) == Pair(other, one)
+}
+
 // Fly workers write the Y last, and a balancer after the chromosome that it balances.
 fn Chromosome.is_written_before(self, other: Chromosome) -> Bool {
   (@kind == :y, not @lethals.is_empty(), @name[..])

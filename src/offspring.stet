@@ -1,5 +1,7 @@
 // The classes of offspring that a cross gives, and the exact fraction of each.
-import ./genotype { Genotype, Pair }
+part offspring_proofs
+
+import ./genotype { Chromosome, Genotype, Pair }
 
 // For each of the four pairs, a child gets one of its mother's two chromosomes and one of its
 // father's. That makes 4^4 outcomes, which are equally likely.
@@ -25,6 +27,38 @@ fn child(mother: Genotype, father: Genotype, outcome: Int) -> Genotype {
   }
 }
 
+// How many of the four boxes in the parents' Punnett square hold a pair.
+pub spec fn boxes(mother: Pair, father: Pair, pair: Pair) -> Int {
+  box(mother.first, father.first, pair)
+    + box(mother.second, father.first, pair)
+    + box(mother.first, father.second, pair)
+    + box(mother.second, father.second, pair)
+}
+
+spec fn box(egg: Chromosome, sperm: Chromosome, pair: Pair) -> Int {
+  if Pair(egg, sperm) == pair { 1 } else { 0 }
+}
+
+// Mendel's laws: a genotype's chance, in 256ths, is the product of four independent squares.
+pub spec fn chance(mother: Genotype, father: Genotype, fly: Genotype) -> Int {
+  boxes(mother.sex_pair, father.sex_pair, fly.sex_pair)
+    * boxes(mother.second, father.second, fly.second) * boxes(mother.third, father.third, fly.third)
+    * boxes(mother.fourth, father.fourth, fly.fourth)
+}
+
+// Says that a list has each genotype that the parents can give, once, with its exact chance.
+pub spec fn are_offspring(all: [Class], mother: Genotype, father: Genotype) -> Bool {
+  (every class in all {
+    class.share > 0 and class.share == chance(mother, father, class.genotype)
+  })
+    and (every fly: Genotype {
+      if chance(mother, father, fly) > 0 { all.any(class => class.genotype == fly) }
+    })
+    and (every i in 0..all.size {
+      every j in 0..i { all[i].genotype != all[j].genotype }
+    })
+}
+
 // Returns every class, including those that die.
 pub fn classes(mother: Genotype, father: Genotype) -> List<Class> {
   // The fractions add up to one.
@@ -37,7 +71,17 @@ pub fn classes(mother: Genotype, father: Genotype) -> List<Class> {
       .count(each => each == class.genotype)
   }
 
-  tally(List.filled_by(outcomes, outcome => child(mother, father, outcome)))
+  // They're the ones that Punnett squares give, and no class is missing.
+  claim are_offspring(result, mother, father)
+
+  children = List.filled_by(outcomes, outcome => child(mother, father, outcome))
+  prove every fly: Genotype {
+    children.count(each => each == fly) == chance(mother, father, fly)
+  } by {
+    outcomes_follow_mendel(mother, father, fly)
+  }
+
+  tally(children)
 }
 
 fn tally(children: [Genotype]) -> List<Class> {
