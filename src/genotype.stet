@@ -25,6 +25,9 @@ pub fn wild_type(kind: Kind) -> Chromosome {
 
 // A pair is kept in one order, whichever parent gave which, so that equal pairs are `==`.
 pub type Pair { pub readonly first: Chromosome, pub readonly second: Chromosome }
+  // A male's Y comes second.
+  claim if @first.kind == :y { @second.kind == :y }
+
 pub Pair is Equal
 
 pub fn Pair.new(one: Chromosome, other: Chromosome) -> Pair {
@@ -54,6 +57,8 @@ fn Chromosome.is_written_before(self, other: Chromosome) -> Bool {
 fn Pair.has_y(self) -> Bool { @second.kind == :y }
 
 fn Pair.markers(self) -> List<Text> {
+  claim every marker: Text { result.has(marker) == @shows(marker) }
+
   uncovered = @first.recessive.filter(marker => @has_y() or @second.recessive.has(marker))
   @first.dominant + @second.dominant + uncovered
 }
@@ -73,17 +78,73 @@ pub data Look { sex: Sex, markers: List<Text> }
 
 fn Genotype.pairs(self) -> List<Pair> { [@sex_pair, @second, @third, @fourth] }
 
+// A recessive trait is uncovered if both chromosomes have it, or one has it and faces a Y.
+spec fn Pair.shows(self, marker: Text) -> Bool {
+  @first.dominant.has(marker)
+    or @second.dominant.has(marker)
+    or (@first.recessive.has(marker) and (@second.recessive.has(marker) or @second.kind == :y))
+}
+
+spec fn Pair.hides(self, marker: Text) -> Bool {
+  @first.hides.has(marker) or @second.hides.has(marker)
+}
+
+spec fn Pair.kills(self) -> Bool {
+  any lethal in @first.lethals { @second.lethals.has(lethal) or @second.kind == :y }
+}
+
+// Says whether a marker can be seen on a fly.
+pub spec fn Genotype.shows(self, marker: Text) -> Bool {
+  opaque
+  (@sex_pair.shows(marker)
+      or @second.shows(marker)
+      or @third.shows(marker)
+      or @fourth.shows(marker))
+    and not (@sex_pair.hides(marker)
+      or @second.hides(marker)
+      or @third.hides(marker)
+      or @fourth.hides(marker))
+}
+
 pub fn Genotype.sex(self) -> Sex {
+  claim (result == :male) == (@sex_pair.first.kind == :y or @sex_pair.second.kind == :y)
+
   if @sex_pair.has_y() { :male } else { :female }
 }
 
-pub fn Genotype.is_viable(self) -> Bool { not @pairs().any(pair => pair.is_lethal()) }
+pub fn Genotype.is_viable(self) -> Bool {
+  claim result == not (@sex_pair.kills() or @second.kills() or @third.kills() or @fourth.kills())
+
+  not @pairs().any(pair => pair.is_lethal())
+}
 
 pub fn Genotype.look(self) -> Look {
+  claim result.sex == @sex()
+  claim every marker: Text { result.markers.has(marker) == @shows(marker) }
+
   pairs = @pairs()
   hidden = pairs.flat_map(pair => pair.first.hides + pair.second.hides)
-  var markers = pairs.flat_map(pair => pair.markers()).filter(marker => not hidden.has(marker))
+  prove every marker: Text {
+    hidden.has(marker)
+      == (@sex_pair.hides(marker)
+        or @second.hides(marker)
+        or @third.hides(marker)
+        or @fourth.hides(marker))
+  }
+
+  carried = pairs.flat_map(pair => pair.markers())
+  prove every marker: Text {
+    carried.has(marker)
+      == (@sex_pair.shows(marker)
+        or @second.shows(marker)
+        or @third.shows(marker)
+        or @fourth.shows(marker))
+  }
+
+  var markers = carried.filter(marker => not hidden.has(marker))
+  prove every marker: Text { markers.has(marker) == @shows(marker) }
   markers.sort()
+  prove every marker: Text { markers.has(marker) == @shows(marker) }
   markers.dedup()
   Look { sex: @sex(), markers }
 }

@@ -29,6 +29,7 @@ fn child(mother: Genotype, father: Genotype, outcome: Int) -> Genotype {
 
 // How many of the four boxes in the parents' Punnett square hold a pair.
 pub spec fn boxes(mother: Pair, father: Pair, pair: Pair) -> Int {
+  opaque
   box(mother.first, father.first, pair)
     + box(mother.second, father.first, pair)
     + box(mother.first, father.second, pair)
@@ -41,6 +42,7 @@ spec fn box(egg: Chromosome, sperm: Chromosome, pair: Pair) -> Int {
 
 // Mendel's laws: a genotype's chance, in 256ths, is the product of four independent squares.
 pub spec fn chance(mother: Genotype, father: Genotype, fly: Genotype) -> Int {
+  opaque
   boxes(mother.sex_pair, father.sex_pair, fly.sex_pair)
     * boxes(mother.second, father.second, fly.second) * boxes(mother.third, father.third, fly.third)
     * boxes(mother.fourth, father.fourth, fly.fourth)

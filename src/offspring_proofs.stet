@@ -2,20 +2,49 @@
 part of offspring
 
 proof fn outcomes_follow_mendel(mother: Genotype, father: Genotype, fly: Genotype) {
-  claim range_list(0, 256).count(n => child(mother, father, n) == fly)
+  claim range_list(0, 256).map(n => child(mother, father, n)).count(each => each == fly)
     == chance(mother, father, fly)
 
   spec x = square(mother.sex_pair, father.sex_pair, fly.sex_pair)
   spec second = square(mother.second, father.second, fly.second)
   spec third = square(mother.third, father.third, fly.third)
   spec fourth = square(mother.fourth, father.fourth, fly.fourth)
-  spec all = split(split(split(x, second), third), fourth)
-  prove every n in 0..256 {
-    all[n] == (x[n / 64] and second[n / 16 % 4] and third[n / 4 % 4] and fourth[n % 4])
+  spec all = four_squares(x, second, third, fourth)
+  prove every n in 0..256 { all[n] == (child(mother, father, n) == fly) } by {
+    one_outcome(mother, father, fly, n)
   }
 
-  prove every n in 0..256 { all[n] == (child(mother, father, n) == fly) }
-  prove all == range_list(0, 256).map(n => child(mother, father, n) == fly)
+  same_count(all, range_list(0, 256).map(n => child(mother, father, n)), fly)
+}
+
+proof fn one_outcome(mother: Genotype, father: Genotype, fly: Genotype, n: Int) {
+  require 0 <= n < 256
+  claim (child(mother, father, n) == fly)
+    == (square(mother.sex_pair, father.sex_pair, fly.sex_pair)[n / 64]
+      and square(mother.second, father.second, fly.second)[n / 16 % 4]
+      and square(mother.third, father.third, fly.third)[n / 4 % 4]
+      and square(mother.fourth, father.fourth, fly.fourth)[n % 4])
+}
+
+proof fn same_count(hits: [Bool], children: [Genotype], fly: Genotype) {
+  require hits.size == children.size
+  require every n in 0..hits.size { hits[n] == (children[n] == fly) }
+  claim hits.count(hit => hit) == children.count(each => each == fly)
+}
+
+spec fn four_squares(a: [Bool], b: [Bool], c: [Bool], d: [Bool]) -> [Bool] {
+  opaque
+
+  require a.size == 4 and b.size == 4 and c.size == 4 and d.size == 4
+  claim result.size == 256
+  claim every n in 0..256 {
+    result[n] == (a[n / 64] and b[n / 16 % 4] and c[n / 4 % 4] and d[n % 4])
+  }
+
+  claim result.count(hit => hit)
+    == a.count(hit => hit) * b.count(hit => hit) * c.count(hit => hit) * d.count(hit => hit)
+
+  split(split(split(a, b), c), d)
 }
 
 // Says, for each choice of chromosomes, whether it gives the pair.

@@ -11,6 +11,17 @@ fn Guide.fits(self, look: Look) -> Bool {
     and not @absent.any(marker => look.markers.has(marker))
 }
 
+// Says whether someone who follows a guide would keep a fly.
+pub spec fn Guide.keeps(self, fly: Genotype) -> Bool {
+  fly.sex() == @sex
+    and (every marker in @present { fly.shows(marker) })
+    and (every marker in @absent { not fly.shows(marker) })
+}
+
+pub spec fn look_alike(one: Genotype, other: Genotype) -> Bool {
+  one.sex() == other.sex() and every marker: Text { one.shows(marker) == other.shows(marker) }
+}
+
 pub Guide is Shown {
   fn text(self) -> Text {
     flies = if @sex == :female { "females" } else { "males" }
@@ -30,7 +41,7 @@ pub type Selection {
 
   // No other living class looks the same.
   claim every other in @among {
-    if other.genotype.is_viable() and other.genotype.look() == @class.genotype.look() {
+    if other.genotype.is_viable() and look_alike(other.genotype, @class.genotype) {
       other.genotype == @class.genotype
     }
   }
@@ -38,7 +49,7 @@ pub type Selection {
   // Someone who follows the guide keeps the wanted flies, and no others.
   claim every other in @among {
     if other.genotype.is_viable() {
-      @guide.fits(other.genotype.look()) == (other.genotype == @class.genotype)
+      @guide.keeps(other.genotype) == (other.genotype == @class.genotype)
     }
   }
 
@@ -46,6 +57,16 @@ pub type Obstacle = never_born | dies | looks_like(Genotype)
 
 pub fn select(all: [Class], wanted: Genotype) -> Selection {
   claim if succeeds { result.class.genotype == wanted and result.among == all }
+
+  // A living class is only refused if another really looks the same.
+  claim fails
+    == (not wanted.is_viable()
+      or not all.any(class => class.genotype == wanted)
+      or any other in all {
+        other.genotype != wanted
+          and other.genotype.is_viable()
+          and look_alike(other.genotype, wanted)
+      })
 
   class = all.first_where(each => each.genotype == wanted) else fail Obstacle.never_born
   if not wanted.is_viable() { fail Obstacle.dies }
@@ -56,16 +77,31 @@ pub fn select(all: [Class], wanted: Genotype) -> Selection {
     fail Obstacle.looks_like(twin.genotype)
   }
 
+  prove guide.keeps(wanted)
+  prove every other in others { not guide.keeps(other.genotype) }
+  prove every other in others { not look_alike(other.genotype, wanted) }
   Selection { class, guide, among: all }
 }
 
 // Names just the markers that vary among the flies of the wanted sex.
 fn guide_to(wanted: Look, others: [Look]) -> Guide {
   claim result.fits(wanted)
+  claim every other in others {
+    if result.fits(other) {
+      every marker: Text { other.markers.has(marker) == wanted.markers.has(marker) }
+    }
+  }
 
   rivals = others.filter(look => look.sex == wanted.sex)
   var seen = rivals.flat_map(look => copy look.markers).sorted()
+  prove every look in rivals {
+    every marker in look.markers { seen.has(marker) }
+  }
+
   seen.dedup()
+  prove every look in rivals {
+    every marker in look.markers { seen.has(marker) }
+  }
 
   Guide {
     sex: wanted.sex,
