@@ -6,15 +6,15 @@ import ./holding
 import ./lab { Lab }
 import ./plan { Batch, Plan }
 import ./scheme { Cross, Parent, Scheme }
-import ./vial { Vial, has_only_offspring }
+import ./vial { Vial, has_only_offspring, own_markers_sort_it }
 
 // How many days ahead to mention work that takes more than a day, or can be done on any of them.
 const days_of_notice = 3
 
 type Day { scheme: read Scheme, lab: read Lab, date: Date, plan: Plan }
 
-// A kept class to look for in a vial.
-pub data Pick { vial: Vial, keep: Size }
+// A vial to collect from, and the kept classes to look for in it.
+pub data Visit { vial: Vial, keeps: List<Size> }
 
 // `lab` has no entries after `date`.
 pub fn list(scheme: Scheme, lab: Lab, date: Date) -> Text {
@@ -31,10 +31,7 @@ pub fn list(scheme: Scheme, lab: Lab, date: Date) -> Text {
 
 // Parents are worth collecting until all that descends from them is done, since spare ones save a
 // generation when a later cross fails.
-pub fn picks(scheme: Scheme, lab: Lab, plan: Plan, date: Date) -> List<Pick> {
-  // Nobody is sent to a vial that could hold the following generation.
-  claim every pick in result { has_only_offspring(pick.vial.start, date) }
-
+fn wanted_keeps(scheme: Scheme, plan: Plan) -> Set<Size> {
   var wanted = Set<Size>()
   for need in plan.needs {
     keep = scheme.keeps[need.keep]
@@ -45,16 +42,51 @@ pub fn picks(scheme: Scheme, lab: Lab, plan: Plan, date: Date) -> List<Pick> {
     }
   }
 
-  var found = List<Pick>()
+  wanted
+}
+
+// Nobody is sent to a vial that could hold the following generation, or given markers that would
+// pick the wrong flies out of it.
+pub spec fn Visit.is_safe(self, scheme: Scheme, date: Date) -> Bool {
+  opaque
+  has_only_offspring(@vial.start, date) and every keep in @keeps {
+    keep < scheme.keeps.size and @vial.can_be_sorted_for(scheme, scheme.keeps[keep])
+  }
+}
+
+pub fn visits(scheme: Scheme, lab: Lab, plan: Plan, date: Date) -> List<Visit> {
+  claim every visit in result { visit.is_safe(scheme, date) }
+
+  wanted = wanted_keeps(scheme, plan)
+  var found = List<Visit>()
   for _, vial in lab.vials {
-    if vial.stage(date) != :emerging { continue }
-    cross = scheme.crosses.first_where(each => vial.is_of(each)) else continue
-    for keep in cross.keeps {
-      if wanted.has(keep) { found.push(Pick { vial, keep }) }
-    }
+    keeps = worth_sorting(scheme, wanted, vial, date)
+    if not keeps.is_empty() { found.push(Visit { vial, keeps }) }
   }
 
   found
+}
+
+fn worth_sorting(scheme: Scheme, wanted: Set<Size>, vial: Vial, date: Date) -> List<Size> {
+  claim result.is_empty() or Visit { vial, keeps: result }.is_safe(scheme, date)
+
+  // No wanted class is passed over in a vial that's giving it.
+  claim every index, keep in scheme.keeps {
+    if wanted.has(index)
+        and vial.stage(date) == :emerging
+        and vial.is_of(scheme.crosses[keep.cross]) {
+      result.has(index)
+    }
+  }
+
+  if vial.stage(date) != :emerging { return [] }
+  cross = scheme.crosses.find_where(each => vial.is_of(each)) else return []
+  keeps = scheme.crosses[cross].keeps
+  prove every keep in keeps { vial.can_be_sorted_for(scheme, scheme.keeps[keep]) } by {
+    own_markers_sort_it(vial, scheme, keep)
+  }
+
+  keeps.filter(keep => wanted.has(keep))
 }
 
 fn section(title: Str, lines: [Text]) -> Text {
@@ -77,11 +109,7 @@ fn Day.in_hand(self, keep: Size) -> Int {
 
 fn Day.collecting(self) -> List<Text> {
   var lines = List<Text>()
-  for group in picks(@scheme, @lab, @plan, @date).chunks_by(pick => pick.vial.start.vial) {
-    vial = group[0].vial
-    lines.push("{@title(vial)}, until {date_name(vial.last_date())}")
-    for pick in group { lines += @describe(pick) }
-  }
+  for visit in visits(@scheme, @lab, @plan, @date) { lines += @describe(visit) }
 
   for batch in @plan.batches {
     cross = @scheme.crosses[batch.cross]
@@ -94,16 +122,24 @@ fn Day.collecting(self) -> List<Text> {
   lines
 }
 
-fn Day.describe(self, pick: Pick) -> List<Text> {
-  keep = @scheme.keeps[pick.keep]
-  is_mother = keep.goal is none and keep.genotype().sex() == :female
-  needed = @plan.needs.filter(need => need.keep == pick.keep).sum(need => need.flies)
-  purpose = if needed == 0 { "as spares for a restart" } else { "{needed} needed" }
-  given = pick.vial.yield_of(keep.genotype().key())
-  [
-    "  {keep.name}{if is_mother { " (virgins only)" } else { "" }}: {keep.selection.guide}",
-    "    {@in_hand(pick.keep)} in hand, {purpose}. This vial has given {given}.",
-  ]
+// This is the only place where the bench list gives markers.
+fn Day.describe(self, visit: Visit) -> List<Text> {
+  proved require visit.is_safe(@scheme, @date)
+
+  var lines: List<Text> = ["{@title(visit.vial)}, until {date_name(visit.vial.last_date())}"]
+  for index in visit.keeps {
+    keep = @scheme.keeps[index]
+    is_mother = keep.goal is none and keep.genotype().sex() == :female
+    needed = @plan.needs.filter(need => need.keep == index).sum(need => need.flies)
+    purpose = if needed == 0 { "as spares for a restart" } else { "{needed} needed" }
+    given = visit.vial.yield_of(keep.genotype().key())
+    lines.push(
+      "  {keep.name}{if is_mother { " (virgins only)" } else { "" }}: {keep.selection.guide}"
+    )
+    lines.push("    {@in_hand(index)} in hand, {purpose}. This vial has given {given}.")
+  }
+
+  lines
 }
 
 fn Day.starting(self) -> List<Text> {

@@ -7,7 +7,7 @@ import ./lab { Lab }
 import ./refusal { Refusal }
 import ./scheme { Count, Keep, Parent, Scheme }
 import ./temperature { Temperature }
-import ./vial { Vial }
+import ./vial { Vial, own_markers_sort_it }
 
 // An entry for the journal, and what to print once it's saved.
 pub data Logged { entry: Entry, message: Text }
@@ -69,12 +69,29 @@ pub fn collect(
   name: Str,
   count: Tally,
 ) -> Logged {
-  keep = keep_named(scheme, name)
+  // The flies are logged as typed, and only for a vial in which their markers fit them alone.
+  claim if succeeds {
+    result.entry is :collected(flies)
+      and flies.vial == number
+      and flies.date == date
+      and flies.count == count
+      and lab.vials.get(number) is some(vial)
+      and any keep in scheme.keeps {
+        keep.name == name
+          and flies.genotype == keep.genotype().key()
+          and vial.can_be_sorted_for(scheme, keep)
+      }
+  }
+
+  index = keep_named(scheme, name)
+  keep = scheme.keeps[index]
   cross = scheme.crosses[keep.cross]
-  if not lab.vial(number).is_of(cross) {
+  source = lab.vial(number)
+  if not source.is_of(cross) {
     fail Refusal { message: "{name} comes from {cross.name}, and vial {number} had other parents" }
   }
 
+  proof own_markers_sort_it(source, scheme, index)
   in_hand = holding.total(holding.in_hand(scheme, lab, keep, date)) + count
   Logged {
     entry: :collected(Flies { vial: number, date, genotype: keep.genotype().key(), count }),
@@ -87,7 +104,7 @@ pub fn discard(date: Date, vial: Int) -> Logged {
 }
 
 pub fn lose(scheme: Scheme, lab: Lab, date: Date, name: Str, count: Count) -> Logged {
-  keep = keep_named(scheme, name)
+  keep = scheme.keeps[keep_named(scheme, name)]
   flies = pick(scheme, lab, date, keep, count)
   in_hand = holding.total(holding.in_hand(scheme, lab, keep, date)) - count
   Logged {
@@ -108,9 +125,8 @@ pub fn undo(edit journal: Journal) -> Text {
   "Took back {what} on {entry.date()}.\n"
 }
 
-fn keep_named(scheme: Scheme, name: Str) -> read Keep fails Refusal {
-  index = scheme.find_keep(name) else fail Refusal { message: "no cross keeps {name}" }
-  scheme.keeps[index]
+fn keep_named(scheme: Scheme, name: Str) -> Size {
+  scheme.find_keep(name) else fail Refusal { message: "no cross keeps {name}" }
 }
 
 fn cross_named(scheme: Scheme, name: Str) -> Int {

@@ -50,6 +50,7 @@ pub spec fn chance(mother: Genotype, father: Genotype, fly: Genotype) -> Int {
 
 // Says that a list has each genotype that the parents can give, once, with its exact chance.
 pub spec fn are_offspring(all: [Class], mother: Genotype, father: Genotype) -> Bool {
+  opaque
   (every class in all {
     class.share > 0 and class.share == chance(mother, father, class.genotype)
   })

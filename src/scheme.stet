@@ -10,11 +10,56 @@ pub const max_flies = 100_000
 pub type Count = Int where 1 <= it <= max_flies
 pub type HoldDays = Int where 0 <= it <= 100
 
-// A cross can only use what earlier crosses keep, so `crosses` is in order of descent.
-pub data Scheme {
-  hold_days: HoldDays = 10,  // A fly is fit to be a parent for this long after it's collected.
-  crosses: List<Cross> = [],
-  keeps: List<Keep> = [],
+pub type Scheme {
+  pub hold_days: HoldDays = 10,  // A fly is fit to be a parent for this long after it's collected.
+  pub readonly crosses: List<Cross> = [],
+  pub readonly keeps: List<Keep> = [],
+}
+  // A cross's classes are those of its own parents.
+  claim every cross in @crosses {
+    offspring.are_offspring(cross.classes, cross.virgins.genotype, cross.males.genotype)
+  }
+
+  // Each kept class was selected among the classes of its own cross, which lists it once.
+  claim every index, keep in @keeps {
+    keep.cross < @crosses.size
+      and keep.selection.among == @crosses[keep.cross].classes
+      and @crosses[keep.cross].keeps.has(index)
+  }
+
+  claim every index, cross in @crosses {
+    (every keep in cross.keeps { keep < @keeps.size and @keeps[keep].cross == index })
+      and every i in 0..cross.keeps.size {
+        every j in 0..i { cross.keeps[i] != cross.keeps[j] }
+      }
+  }
+
+  // A cross only uses what earlier crosses keep, so `crosses` is in order of descent.
+  claim every index, cross in @crosses {
+    can_supply(@keeps, cross.virgins, index)
+      and can_supply(@keeps, cross.males, index)
+      and cross.virgins.genotype.sex() == :female
+      and cross.males.genotype.sex() == :male
+  }
+
+  // No vial belongs to two crosses, and no fly is kept under two names.
+  claim every i in 0..@crosses.size {
+    every j in 0..i { @crosses[i].name != @crosses[j].name }
+  }
+  claim every i in 0..@keeps.size {
+    every j in 0..i {
+      @keeps[i].cross != @keeps[j].cross or @keeps[i].genotype() != @keeps[j].genotype()
+    }
+  }
+
+// Says that a parent is a stock, or else is just what one of the first `crosses` crosses keeps.
+pub spec fn can_supply(keeps: [Keep], parent: Parent, crosses: Int) -> Bool {
+  opaque
+  index = parent.keep else return true
+  index < keeps.size
+    and keeps[index].cross < crosses
+    and keeps[index].goal is none
+    and keeps[index].genotype() == parent.genotype
 }
 
 pub data Cross {
@@ -33,6 +78,39 @@ pub data Parent { genotype: Genotype, count: Count, keep: Size? }
 // A class to collect from the cross at index `cross`. It's either a parent of later crosses, or an
 // end product, and then `goal` is how many are wanted.
 pub data Keep { name: Text, cross: Size, selection: Selection, goal: Count? }
+
+pub fn Scheme.new() -> Scheme { Scheme {} }
+
+pub fn Scheme.add_cross(
+  edit self,
+  name: Str,
+  temperature: Temperature,
+  flies_per_vial: Count,
+  virgins: Parent,
+  males: Parent,
+) {
+  require @find_cross(name) is none and @has_source(virgins) and @has_source(males)
+  require virgins.genotype.sex() == :female and males.genotype.sex() == :male
+
+  prove can_supply(@keeps, virgins, @crosses.size) and can_supply(@keeps, males, @crosses.size)
+  classes = offspring.classes(virgins.genotype, males.genotype)
+  @crosses.push(Cross { name, temperature, flies_per_vial, virgins, males, classes })
+}
+
+fn Scheme.has_source(self, parent: Parent) -> Bool {
+  index = parent.keep else return true
+  @keeps.get(index) is some(keep) and keep.goal is none and keep.genotype() == parent.genotype
+}
+
+// Keeps a class of the cross at an index, or fails with the reason why it can't be selected.
+pub fn Scheme.add_keep(edit self, name: Str, cross: Size, wanted: Genotype, goal: Count?) {
+  require cross < @crosses.size
+  require not @keeps.any(other => other.cross == cross and other.genotype() == wanted)
+
+  selected = selection.select(@crosses[cross].classes, wanted)
+  @crosses[cross].keeps.push(@keeps.size)
+  @keeps.push(Keep { name, cross, selection: selected, goal })
+}
 
 pub fn Cross.parents(self) -> List<Parent> { [@virgins, @males] }
 

@@ -1,8 +1,7 @@
 // Reads a scheme from the text that the researcher writes. README.md describes the format.
 import ./genotype { Chromosome, Genotype, Kind, Sex }
 import ./offspring { Class }
-import ./scheme { Count, Cross, HoldDays, Keep, Parent, Scheme }
-import ./selection
+import ./scheme { Count, HoldDays, Parent, Scheme }
 import ./temperature { Temperature }
 
 // If a class can't be kept, `classes` has what its cross gives instead.
@@ -19,7 +18,7 @@ data Draft {
 }
 
 type Reader {
-  scheme: Scheme = Scheme {},
+  scheme: Scheme = Scheme(),
   chromosomes: Map<Text, Chromosome> = Map(),
   draft: Draft? = none,
   line: Int = 0,
@@ -143,14 +142,7 @@ fn Reader.read_parent(edit self, sex: Sex, words: [Str]) {
   slot = parent
 
   if draft.virgins is some(virgins) and draft.males is some(males) {
-    @scheme.crosses.push(Cross {
-      name: draft.name,
-      temperature: draft.temperature,
-      flies_per_vial: draft.flies_per_vial,
-      virgins,
-      males,
-      classes: offspring.classes(virgins.genotype, males.genotype),
-    })
+    @scheme.add_cross(draft.name, draft.temperature, draft.flies_per_vial, virgins, males)
   } else {
     @draft = draft
   }
@@ -191,19 +183,17 @@ fn Reader.read_keep(edit self, text: Str) {
     }
   }
 
-  classes = @scheme.crosses[cross].classes
-  selected = selection.select(classes, wanted) catch obstacle {
+  @scheme.add_keep(name, cross, wanted, goal) catch obstacle {
     reason = match obstacle {
       :never_born => "this cross doesn't give {wanted}"
       :dies => "{wanted} dies"
       :looks_like(twin) => "{wanted} looks the same as {twin}"
     }
 
+    classes = @scheme.crosses[cross].classes
     fail Mistake { line: @line, message: "{name} can't be selected: {reason}", classes }
   }
 
-  @scheme.crosses[cross].keeps.push(@scheme.keeps.size)
-  @scheme.keeps.push(Keep { name, cross, selection: selected, goal })
   @keep_lines.push(@line)
 }
 

@@ -59,15 +59,12 @@ fn Bench.plan(self, today: Int) -> Plan { plan.make(@scheme, @lab, day(today)) }
 // Collects what the list says to, and then starts what it says to. The log would refuse a vial that
 // was too old, or a parent that wasn't in hand. `flies` says what a vial gives on a yielding day.
 fn Bench.work(edit self, today: Int, flies: fn(Int) -> Int) {
-  for pick in bench.picks(@scheme, @lab, @plan(today), day(today)) {
-    number = pick.vial.start.vial
-    is_yielding = pick.vial.age(day(today)) >= pick.vial.start.temperature.usual_day
-    @collect(
-      today,
-      number,
-      @scheme.keeps[pick.keep].name,
-      if is_yielding { flies(number) } else { 0 },
-    )
+  for visit in bench.visits(@scheme, @lab, @plan(today), day(today)) {
+    number = visit.vial.start.vial
+    is_yielding = visit.vial.age(day(today)) >= visit.vial.start.temperature.usual_day
+    for keep in visit.keeps {
+      @collect(today, number, @scheme.keeps[keep].name, if is_yielding { flies(number) } else { 0 })
+    }
   }
 
   for batch in @plan(today).batches.filter(each => each.day == 0) {

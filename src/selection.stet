@@ -53,6 +53,25 @@ pub type Selection {
     }
   }
 
+// Says that, of all the living flies that two parents can give, the guide keeps just the wanted
+// ones.
+pub spec fn Selection.sorts(self, mother: Genotype, father: Genotype) -> Bool {
+  opaque
+  offspring.chance(mother, father, @class.genotype) == @class.share
+    and @class.share > 0
+    and every fly: Genotype {
+      if offspring.chance(mother, father, fly) > 0 and fly.is_viable() {
+        @guide.keeps(fly) == (fly == @class.genotype)
+      }
+    }
+}
+
+pub proof fn sorts_its_cross(selection: Selection, mother: Genotype, father: Genotype) {
+  require offspring.are_offspring(selection.among, mother, father)
+
+  claim selection.sorts(mother, father)
+}
+
 pub type Obstacle = never_born | dies | looks_like(Genotype)
 
 pub fn select(all: [Class], wanted: Genotype) -> Selection {

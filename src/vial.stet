@@ -2,7 +2,8 @@
 import time { Date }
 import ./journal { Flies, Start }
 import ./refusal { Refusal }
-import ./scheme { Cross }
+import ./scheme { Cross, Keep, Scheme }
+import ./selection
 
 // The flies of one class that a vial gave on one day. `gone` of them have been used or lost.
 pub data Lot { date: Date, genotype: Text, collected: Size, gone: Size = 0 }
@@ -36,6 +37,28 @@ pub fn Vial.is_of(self, cross: Cross) -> Bool {
   @start.cross == cross.name
     and @start.mother == cross.virgins.genotype.key()
     and @start.father == cross.males.genotype.key()
+}
+
+// Says that a vial was started with the parents of a kept class's cross, and that among all the
+// flies that those parents can give, the class's markers fit it and no other.
+pub spec fn Vial.can_be_sorted_for(self, scheme: Scheme, keep: Keep) -> Bool {
+  cross = scheme.crosses.get(keep.cross) else return false
+  @start.mother == cross.virgins.genotype.key()
+    and @start.father == cross.males.genotype.key()
+    and keep.selection.sorts(cross.virgins.genotype, cross.males.genotype)
+}
+
+pub proof fn own_markers_sort_it(vial: Vial, scheme: Scheme, keep: Size) {
+  require keep < scheme.keeps.size and vial.is_of(scheme.crosses[scheme.keeps[keep].cross])
+
+  claim vial.can_be_sorted_for(scheme, scheme.keeps[keep])
+
+  spec cross = scheme.crosses[scheme.keeps[keep].cross]
+  selection.sorts_its_cross(
+    scheme.keeps[keep].selection,
+    cross.virgins.genotype,
+    cross.males.genotype,
+  )
 }
 
 pub fn Vial.age(self, date: Date) -> Int { Int(date.day_number()) - @start.date.day_number() }
