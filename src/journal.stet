@@ -43,3 +43,23 @@ pub fn Entry.date(self) -> Date {
     :lost(loss) => loss.date
   }
 }
+
+// Names the flies of one class that one vial gave on one day.
+pub data LotId { vial: Int, date: Date, genotype: Text }
+
+pub spec fn Flies.lot(self) -> LotId { LotId { vial: @vial, date: @date, genotype: @genotype } }
+
+// How many of some flies are from a lot.
+pub spec fn number_from(all: [Flies], lot: LotId) -> Int {
+  all.sum(flies => if flies.lot() == lot { Int(flies.count) } else { 0 })
+}
+
+// How many flies an entry adds to a lot. That's negative if it uses or loses some.
+pub spec fn Entry.adds_to(self, lot: LotId) -> Int {
+  match self {
+    :started(start) => -number_from(start.parents, lot)
+    :collected(flies) => if flies.lot() == lot { Int(flies.count) } else { 0 }
+    :discarded(_) => 0
+    :lost(loss) => -number_from(loss.flies, lot)
+  }
+}

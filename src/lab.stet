@@ -1,21 +1,55 @@
 // All the vials, as they're rebuilt from the journal. New entries and saved ones go through the
 // same checks, so a journal that was edited by hand can't break a rule either.
 import time { Date }
-import ./journal { Entry, Flies }
+import ./journal { Entry, Flies, LotId }
 import ./refusal { Refusal }
 import ./scheme { Cross }
-import ./vial { Vial }
+import ./vial { Vial, has_only_offspring }
 
 pub type Lab { pub readonly vials: Map<Int, Vial> = Map() }
+  claim every number, vial in @vials { vial.start.vial == number }
+
+// How many of a lot's flies haven't been used or lost.
+pub spec fn Lab.left(self, lot: LotId) -> Int {
+  claim result >= 0
+
+  vial = @vials.get(lot.vial) else return 0
+  vial.left(lot.date, lot.genotype)
+}
 
 pub fn Lab.new(entries: [Entry]) -> Lab {
+  // What's left of each lot is what was collected, less what was used or lost. Since that's never
+  // negative, a journal that uses a fly twice is refused.
+  claim if succeeds {
+    every lot: LotId { result.left(lot) == entries.sum(entry => entry.adds_to(lot)) }
+  }
+
   var lab = Lab {}
-  for entry in entries { lab.apply(entry) }
+  for at, entry in entries {
+    invariant every lot: LotId {
+      lab.left(lot) == entries[..at].sum(each => each.adds_to(lot))
+    }
+
+    lab.apply(entry)
+  }
+
   lab
 }
 
 // After a refusal, the Lab may be partly changed, and has to be dropped.
 pub fn Lab.apply(edit self, entry: Entry) {
+  claim if succeeds {
+    every lot: LotId { @left(lot) == (old self).left(lot) + entry.adds_to(lot) }
+  }
+
+  // A collection is accepted just when its vial can hold nothing but its parents' own offspring.
+  claim if entry is :collected(flies) {
+    succeeds
+      == ((old @vials).get(flies.vial) is some(vial)
+        and has_only_offspring(vial.start, flies.date)
+        and not vial.is_discarded_by(flies.date))
+  }
+
   match entry {
     :started(start) => {
       if start.vial < 1 or @vials.has(start.vial) {
@@ -32,7 +66,21 @@ pub fn Lab.apply(edit self, entry: Entry) {
 }
 
 fn Lab.use_up(edit self, all: [Flies], date: Date) {
-  for flies in all { @vial(flies.vial).use_up(flies, date) }
+  claim every number: Int { @vials.has(number) == (old @vials).has(number) }
+  claim if succeeds {
+    every lot: LotId {
+      @left(lot) == (old self).left(lot) - journal.number_from(all, lot)
+    }
+  }
+
+  for at, flies in all {
+    invariant every number: Int { @vials.has(number) == (old @vials).has(number) }
+    invariant every lot: LotId {
+      @left(lot) == (old self).left(lot) - journal.number_from(all[..at], lot)
+    }
+
+    @vial(flies.vial).use_up(flies, date)
+  }
 }
 
 pub fn Lab.vial(self, number: Int) -> edit Vial fails Refusal {

@@ -19,6 +19,27 @@ pub type Vial {
   // No more flies are used than were collected.
   claim every lot in @lots { lot.gone <= lot.collected }
 
+  // A day's flies of one class are all in one lot.
+  claim every i in 0..@lots.size {
+    every j in 0..i {
+      @lots[i].date != @lots[j].date or @lots[i].genotype != @lots[j].genotype
+    }
+  }
+
+  // A vial never changes its parents or its age.
+  claim every method { @start == old @start }
+
+// How many of the flies of a class that were collected on a date haven't been used or lost.
+pub spec fn Vial.left(self, date: Date, genotype: Text) -> Int {
+  claim result >= 0
+
+  @lots.sum(lot => if lot.date == date and lot.genotype == genotype {
+    lot.collected - lot.gone
+  } else {
+    0
+  })
+}
+
 // Offspring may have emerged by this date, but the offspring of the very first of them can't have,
 // even if those laid eggs on the day that they emerged.
 pub spec fn has_only_offspring(start: Start, date: Date) -> Bool {
@@ -85,11 +106,22 @@ pub fn Vial.stage(self, date: Date) -> Stage {
   }
 }
 
-fn Vial.is_discarded_by(self, date: Date) -> Bool { @discarded is some(day) and day <= date }
+pub fn Vial.is_discarded_by(self, date: Date) -> Bool { @discarded is some(day) and day <= date }
 
 fn Vial.refusal(self, reason: Str) -> Refusal { Refusal { message: "vial {@start.vial} {reason}" } }
 
 pub fn Vial.collect(edit self, flies: Flies) {
+  claim succeeds == (has_only_offspring(@start, flies.date) and not @is_discarded_by(flies.date))
+  claim every date: Date {
+    every genotype: Text {
+      if succeeds {
+        @left(date, genotype)
+          == (old self).left(date, genotype)
+            + if date == flies.date and genotype == flies.genotype { Int(flies.count) } else { 0 }
+      }
+    }
+  }
+
   match @stage(flies.date) {
     :emerging => {}
     :developing => fail @refusal("can't have offspring before {@first_date()}")
@@ -105,11 +137,29 @@ pub fn Vial.collect(edit self, flies: Flies) {
 }
 
 fn Vial.find_lot(self, flies: Flies) -> Size? {
+  claim @left(flies.date, flies.genotype)
+    == if result is some(index) { @lots[index].collected - @lots[index].gone } else { 0 }
+
   @lots.find_where(lot => lot.date == flies.date and lot.genotype == flies.genotype)
 }
 
 // Records that flies from this vial were used or lost on a date.
 pub fn Vial.use_up(edit self, flies: Flies, date: Date) {
+  // Flies can be used if they've been collected, and are still there.
+  claim if flies.count > 0 {
+    succeeds == (flies.date <= date and flies.count <= (old self).left(flies.date, flies.genotype))
+  }
+
+  claim every day: Date {
+    every genotype: Text {
+      if succeeds {
+        @left(day, genotype)
+          == (old self).left(day, genotype)
+            - if day == flies.date and genotype == flies.genotype { Int(flies.count) } else { 0 }
+      }
+    }
+  }
+
   if flies.date <= date and @find_lot(flies) is some(index) {
     if flies.count <= @lots[index].collected - @lots[index].gone {
       @lots[index].gone += flies.count
@@ -121,6 +171,8 @@ pub fn Vial.use_up(edit self, flies: Flies, date: Date) {
 }
 
 pub fn Vial.discard(edit self, date: Date) {
+  claim @lots == old @lots
+
   if @discarded is not none { fail @refusal("has been discarded") }
   if date < @start.date or @lots.any(lot => lot.date > date) {
     fail @refusal("has later entries than {date}")
