@@ -2,10 +2,10 @@
 import time { Date }
 import ./class_report
 import ./holding
-import ./journal { Discard, Entry, Flies, Journal, Loss, Start, Tally }
+import ./journal { Discard, Entry, Flies, Journal, Loss, LotId, Start, Tally, number_from }
 import ./lab { Lab }
 import ./refusal { Refusal }
-import ./scheme { Count, Keep, Parent, Scheme }
+import ./scheme { Count, Scheme }
 import ./temperature { Temperature }
 import ./vial { Vial, own_markers_sort_it }
 
@@ -28,19 +28,51 @@ pub fn classes(scheme: Scheme, only: Text?) -> Text {
 }
 
 pub fn start(scheme: Scheme, lab: Lab, date: Date, name: Str, overrides: Overrides) -> Logged {
+  // The entry names the cross's own parents, and takes just the flies that went into the vial.
+  claim if succeeds {
+    result.entry is :started(start) and start.date == date and any cross in scheme.crosses {
+      cross.name == name
+        and start.cross == name
+        and start.mother == cross.virgins.genotype.key()
+        and start.father == cross.males.genotype.key()
+        and start.temperature == (overrides.temperature else cross.temperature)
+        and any at in 0..=start.parents.size {
+          are_taken(
+            start.parents[..at],
+            scheme,
+            lab,
+            date,
+            cross.virgins.keep,
+            overrides.virgins else cross.virgins.count,
+          )
+            and are_taken(
+              start.parents[at..],
+              scheme,
+              lab,
+              date,
+              cross.males.keep,
+              overrides.males else cross.males.count,
+            )
+        }
+    }
+  }
+
   cross = scheme.crosses[cross_named(scheme, name)]
-  virgins = Parent { ..cross.virgins, count: overrides.virgins else cross.virgins.count }
-  males = Parent { ..cross.males, count: overrides.males else cross.males.count }
+  virgins = pick(scheme, lab, date, cross.virgins.keep, overrides.virgins else cross.virgins.count)
+  males = pick(scheme, lab, date, cross.males.keep, overrides.males else cross.males.count)
+  spec mothers = virgins
+  spec fathers = males
   started = Start {
     vial: lab.next_number(),
     date,
     cross: cross.name,
     temperature: overrides.temperature else cross.temperature,
-    mother: virgins.genotype.key(),
-    father: males.genotype.key(),
-    parents: pick_parents(scheme, lab, date, virgins) + pick_parents(scheme, lab, date, males),
+    mother: cross.virgins.genotype.key(),
+    father: cross.males.genotype.key(),
+    parents: virgins + males,
   }
 
+  prove started.parents[..mothers.size] == mothers and started.parents[mothers.size..] == fathers
   vial = Vial(started)
   label = "vial {started.vial}: {cross.name}, started {date} at {started.temperature}°C"
   Logged {
@@ -49,12 +81,29 @@ pub fn start(scheme: Scheme, lab: Lab, date: Date, name: Str, overrides: Overrid
   }
 }
 
-fn pick_parents(scheme: Scheme, lab: Lab, date: Date, parent: Parent) -> List<Flies> {
-  index = parent.keep else return []
-  pick(scheme, lab, date, scheme.keeps[index], parent.count)
+// Says that these are `count` flies of a kept class, which are all fit on the date, and haven't
+// been used or lost. None are logged for a stock.
+spec fn are_taken(
+  all: [Flies],
+  scheme: Scheme,
+  lab: Lab,
+  date: Date,
+  source: Size?,
+  count: Count,
+) -> Bool {
+  opaque
+  index = source else return all.is_empty()
+  keep = scheme.keeps.get(index) else return false
+  all.sum(flies => flies.count) == count and every lot: LotId {
+    number_from(all, lot)
+      <= if holding.is_fit(scheme, lab, keep, date, lot) { lab.left(lot) } else { 0 }
+  }
 }
 
-fn pick(scheme: Scheme, lab: Lab, date: Date, keep: Keep, count: Count) -> List<Flies> {
+fn pick(scheme: Scheme, lab: Lab, date: Date, source: Size?, count: Count) -> List<Flies> {
+  claim if succeeds { are_taken(result, scheme, lab, date, source, count) }
+
+  keep = scheme.keeps[source else return []]
   held = holding.in_hand(scheme, lab, keep, date)
   holding.oldest(held, count) else fail Refusal {
     message: "that takes {count} of {keep.name}, and you have {holding.total(held)} in hand",
@@ -104,9 +153,16 @@ pub fn discard(date: Date, vial: Int) -> Logged {
 }
 
 pub fn lose(scheme: Scheme, lab: Lab, date: Date, name: Str, count: Count) -> Logged {
-  keep = scheme.keeps[keep_named(scheme, name)]
-  flies = pick(scheme, lab, date, keep, count)
-  in_hand = holding.total(holding.in_hand(scheme, lab, keep, date)) - count
+  claim if succeeds {
+    result.entry is :lost(loss)
+      and loss.date == date
+      and scheme.find_keep(name) is some(index)
+      and are_taken(loss.flies, scheme, lab, date, index, count)
+  }
+
+  index = keep_named(scheme, name)
+  flies = pick(scheme, lab, date, index, count)
+  in_hand = holding.total(holding.in_hand(scheme, lab, scheme.keeps[index], date)) - count
   Logged {
     entry: :lost(Loss { date, flies }),
     message: "Lost {count} of {name}. You have {in_hand} in hand.\n",

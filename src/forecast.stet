@@ -60,7 +60,7 @@ pub fn is_spent_or_behind(cross: Cross, keep: Keep, vial: Vial, today: Date) -> 
 
 // `lab` has no entries after today.
 pub fn supply_of(scheme: Scheme, lab: Lab, keep: Keep, today: Date) -> Supply {
-  var supply = Supply(if keep.goal is none { Int(scheme.hold_days) } else { none })
+  var supply = Supply(scheme.max_age(keep))
   for held in holding.in_hand(scheme, lab, keep, today) {
     supply.add(time.days_between(today, held.date), held.count * fly)
   }

@@ -1,13 +1,31 @@
 // The flies that have been collected and are still in hand.
 import time { Date }
-import ./journal { Flies }
+import ./journal { Flies, LotId, number_from }
 import ./lab { Lab }
 import ./scheme { Count, Keep, Scheme }
+import ./vial { Vial }
 
 // What's left of one of a vial's lots.
 pub data Held { vial: Int, date: Date, genotype: Text, count: Size }
 
-// Returns the oldest flies first. An end product counts toward its goal however old it is.
+pub spec fn Held.lot(self) -> LotId { LotId { vial: @vial, date: @date, genotype: @genotype } }
+
+pub spec fn number_held(all: [Held], lot: LotId) -> Int {
+  all.sum(held => if held.lot() == lot { Int(held.count) } else { 0 })
+}
+
+// Says that a lot is of a kept class, from its own cross, and is young enough on a date. An end
+// product counts toward its goal however old it is.
+pub spec fn is_fit(scheme: Scheme, lab: Lab, keep: Keep, date: Date, lot: LotId) -> Bool {
+  vial = lab.vials.get(lot.vial) else return false
+  cross = scheme.crosses.get(keep.cross) else return false
+  age = date.day_number() - lot.date.day_number()
+  vial.is_of(cross)
+    and lot.genotype == keep.genotype().key()
+    and age >= 0
+    and (keep.goal is not none or age <= scheme.hold_days)
+}
+
 pub fn in_hand(scheme: Scheme, lab: Lab, keep: Keep, date: Date) -> List<Held> {
   // Flies that are too old, or weren't collected yet, are never offered as parents.
   claim every held in result {
@@ -15,28 +33,115 @@ pub fn in_hand(scheme: Scheme, lab: Lab, keep: Keep, date: Date) -> List<Held> {
       and (keep.goal is not none or date.day_number() - held.date.day_number() <= scheme.hold_days)
   }
 
+  // Each fly that's fit, and hasn't been used or lost, is counted once. No other is counted.
+  claim every lot: LotId {
+    number_held(result, lot) == if is_fit(scheme, lab, keep, date, lot) { lab.left(lot) } else { 0 }
+  }
+
+  // The oldest come first.
+  claim every i in 0..result.size {
+    every j in 0..i { result[j].date <= result[i].date }
+  }
+
+  cross = scheme.crosses[keep.cross]
   genotype = keep.genotype().key()
+  max_age = scheme.max_age(keep)
   var found = List<Held>()
-  for vial in lab.vials_of(scheme.crosses[keep.cross]) {
-    for lot in vial.lots {
-      age = Int(date.day_number()) - lot.date.day_number()
-      is_fit = age >= 0 and (keep.goal is not none or age <= scheme.hold_days)
-      if is_fit and lot.genotype == genotype and lot.gone < lot.collected {
-        count = lot.collected - lot.gone
-        found.push(Held { vial: vial.start.vial, date: lot.date, genotype, count })
-      }
+  for _, vial in lab.vials {
+    invariant every lot: LotId {
+      number_held(found, lot)
+        == if not _rest.has(lot.vial) and is_fit(scheme, lab, keep, date, lot) {
+          lab.left(lot)
+        } else {
+          0
+        }
     }
+
+    invariant every held in found { is_young(held.date, date, max_age) }
+
+    if vial.is_of(cross) { found += left_in(vial, genotype, date, max_age) }
   }
 
   found.sorted_by(held => held.date)
 }
 
-pub fn total(all: [Held]) -> Int { all.sum(held => Int(held.count)) }
+fn is_young(collected: Date, date: Date, max_age: Int?) -> Bool {
+  age = Int(date.day_number()) - collected.day_number()
+  age >= 0 and not (max_age is some(days) and age > days)
+}
+
+fn left_in(vial: Vial, genotype: Text, date: Date, max_age: Int?) -> List<Held> {
+  claim every held in result { is_young(held.date, date, max_age) }
+  claim every id: LotId {
+    number_held(result, id)
+      == if id.vial == vial.start.vial
+          and id.genotype == genotype
+          and is_young(id.date, date, max_age) {
+            vial.left(id.date, id.genotype)
+          } else {
+            0
+          }
+  }
+
+  var found = List<Held>()
+  for at, lot in vial.lots {
+    invariant every id: LotId {
+      number_held(found, id)
+        == if id.vial == vial.start.vial
+            and id.genotype == genotype
+            and is_young(id.date, date, max_age) {
+              vial.lots[..at].sum(each => if each.date == id.date and each.genotype == id.genotype {
+                each.collected - each.gone
+              } else {
+                0
+              })
+            } else {
+              0
+            }
+    }
+
+    if is_young(lot.date, date, max_age) and lot.genotype == genotype and lot.gone < lot.collected {
+      count = lot.collected - lot.gone
+      found.push(Held { vial: vial.start.vial, date: lot.date, genotype, count })
+    }
+  }
+
+  found
+}
+
+pub fn total(all: [Held]) -> Int {
+  claim result == all.sum(held => held.count)
+
+  all.sum(held => Int(held.count))
+}
 
 // Takes `count` flies from the front of the list, or returns none if there are too few.
 pub fn oldest(all: [Held], count: Count) -> List<Flies>? {
+  claim (result is none) == (all.sum(held => held.count) < count)
+  claim if result is some(picked) { picked.sum(flies => flies.count) == count }
+  claim if result is some(picked) {
+    every lot: LotId { number_from(picked, lot) <= number_held(all, lot) }
+  }
+
+  // Nothing is taken from a lot until those before it are used up.
+  claim if result is some(picked) {
+    picked.size <= all.size and every at, flies in picked {
+      flies.lot() == all[at].lot() and (flies.count == all[at].count or at == picked.size - 1)
+    }
+  }
+
   var picked = List<Flies>(), missing = Int(count)
-  for held in all {
+  for at, held in all {
+    invariant picked.size == at
+      and 0 < missing
+      and missing == count - all[..at].sum(each => each.count)
+    invariant picked.sum(flies => flies.count) == count - missing
+    invariant every i, flies in picked {
+      flies.lot() == all[i].lot() and flies.count == all[i].count
+    }
+
+    invariant every lot: LotId { number_from(picked, lot) == number_held(all[..at], lot) }
+
     taken = min(missing, held.count)
     picked.push(Flies { vial: held.vial, date: held.date, genotype: held.genotype, count: taken })
     missing -= taken

@@ -116,6 +116,11 @@ pub fn Cross.parents(self) -> List<Parent> { [@virgins, @males] }
 
 pub fn Keep.genotype(self) -> read Genotype { @selection.class.genotype }
 
+// How many days a collected fly counts for. An end product counts however old it is.
+pub fn Scheme.max_age(self, keep: Keep) -> Int? {
+  if keep.goal is none { Int(@hold_days) } else { none }
+}
+
 pub fn Scheme.find_cross(self, name: Str) -> Size? {
   @crosses.find_where(cross => cross.name == name)
 }
