@@ -6,7 +6,7 @@ import ./holding
 import ./lab { Lab }
 import ./plan { Batch, Plan }
 import ./scheme { Cross, Parent, Scheme }
-import ./vial { Vial, has_only_offspring, own_markers_sort_it }
+import ./vial { Vial, has_only_offspring, is_last_day, own_markers_sort_it }
 
 // How many days ahead to mention work that takes more than a day, or can be done on any of them.
 const days_of_notice = 3
@@ -122,11 +122,19 @@ fn Day.collecting(self) -> List<Text> {
   lines
 }
 
+fn Day.heading(self, vial: Vial) -> Text {
+  claim any last: Date {
+    is_last_day(vial.start, last) and result.ends_with(", until {date_name(last)}")
+  }
+
+  "{@title(vial)}, until {date_name(vial.last_date())}"
+}
+
 // This is the only place where the bench list gives markers.
 fn Day.describe(self, visit: Visit) -> List<Text> {
   proved require visit.is_safe(@scheme, @date)
 
-  var lines: List<Text> = ["{@title(visit.vial)}, until {date_name(visit.vial.last_date())}"]
+  var lines: List<Text> = [@heading(visit.vial)]
   for index in visit.keeps {
     keep = @scheme.keeps[index]
     is_mother = keep.goal is none and keep.genotype().sex() == :female

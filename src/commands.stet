@@ -7,7 +7,7 @@ import ./lab { Lab }
 import ./refusal { Refusal }
 import ./scheme { Count, Scheme }
 import ./temperature { Temperature }
-import ./vial { Vial, own_markers_sort_it }
+import ./vial { Vial, is_first_day, is_last_day, own_markers_sort_it }
 
 // An entry for the journal, and what to print once it's saved.
 pub data Logged { entry: Entry, message: Text }
@@ -54,6 +54,17 @@ pub fn start(scheme: Scheme, lab: Lab, date: Date, name: Str, overrides: Overrid
               overrides.males else cross.males.count,
             )
         }
+    }
+  }
+
+  // The label's dates are the first and the last on which the vial can be collected from.
+  claim if succeeds and result.entry is :started(start) {
+    any first: Date {
+      any last: Date {
+        is_first_day(start, first)
+          and is_last_day(start, last)
+          and result.message.ends_with("Collect from {first} through {last}.\n")
+      }
     }
   }
 

@@ -43,9 +43,21 @@ pub spec fn Vial.left(self, date: Date, genotype: Text) -> Int {
 // Offspring may have emerged by this date, but the offspring of the very first of them can't have,
 // even if those laid eggs on the day that they emerged.
 pub spec fn has_only_offspring(start: Start, date: Date) -> Bool {
+  has_only_offspring_after(start, date, 0)
+}
+
+pub spec fn has_only_offspring_after(start: Start, date: Date, days: Int) -> Bool {
   first_child = Int(start.date.day_number()) + start.temperature.earliest_day
   first_grandchild = first_child + start.temperature.earliest_day
-  first_child <= date.day_number() < first_grandchild
+  first_child <= date.day_number() + days < first_grandchild
+}
+
+pub spec fn is_first_day(start: Start, date: Date) -> Bool {
+  has_only_offspring(start, date) and not has_only_offspring_after(start, date, -1)
+}
+
+pub spec fn is_last_day(start: Start, date: Date) -> Bool {
+  has_only_offspring(start, date) and not has_only_offspring_after(start, date, 1)
 }
 
 pub type Stage = developing | emerging | too_old | discarded
@@ -84,15 +96,29 @@ pub proof fn own_markers_sort_it(vial: Vial, scheme: Scheme, keep: Size) {
 
 pub fn Vial.age(self, date: Date) -> Int { Int(date.day_number()) - @start.date.day_number() }
 
-pub fn Vial.date_at(self, age: Int) -> Date {
+fn Vial.date_at(self, age: Int) -> Date {
+  claim result.day_number() == @start.date.day_number() + age
+
+  proof time.date_round_trip_from_day(@start.date.day_number() + age)
   @start.date.plus_days(age) else panic("a vial's days are far from the calendar's ends")
 }
 
-pub fn Vial.first_date(self) -> Date { @date_at(@start.temperature.earliest_day) }
-pub fn Vial.last_date(self) -> Date { @date_at(@start.temperature.last_day()) }
+pub fn Vial.first_date(self) -> Date {
+  claim is_first_day(@start, result)
+
+  @date_at(@start.temperature.earliest_day)
+}
+
+pub fn Vial.last_date(self) -> Date {
+  claim is_last_day(@start, result)
+
+  @date_at(@start.temperature.last_day())
+}
 
 pub fn Vial.stage(self, date: Date) -> Stage {
   claim (result == :emerging) == (has_only_offspring(@start, date) and not @is_discarded_by(date))
+  claim (result == :discarded) == (@discarded is some(day) and day <= date)
+  claim if result == :developing { @age(date) < @start.temperature.earliest_day }
 
   age = @age(date)
   if @is_discarded_by(date) {
