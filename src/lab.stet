@@ -94,6 +94,8 @@ pub fn Lab.next_number(self) -> Int {
 }
 
 pub fn Lab.vials_of(self, cross: Cross) -> List<Vial> {
+  claim result == @vials.values().filter(vial => vial.is_of(cross))
+
   var found = List<Vial>()
   for _, vial in @vials {
     if vial.is_of(cross) { found.push(vial) }

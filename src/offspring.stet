@@ -123,6 +123,8 @@ fn tally(children: [Genotype]) -> List<Class> {
 
 // The number of outcomes in which the fly lives.
 pub fn living_share(all: [Class]) -> Int {
+  claim result == all.sum(class => if class.genotype.is_viable() { class.share } else { 0 })
+
   all.filter(class => class.genotype.is_viable()).sum(class => class.share)
 }
 

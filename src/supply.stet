@@ -8,10 +8,45 @@ data Portion { day: Int, amount: Int }
 
 // `hold_days` is none for flies that never grow too old. The portions are in order of day.
 pub type Supply { pub readonly hold_days: Int?, portions: List<Portion> = [] }
+  claim every portion in @portions { portion.amount >= 0 }
+  claim every method { @hold_days == old @hold_days }
+
+pub spec fn Supply.collected_on(self, day: Int) -> Int {
+  @portions.sum(portion => if portion.day == day { portion.amount } else { 0 })
+}
+
+// Says whether flies that are collected on a day can be used on any day from `first` to `last`.
+pub spec fn lasts_into(hold_days: Int?, collected: Int, first: Int, last: Int) -> Bool {
+  collected <= last and (not (hold_days is some(days) and collected + days < first))
+}
+
+// All that can be used on one day or another from `first` to `last`.
+pub spec fn Supply.usable_within(self, first: Int, last: Int) -> Int {
+  claim result >= 0
+
+  @portions.sum(portion => if lasts_into(@hold_days, portion.day, first, last) {
+    portion.amount
+  } else {
+    0
+  })
+}
 
 pub fn Supply.new(hold_days: Int?) -> Supply { Supply { hold_days } }
 
 pub fn Supply.add(edit self, day: Int, amount: Int) {
+  require amount >= 0
+  claim every other: Int {
+    @collected_on(other) == (old self).collected_on(other) + if other == day { amount } else { 0 }
+  }
+
+  claim every first: Int {
+    every last: Int {
+      @usable_within(first, last)
+        == (old self).usable_within(first, last)
+          + if lasts_into(@hold_days, day, first, last) { amount } else { 0 }
+    }
+  }
+
   at = @portions.partition_point(portion => portion.day < day)
   if at < @portions.size and @portions[at].day == day {
     @portions[at].amount += amount
@@ -26,6 +61,8 @@ pub fn Supply.is_usable(self, collected: Int, used: Int) -> Bool {
 }
 
 pub fn Supply.usable_on(self, day: Int) -> Int {
+  claim result == @usable_within(day, day)
+
   @portions.sum(portion => if @is_usable(portion.day, day) { portion.amount } else { 0 })
 }
 
@@ -41,10 +78,40 @@ pub fn Supply.peak_from(self, day: Int) -> Int {
 
 // Sets flies aside for use on a day, oldest first.
 pub fn Supply.reserve(edit self, day: Int, amount: Int) {
-  require amount <= @usable_on(day)
+  require 0 <= amount <= @usable_on(day)
+
+  // What's set aside is young enough on that day, and is no longer there for any other.
+  claim every first: Int {
+    every last: Int {
+      if first <= day <= last {
+        @usable_within(first, last) == (old self).usable_within(first, last) - amount
+      } else {
+        @usable_within(first, last) <= (old self).usable_within(first, last)
+      }
+    }
+  }
 
   var missing = amount
   for at in 0..@portions.size {
+    invariant 0
+      <= missing
+      <= @portions[at..].sum(portion => if lasts_into(@hold_days, portion.day, day, day) {
+        portion.amount
+      } else {
+        0
+      })
+
+    invariant every portion in @portions { portion.amount >= 0 }
+    invariant every first: Int {
+      every last: Int {
+        if first <= day <= last {
+          @usable_within(first, last) == (old self).usable_within(first, last) - amount + missing
+        } else {
+          @usable_within(first, last) <= (old self).usable_within(first, last)
+        }
+      }
+    }
+
     if not @is_usable(@portions[at].day, day) { continue }
     taken = min(missing, @portions[at].amount)
     @portions[at].amount -= taken
