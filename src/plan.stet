@@ -5,22 +5,25 @@
 // from new ones, whose parents are needed in turn. The first day that needs no vial to be started
 // in the past is the plan. So the slower side of a cross starts first, and a shortfall restarts as
 // many generations as it has to.
+part plan_proofs
+
 import time { Date }
+import ./budget { Span, all_days, given, needed, one_vial_gives, one_vial_takes, taken }
 import ./forecast
 import ./holding
 import ./lab { Lab }
 import ./refusal { Refusal }
-import ./scheme { Cross, Scheme }
-import ./supply { Supply, fly }
+import ./scheme { Cross, Parent, Scheme }
+import ./supply { Supply, fly, lasts_into }
 
 // With few offspring to each parent, the vials multiply with every generation back.
 const max_vials = 100_000
 
 // So many flies of a kept class are needed on a day.
-pub data Need { keep: Size, day: Int, flies: Int }
+pub data Need { keep: Size, day: Int, flies: Size }
 
 // Vials of one cross to start on one day. Without them, `need` would get only `expected` flies.
-pub data Batch { cross: Size, day: Int, vials: Int, need: Need, expected: Int }
+pub data Batch { cross: Size, day: Int, vials: Size, need: Need, expected: Int }
 
 pub data Plan {
   batches: List<Batch> = [],
@@ -38,33 +41,150 @@ type Draft {
   unmet: List<Need>,
   plan: Plan = Plan {},
 }
+  claim every index, supply in @supplies {
+    0 <= index < @scheme.keeps.size and supply.hold_days == @scheme.max_age(@scheme.keeps[index])
+  }
+
+// Says that no vial is to be started in the past, and that the parents of each are among the needs.
+pub spec fn Plan.has_parents(self, scheme: Scheme) -> Bool {
+  (every batch in @batches { batch.day >= 0 })
+    and every span: Span { taken(scheme, @batches, span) <= needed(@needs, span) }
+}
 
 pub fn make(scheme: Scheme, lab: Lab, today: Date) -> Plan {
+  claim if succeeds { result.has_parents(scheme) }
+
+  // Each goal that the flies in hand don't meet is among the needs too.
+  claim if succeeds {
+    every index, keep in scheme.keeps {
+      if keep.goal is some(goal)
+          and holding.total(holding.in_hand(scheme, lab, keep, today)) < goal {
+        needed(result.needs, all_days(index)) >= goal
+      }
+    }
+  }
+
+  // The flies in hand, the forecast and the new vials are enough for all the needs, with no fly
+  // counted twice, too old, or from the following generation.
+  claim if succeeds {
+    every span: Span {
+      if span.keep < scheme.keeps.size {
+        fly * needed(result.needs, span)
+          <= given(scheme, result.batches, span)
+            + forecast.supply_of(scheme, lab, scheme.keeps[span.keep], today)
+              .usable_within(span.first, span.last)
+      }
+    }
+  }
+
   var supplies = scheme.keeps.map(keep => forecast.supply_of(scheme, lab, keep, today))
+  spec forecasts = supplies
   var plan = Plan {}
   for index in 0..scheme.crosses.size {
+    invariant are_for(scheme, supplies) and plan.has_parents(scheme)
+    invariant plan.leaves(scheme, forecasts, supplies)
+    invariant every at, keep in scheme.keeps {
+      if keep.cross < index
+          and keep.goal is some(goal)
+          and holding.total(holding.in_hand(scheme, lab, keep, today)) < goal {
+        needed(plan.needs, all_days(at)) >= goal
+      }
+    }
+
     goals = open_goals(scheme, lab, today, index)
     if goals.is_empty() { continue }
 
     draft = soonest(scheme, supplies, scheme.lineage(index), goals)
-    for keep, left in draft.supplies { supplies[keep] = left }
+    spec before = supplies
+    spec earlier = plan
+    draft.put_back(edit supplies)
+    prove draft.plan.leaves(scheme, before, supplies)
     plan.batches.extend(draft.plan.batches)
     plan.needs.extend(draft.plan.needs)
+    prove every span: Span {
+      needed(plan.needs, span) == needed(earlier.needs, span) + needed(draft.plan.needs, span)
+    }
+
+    prove every span: Span {
+      taken(scheme, plan.batches, span)
+        == taken(scheme, earlier.batches, span) + taken(scheme, draft.plan.batches, span)
+    }
   }
 
   plan.batches = merged(plan.batches)
   plan
 }
 
+// Hands on what a draft has left, for the goals that follow.
+fn Draft.put_back(self, edit supplies: List<Supply>) {
+  claim supplies.size == old supplies.size
+  claim every index, supply in supplies {
+    supply == (@supplies.get(index) else (old supplies)[index])
+  }
+
+  for keep, rest in @supplies {
+    invariant every index, supply in supplies {
+      supply
+        == if @supplies.has(index) and not _rest.has(index) {
+          @supplies[index]
+        } else {
+          (old supplies)[index]
+        }
+    }
+
+    supplies[keep] = rest
+  }
+}
+
 // Puts batches in order of day, with one for each cross on each day.
 fn merged(batches: [Batch]) -> List<Batch> {
+  claim every batch in result { batches.any(each => each.day == batch.day) }
+  claim every scheme: Scheme {
+    every span: Span {
+      taken(scheme, result, span) == taken(scheme, batches, span)
+        and given(scheme, result, span) == given(scheme, batches, span)
+    }
+  }
+
   ordered = batches.sorted_by(batch => (batch.day, batch.cross))
-  ordered
-    .chunks_by(batch => (batch.day, batch.cross))
-    .map(same => Batch { ..same[0], vials: same.sum(batch => batch.vials) })
+  var found = List<Batch>()
+  for at, batch in ordered {
+    invariant every each in found { batches.any(other => other.day == each.day) }
+    invariant every scheme: Scheme {
+      every span: Span {
+        taken(scheme, found, span) == taken(scheme, ordered[..at], span)
+      }
+    }
+
+    invariant every scheme: Scheme {
+      every span: Span {
+        given(scheme, found, span) == given(scheme, ordered[..at], span)
+      }
+    }
+
+    if found.last() is some(last) and last.day == batch.day and last.cross == batch.cross {
+      found[found.size - 1].vials += batch.vials
+    } else {
+      found.push(batch)
+    }
+  }
+
+  found
 }
 
 fn open_goals(scheme: Scheme, lab: Lab, today: Date, cross: Size) -> List<Need> {
+  claim every need in result {
+    need.keep < scheme.keeps.size and scheme.keeps[need.keep].cross == cross
+  }
+
+  claim every index, keep in scheme.keeps {
+    if keep.cross == cross
+        and keep.goal is some(goal)
+        and holding.total(holding.in_hand(scheme, lab, keep, today)) < goal {
+      result.has(Need { keep: index, day: 0, flies: goal })
+    }
+  }
+
   scheme.crosses[cross].keeps.filter_map(index => {
     keep = scheme.keeps[index]
     goal = try keep.goal
@@ -79,6 +199,12 @@ fn open_goals(scheme: Scheme, lab: Lab, today: Date, cross: Size) -> List<Need> 
 // Waiting is meant to save vials, but it doesn't when the flies trickle in too slowly to be used
 // together. So an earlier day wins if it takes no more vials.
 fn soonest(scheme: Scheme, supplies: [Supply], lineage: [Size], goals: [Need]) -> Draft {
+  from scheme
+  proved require are_for(scheme, supplies)
+    and scheme.is_lineage(lineage)
+    and are_from(scheme, goals, lineage)
+  claim if succeeds { result.is_complete(scheme, supplies, goals) }
+
   var day = 0
   loop {
     if draft_for(scheme, supplies, lineage, goals, day, may_wait: true) is some(patient) {
@@ -102,6 +228,12 @@ fn draft_for(
   day: Int,
   may_wait: Bool,
 ) -> Draft? {
+  from scheme
+  proved require are_for(scheme, supplies)
+    and scheme.is_lineage(lineage)
+    and are_from(scheme, goals, lineage)
+  claim if succeeds and result is some(draft) { draft.is_complete(scheme, supplies, goals) }
+
   keeps = lineage.flat_map(cross => copy scheme.crosses[cross].keeps)
   var draft = Draft {
     scheme,
@@ -109,23 +241,79 @@ fn draft_for(
     unmet: goals.map(goal => Need { ..goal, day }),
   }
 
-  if draft.work_back(lineage, may_wait) { draft } else { none }
+  spec first = draft
+  prove every span: Span {
+    if span.keep < supplies.size {
+      first.drawn(span)
+        == if first.supplies.has(span.keep) {
+          supplies[span.keep].usable_within(span.first, span.last)
+        } else {
+          0
+        }
+    }
+  }
+
+  prove every goal in goals { needed(first.unmet, all_days(goal.keep)) >= goal.flies }
+  if not draft.work_back(lineage, may_wait) { return none }
+
+  prove every span: Span {
+    needed(draft.plan.needs, span)
+      == taken(scheme, draft.plan.batches, span) + needed(first.unmet, span)
+  }
+
+  draft
 }
 
 // Each cross is reached after all those that use its offspring, so its needs are complete by then.
 fn Draft.work_back(edit self, lineage: [Size], may_wait: Bool) -> Bool {
-  for cross in lineage {
+  proved require @scheme.is_lineage(lineage) and are_from(@scheme, @unmet, lineage)
+  claim if succeeds and result { @follows(old self) and @unmet.is_empty() }
+  claim if succeeds and result {
+    every span: Span { @owed(span) == (old self).owed(span) }
+  }
+
+  for at, cross in lineage {
+    invariant @follows(old self) and are_from(@scheme, @unmet, lineage[at..])
+    invariant every span: Span { @owed(span) == (old self).owed(span) }
+
     keeps = @scheme.crosses[cross].keeps
+    spec before = self
     all = @unmet.filter(need => keeps.has(need.keep))
     @unmet.retain(need => not keeps.has(need.keep))
-    var days = all.map(need => need.day).sorted()
-    days.dedup()
-
-    // Only the first day may wait for flies. A later one could wait forever on this draft's own
-    // vials, which move along with the finishing day.
-    for day in days {
-      if not @provide(cross, total_on(day, all), may_wait and day == days[0]) { return false }
+    prove every span: Span {
+      needed(@unmet, span) + needed(all, span) == needed(before.unmet, span)
     }
+
+    prove are_from(@scheme, @unmet, lineage[at + 1..])
+    prove every index, keep in @scheme.keeps {
+      if @scheme.has_parent(cross, index) { lineage[at + 1..].has(keep.cross) }
+    }
+
+    if not @provide_all(cross, all, may_wait) { return false }
+  }
+
+  true
+}
+
+fn Draft.provide_all(edit self, cross: Size, all: [Need], may_wait: Bool) -> Bool {
+  claim if succeeds and result { @has_provided(old self, cross, all) }
+
+  var days = all.map(need => need.day).sorted()
+  days.dedup()
+  prove every need in all { days.has(need.day) }
+
+  // Only the first day may wait for flies. A later one could wait forever on this draft's own
+  // vials, which move along with the finishing day.
+  for at, day in days {
+    invariant @has_provided(old self, cross, all.filter(need => days[..at].has(need.day)))
+
+    prove every span: Span {
+      needed(all.filter(need => days[..at + 1].has(need.day)), span)
+        == needed(all.filter(need => days[..at].has(need.day)), span)
+          + needed(all.filter(need => need.day == day), span)
+    }
+
+    if not @provide(cross, total_on(day, all), may_wait and at == 0) { return false }
   }
 
   true
@@ -133,17 +321,35 @@ fn Draft.work_back(edit self, lineage: [Size], may_wait: Bool) -> Bool {
 
 // Returns one need for each class that's needed on the day.
 fn total_on(day: Int, needs: [Need]) -> List<Need> {
-  var flies_by_keep = Map<Size, Int>()
-  for need in needs {
-    if need.day == day { flies_by_keep.get_or_insert(need.keep, 0) += need.flies }
+  claim are_apart(result)
+  claim every span: Span {
+    needed(result, span) == needed(needs.filter(need => need.day == day), span)
   }
 
-  flies_by_keep.map((keep, flies) => Need { keep, day, flies })
+  var totals = List<Need>()
+  for at, need in needs {
+    invariant every total in totals { total.day == day }
+    invariant every span: Span {
+      needed(totals, span) == needed(needs[..at].filter(each => each.day == day), span)
+    }
+
+    if need.day != day { continue }
+    if totals.find_where(total => total.keep == need.keep) is some(index) {
+      totals[index].flies += need.flies
+    } else {
+      totals.push(need)
+    }
+  }
+
+  totals
 }
 
 // Meets one day's needs from a cross with the fewest new vials, or says that the day is too soon.
 // With `may_wait`, it makes do with the offspring and the parents that are already on their way.
 fn Draft.provide(edit self, cross: Size, needs: [Need], may_wait: Bool) -> Bool {
+  proved require are_apart(needs)
+  claim if succeeds and result { @has_provided(old self, cross, needs) }
+
   batch = needs.map(need => @batch_for(cross, need, may_wait)).max_by(each => each.vials)
     else panic("a day is only provided for if it has a need")
   if batch.vials > max_vials {
@@ -156,13 +362,29 @@ fn Draft.provide(edit self, cross: Size, needs: [Need], may_wait: Bool) -> Bool 
   if rest.vials > 0 and not @start_just_in_time(rest, needs) { return false }
   if not needs.all(need => @shortage(need) <= 0) { return false }
 
-  for need in needs { @reserve(need) }
+  @reserve(needs)
   true
 }
 
-fn Draft.reserve(edit self, need: Need) {
-  @supplies[need.keep].reserve(need.day, need.flies * fly)
-  @plan.needs.push(need)
+fn Draft.reserve(edit self, needs: [Need]) {
+  proved require are_apart(needs) and every need in needs { can_meet(@supplies, need) }
+  claim @follows(old self)
+  claim @plan.needs == old @plan.needs + needs
+
+  for at, need in needs {
+    invariant every span: Span {
+      left(@supplies, span) + fly * needed(needs[..at], span) <= left(old @supplies, span)
+    }
+
+    invariant every later in needs[at..] { can_meet(@supplies, later) }
+
+    @supplies[need.keep].reserve(need.day, need.flies * fly)
+    prove every span: Span {
+      needed(needs[..at + 1], span) == needed(needs[..at], span) + needed([need], span)
+    }
+  }
+
+  @plan.needs.extend(needs)
 }
 
 // Sizes a batch for one need. No vial is started just to beat flies that are already on their way.
@@ -175,6 +397,8 @@ fn Draft.batch_for(self, cross: Size, need: Need, may_wait: Bool) -> Batch {
 }
 
 fn Draft.shortage(self, need: Need) -> Int {
+  claim if result <= 0 { can_meet(@supplies, need) }
+
   need.flies * fly - @supplies[need.keep].usable_on(need.day)
 }
 
@@ -197,6 +421,8 @@ fn Draft.new_vial_gives(self, keep: Size, age: Int) -> Int {
 // Starts what it can of a batch with parents that are in hand or on their way, rather than let them
 // grow old waiting for the rest. Returns how many vials that is.
 fn Draft.start_as_parents_come(edit self, batch: Batch) -> Int {
+  claim @has_provided(old self, batch.cross, [])
+
   cross = @scheme.crosses[batch.cross]
   due = batch.need.day
 
@@ -209,11 +435,13 @@ fn Draft.start_as_parents_come(edit self, batch: Batch) -> Int {
 
   var started = 0
   for day in first..=due - cross.temperature.usual_day {
+    invariant @has_provided(old self, batch.cross, [])
+
     vials = min(batch.vials - started, @vials_with_parents(cross, day))
     if vials == 0 { continue }
 
     early = Batch { ..batch, day, vials }
-    for need in parents_of(cross, early) { @reserve(need) }
+    @reserve(parents_of(@scheme, early))
     @add(early)
     started += vials
   }
@@ -223,20 +451,36 @@ fn Draft.start_as_parents_come(edit self, batch: Batch) -> Int {
 
 // A cross of two stocks has no parents to wait for, and so no reason to start early.
 fn Draft.vials_with_parents(self, cross: Cross, day: Int) -> Int {
-  cross.parents()
-      .filter_map(parent => @supplies[try parent.keep].usable_on(day) / (parent.count * fly))
-      .min()
-    else 0
+  claim result >= 0
+  claim every parent in [cross.virgins, cross.males] {
+    if parent.keep is some(keep) {
+      @supplies.get(keep) is some(supply)
+        and fly * result * parent.count <= supply.usable_within(day, day)
+    }
+  }
+
+  match (@vials_with(cross.virgins, day), @vials_with(cross.males, day)) {
+    (some(virgins), some(males)) => min(virgins, males)
+    (virgins, males) => virgins else males else 0
+  }
+}
+
+fn Draft.vials_with(self, parent: Parent, day: Int) -> Int? {
+  @supplies[try parent.keep].usable_on(day) / (parent.count * fly)
 }
 
 // Puts a batch on the last day that meets the needs, so that its flies wait as little as they can.
 fn Draft.start_just_in_time(edit self, batch: Batch, needs: [Need]) -> Bool {
+  claim @has_provided(old self, batch.cross, [])
+
   cross = @scheme.crosses[batch.cross]
   due = batch.need.day
   for age in cross.temperature.usual_day..=min(cross.temperature.last_day(), due) {
+    invariant identical(self, old self)
+
     if needs.all(need => batch.vials * @new_vial_gives(need.keep, age) >= @shortage(need)) {
       timed = Batch { ..batch, day: due - age }
-      @unmet.extend(parents_of(cross, timed))
+      @unmet.extend(parents_of(@scheme, timed))
       @add(timed)
       return true
     }
@@ -246,19 +490,76 @@ fn Draft.start_just_in_time(edit self, batch: Batch, needs: [Need]) -> Bool {
 }
 
 fn Draft.add(edit self, batch: Batch) {
+  claim if batch.day >= 0 { @follows(old self) }
+  claim @plan.batches == old @plan.batches + [batch]
+
   cross = @scheme.crosses[batch.cross]
-  for keep in cross.keeps {
-    amount = batch.vials * @rate(keep)
-    for age in cross.temperature.usual_day..=cross.temperature.last_day() {
-      @supplies[keep].add(batch.day + age, amount)
+  for at, keep in cross.keeps {
+    invariant every span: Span {
+      left(@supplies, span)
+        == left(old @supplies, span)
+          + if cross.keeps[..at].any(each => each == span.keep) {
+            batch.vials * one_vial_gives(@scheme, batch.cross, batch.day, span)
+          } else {
+            0
+          }
     }
+
+    invariant every index, supply in @supplies {
+      0 <= index < @scheme.keeps.size and supply.hold_days == @scheme.max_age(@scheme.keeps[index])
+    }
+
+    add_offspring(edit @supplies[keep], @scheme, keep, batch)
   }
 
   @plan.batches.push(batch)
 }
 
-fn parents_of(cross: Cross, batch: Batch) -> List<Need> {
-  cross.parents().filter_map(parent => {
-    Need { keep: try parent.keep, day: batch.day, flies: batch.vials * parent.count }
-  })
+fn add_offspring(edit supply: Supply, scheme: Scheme, keep: Size, batch: Batch) {
+  proved require keep < scheme.keeps.size and scheme.keeps[keep].cross == batch.cross
+  proved require supply.hold_days == scheme.max_age(scheme.keeps[keep])
+  claim supply.hold_days == old supply.hold_days
+  claim every span: Span {
+    if span.keep == keep {
+      supply.usable_within(span.first, span.last)
+        == (old supply).usable_within(span.first, span.last)
+          + batch.vials * one_vial_gives(scheme, batch.cross, batch.day, span)
+    }
+  }
+
+  cross = scheme.crosses[batch.cross]
+  rate = forecast.planned_rate(cross, scheme.keeps[keep], cross.temperature)
+  prove rate == forecast.daily_yield(cross, scheme.keeps[keep], cross.temperature)
+  amount = batch.vials * rate
+  for age in cross.temperature.usual_day..cross.temperature.last_day() + 1 {
+    invariant every span: Span {
+      supply.usable_within(span.first, span.last)
+        == (old supply).usable_within(span.first, span.last)
+          + amount * range_list(cross.temperature.usual_day, age)
+            .count(each => lasts_into(supply.hold_days, batch.day + each, span.first, span.last))
+    }
+
+    supply.add(batch.day + age, amount)
+  }
+}
+
+fn parents_of(scheme: Scheme, batch: Batch) -> List<Need> {
+  claim are_apart(result)
+  claim every span: Span {
+    needed(result, span) == batch.vials * one_vial_takes(scheme, batch.cross, batch.day, span)
+  }
+
+  claim every need in result { scheme.has_parent(batch.cross, need.keep) }
+
+  cross = scheme.crosses[batch.cross]
+  var needs = List<Need>()
+  if cross.virgins.keep is some(keep) {
+    needs.push(Need { keep, day: batch.day, flies: batch.vials * cross.virgins.count })
+  }
+
+  if cross.males.keep is some(keep) {
+    needs.push(Need { keep, day: batch.day, flies: batch.vials * cross.males.count })
+  }
+
+  needs
 }

@@ -118,6 +118,9 @@ pub fn Keep.genotype(self) -> read Genotype { @selection.class.genotype }
 
 // How many days a collected fly counts for. An end product counts however old it is.
 pub fn Scheme.max_age(self, keep: Keep) -> Int? {
+  claim (result is none) == (keep.goal is not none)
+  claim if result is some(days) { days == @hold_days }
+
   if keep.goal is none { Int(@hold_days) } else { none }
 }
 
@@ -127,16 +130,48 @@ pub fn Scheme.find_cross(self, name: Str) -> Size? {
 
 pub fn Scheme.find_keep(self, name: Str) -> Size? { @keeps.find_where(keep => keep.name == name) }
 
+// Says that a cross takes its virgins or its males from a kept class.
+pub spec fn Scheme.has_parent(self, index: Int, keep: Size) -> Bool {
+  cross = @crosses.get(index) else return false
+  cross.virgins.keep == keep or cross.males.keep == keep
+}
+
+// Says that a list of crosses has the latest first, and has every cross that gives one a parent.
+pub spec fn Scheme.is_lineage(self, crosses: [Size]) -> Bool {
+  (every i in 0..crosses.size {
+    every j in 0..i { crosses[j] > crosses[i] }
+  })
+    and every cross in crosses {
+      every index, keep in @keeps {
+        if @has_parent(cross, index) { crosses.has(keep.cross) }
+      }
+    }
+}
+
 // Returns a cross and all those that it descends from, the latest first.
 pub fn Scheme.lineage(self, last: Size) -> List<Size> {
+  claim result.first() == last and @is_lineage(result)
+
   var found = List<Size>(), is_needed = List.filled(last + 1, false)
   is_needed[last] = true
-  for index in reverse 0..=last {
+  for index in reverse 0..last + 1 {
+    invariant is_needed.size == last + 1 and is_needed[last]
+    invariant if index <= last { found.first() == last } else { found.is_empty() }
+    invariant every cross in found { index <= cross <= last }
+    invariant every cross in index..last + 1 {
+      if is_needed[cross] { found.has(cross) }
+    }
+
+    invariant every cross in found {
+      every at, keep in @keeps {
+        if @has_parent(cross, at) { keep.cross < cross and is_needed[keep.cross] }
+      }
+    }
+
     if not is_needed[index] { continue }
     found.push(index)
-    for parent in @crosses[index].parents() {
-      if parent.keep is some(keep) { is_needed[@keeps[keep].cross] = true }
-    }
+    if @crosses[index].virgins.keep is some(keep) { is_needed[@keeps[keep].cross] = true }
+    if @crosses[index].males.keep is some(keep) { is_needed[@keeps[keep].cross] = true }
   }
 
   found
