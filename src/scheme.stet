@@ -1,5 +1,5 @@
 // A breeding scheme, as the researcher describes it.
-import ./genotype { Genotype }
+import ./genotype { Genotype, Sex }
 import ./offspring { Class }
 import ./selection { Selection }
 import ./temperature { Temperature }
@@ -89,23 +89,21 @@ pub fn Scheme.add_cross(
   virgins: Parent,
   males: Parent,
 ) {
-  require @find_cross(name) is none and @has_source(virgins) and @has_source(males)
-  require virgins.genotype.sex() == :female and males.genotype.sex() == :male
+  proved require @crosses.all(cross => cross.name != name)
+  proved require @can_use(virgins, :female) and @can_use(males, :male)
 
-  prove can_supply(@keeps, virgins, @crosses.size) and can_supply(@keeps, males, @crosses.size)
   classes = offspring.classes(virgins.genotype, males.genotype)
   @crosses.push(Cross { name, temperature, flies_per_vial, virgins, males, classes })
 }
 
-fn Scheme.has_source(self, parent: Parent) -> Bool {
-  index = parent.keep else return true
-  @keeps.get(index) is some(keep) and keep.goal is none and keep.genotype() == parent.genotype
+pub spec fn Scheme.can_use(self, parent: Parent, sex: Sex) -> Bool {
+  parent.genotype.sex() == sex and can_supply(@keeps, parent, @crosses.size)
 }
 
 // Keeps a class of the cross at an index, or fails with the reason why it can't be selected.
 pub fn Scheme.add_keep(edit self, name: Str, cross: Size, wanted: Genotype, goal: Count?) {
-  require cross < @crosses.size
-  require not @keeps.any(other => other.cross == cross and other.genotype() == wanted)
+  proved require cross < @crosses.size
+  proved require not @keeps.any(other => other.cross == cross and other.genotype() == wanted)
 
   selected = selection.select(@crosses[cross].classes, wanted)
   @crosses[cross].keeps.push(@keeps.size)

@@ -27,6 +27,11 @@ type Reader {
   chromosome_lines: Map<Text, Int> = Map(),
   keep_lines: List<Int> = [],
 }
+  claim if @draft is some(draft) {
+    @scheme.crosses.all(cross => cross.name != draft.name)
+      and (if draft.virgins is some(virgins) { @scheme.can_use(virgins, :female) })
+      and if draft.males is some(males) { @scheme.can_use(males, :male) }
+  }
 
 pub fn parse(text: Str) -> Scheme {
   var reader = Reader {}

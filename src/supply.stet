@@ -78,7 +78,6 @@ pub fn Supply.peak_from(self, day: Int) -> Int {
 
 // Sets flies aside for use on a day, oldest first.
 pub fn Supply.reserve(edit self, day: Int, amount: Int) {
-  require 0 <= amount <= @usable_on(day)
   proved require 0 <= amount <= @usable_within(day, day)
 
   // What's set aside is young enough on that day, and is no longer there for any other.
