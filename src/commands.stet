@@ -181,6 +181,11 @@ pub fn lose(scheme: Scheme, lab: Lab, date: Date, name: Str, count: Count) -> Lo
 }
 
 pub fn undo(edit journal: Journal) -> Text {
+  claim succeeds == not (old journal.entries).is_empty()
+  claim if succeeds {
+    journal.entries == (old journal.entries)[..old journal.entries.size - 1]
+  }
+
   entry = journal.entries.pop() else fail Refusal { message: "nothing has been logged" }
   what = match entry {
     :started(started) => "the start of vial {started.vial}"

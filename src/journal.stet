@@ -3,6 +3,7 @@ import json { Json }
 import time { Date }
 import ./scheme { max_flies }
 import ./temperature { Temperature }
+import ./vial { has_only_offspring }
 
 // Unlike a count in the scheme, this may be 0, which says that a vial was searched in vain.
 pub type Tally = Int where 0 <= it <= max_flies
@@ -62,4 +63,19 @@ pub spec fn Entry.adds_to(self, lot: LotId) -> Int {
     :discarded(_) => 0
     :lost(loss) => -number_from(loss.flies, lot)
   }
+}
+
+// Says that each collection is from a vial that could then hold nothing but its parents' own
+// offspring, and that no more of a lot has been used or lost than was collected.
+pub spec fn keeps_the_rules(entries: [Entry]) -> Bool {
+  opaque
+  (every entry in entries {
+    if entry is :collected(flies) {
+      any other in entries {
+        other is :started(start)
+          and start.vial == flies.vial
+          and has_only_offspring(start, flies.date)
+      }
+    }
+  }) and every lot: LotId { entries.sum(entry => entry.adds_to(lot)) >= 0 }
 }

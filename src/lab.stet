@@ -17,20 +17,27 @@ pub spec fn Lab.left(self, lot: LotId) -> Int {
   vial.left(lot.date, lot.genotype)
 }
 
+// Says that these are the vials that some entries started, and that what's left of each lot is what
+// they collected, less what they used or lost.
+pub spec fn Lab.is_from(self, entries: [Entry]) -> Bool {
+  journal.keeps_the_rules(entries)
+    and (every _, vial in @vials { entries.has(:started(vial.start)) })
+    and (every entry in entries {
+      if entry is :started(start) { @vials.get(start.vial) is some(vial) and vial.start == start }
+    })
+    and every lot: LotId { @left(lot) == entries.sum(entry => entry.adds_to(lot)) }
+}
+
 pub fn Lab.new(entries: [Entry]) -> Lab {
-  // What's left of each lot is what was collected, less what was used or lost. Since that's never
-  // negative, a journal that uses a fly twice is refused.
-  claim if succeeds {
-    every lot: LotId { result.left(lot) == entries.sum(entry => entry.adds_to(lot)) }
-  }
+  claim if succeeds { result.is_from(entries) }
 
   var lab = Lab {}
   for at, entry in entries {
-    invariant every lot: LotId {
-      lab.left(lot) == entries[..at].sum(each => each.adds_to(lot))
-    }
+    invariant lab.is_from(entries[..at])
 
+    spec before = lab
     lab.apply(entry)
+    prove entries[..at + 1] == entries[..at] + [entry]
   }
 
   lab
@@ -40,6 +47,16 @@ pub fn Lab.new(entries: [Entry]) -> Lab {
 pub fn Lab.apply(edit self, entry: Entry) {
   claim if succeeds {
     every lot: LotId { @left(lot) == (old self).left(lot) + entry.adds_to(lot) }
+  }
+
+  claim if succeeds {
+    every number: Int {
+      if entry is :started(start) and start.vial == number {
+        not (old @vials).has(number) and @vials.get(number)?.start == start
+      } else {
+        @vials.get(number)?.start == (old @vials).get(number)?.start
+      }
+    }
   }
 
   // A collection is accepted just when its vial can hold nothing but its parents' own offspring.
@@ -66,7 +83,7 @@ pub fn Lab.apply(edit self, entry: Entry) {
 }
 
 fn Lab.use_up(edit self, all: [Flies], date: Date) {
-  claim every number: Int { @vials.has(number) == (old @vials).has(number) }
+  claim every number: Int { @vials.get(number)?.start == (old @vials).get(number)?.start }
   claim if succeeds {
     every lot: LotId {
       @left(lot) == (old self).left(lot) - journal.number_from(all, lot)
@@ -74,7 +91,7 @@ fn Lab.use_up(edit self, all: [Flies], date: Date) {
   }
 
   for at, flies in all {
-    invariant every number: Int { @vials.has(number) == (old @vials).has(number) }
+    invariant every number: Int { @vials.get(number)?.start == (old @vials).get(number)?.start }
     invariant every lot: LotId {
       @left(lot) == (old self).left(lot) - journal.number_from(all[..at], lot)
     }

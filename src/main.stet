@@ -8,13 +8,18 @@ import zone
 import ./bench
 import ./class_report
 import ./commands { Logged, Overrides }
-import ./journal { BenchDate, Journal, Tally }
+import ./journal { BenchDate, Entry, Journal, Tally }
 import ./lab { Lab }
 import ./refusal { Refusal }
 import ./scheme { Count, Scheme }
 import ./scheme_file
 import ./temperature { Temperature }
 import ./vial_report
+
+// The journal is only ever replaced whole, in its turn, and by logging or undoing.
+claim never uses files except [files.read, io.update]
+claim never uses io.update except [change_journal]
+claim never uses change_journal except [log, undo]
 
 // Follows the fruit fly crosses that are described in ./crosses.txt, and logs them in ./vials.json.
 data Options {
@@ -69,7 +74,9 @@ fn decode_journal(saved: [u8]?) -> Journal {
   }
 }
 
-fn replay(entries: [journal.Entry]) -> Lab {
+fn replay(entries: [Entry]) -> Lab {
+  claim if succeeds { result.is_from(entries) }
+
   Lab(entries) catch e {
     fail Refusal { message: "vials.json is damaged: {e.message}" }
   }
@@ -101,13 +108,28 @@ fn log(backdate: Date?, command: pure fn(Scheme, Lab, Date) -> Logged fails Refu
   }
 
   crosses = load_scheme()
-  change_journal((edit changed) => {
-    var vials = replay(changed.entries)
-    logged = command(crosses, vials, date)
-    vials.apply(logged.entry)
-    changed.entries.push(logged.entry)
-    logged.message
-  })
+  change_journal((edit changed) => append(edit changed, lab => command(crosses, lab, date)))
+}
+
+fn append(edit changed: Journal, command: pure fn(Lab) -> Logged fails Refusal) -> Text {
+  // Logging adds one entry, leaves the others as they were, and only gives a journal that's sound.
+  claim if succeeds {
+    changed.entries.size == old changed.entries.size + 1
+      and (old changed.entries).is_prefix_of(changed.entries)
+      and journal.keeps_the_rules(changed.entries)
+  }
+
+  var vials = replay(changed.entries)
+  logged = command(vials)
+  spec before = vials
+  vials.apply(logged.entry)
+  changed.entries.push(logged.entry)
+  prove vials.is_from(changed.entries)
+  logged.message
+}
+
+fn undo() -> Text {
+  change_journal((edit changed) => commands.undo(edit changed))
 }
 
 fn run(options: Options) -> Text {
@@ -127,7 +149,7 @@ fn run(options: Options) -> Text {
     :lose(name, count) =>
       log(options.date, (scheme, lab, date) => { commands.lose(scheme, lab, date, name, count) })
     :discard(vial) => log(options.date, (_, _, date) => commands.discard(date, vial))
-    :undo => change_journal((edit changed) => commands.undo(edit changed))
+    :undo => undo()
     :vials => {
       date = options.date else today()
       vial_report.of_lab(load_scheme(), load_lab(date), date)
