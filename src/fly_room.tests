@@ -1,0 +1,198 @@
+// A researcher who knows only what the bench list prints, with model flies in the vials. Each line
+// is checked against those flies as it's followed.
+import random
+import time { Date }
+import ./bench
+import ./model_flies { in_full, sorted_out }
+import ./model_scheme { Design, Sketch }
+import ./sample_bench { Bench }
+import ./samples { day }
+
+data Tube { cross: Int, started: Int }
+
+data FlyRoom {
+  design: Design,
+  tool: Bench,
+  tubes: List<Tube> = [],
+
+  // For each jar, the day on which each of its flies was collected, oldest first.
+  flies: Map<Text, List<Int>> = Map(),
+
+  // For each jar, the part of a fly that has yet to add up to a whole one.
+  carried: Map<Text, Int> = Map(),
+}
+
+fn FlyRoom.new(design: Design) -> FlyRoom { FlyRoom { design, tool: Bench(design.text()) } }
+
+fn FlyRoom.read(self, today: Int) -> Text { bench.list(@tool.scheme, @tool.lab, day(today)) }
+
+fn section(list: Str, title: Str) -> List<Text> {
+  part = list.split_text("\n\n").first_where(each => each.starts_with("{title}\n")) else return []
+  part.lines()[1..].map(line => "{line.trim()}")
+}
+
+fn word(line: Str, index: Int) -> Str {
+  line.words().get(index) else panic("the line is too short")
+}
+
+fn number(text: Str) -> Int { text.to_int() else panic("expected a number") }
+
+fn offset(date: Str) -> Int {
+  time.days_between(day(0), Date.parse(date) else panic("expected a date"))
+}
+
+// Reads "2 backup vials of c1 at 25°C" as the number of vials and the cross.
+fn batch(line: Str) -> (Int, Int) {
+  (number(word(line, 0)), number(word(line.cut_text(" of c").1 else "", 0)))
+}
+
+// Throws out the parents that are too old, and counts the rest.
+fn FlyRoom.count(edit self, name: Str, today: Int) -> Int {
+  oldest = if @design.jars[name].goal is none { today - @design.hold } else { 0 }
+  edit flies = @flies.get_or_insert(name, [])
+  flies.retain(collected => collected >= oldest)
+  flies.size
+}
+
+fn FlyRoom.emerged(edit self, name: Str, age: Int) -> Int {
+  jar = @design.jars[name]
+  cross = @design.crosses[jar.cross]
+  if age < cross.room.usual { return 0 }
+
+  whole = cross.brood.sum(class => class.share) * (cross.room.last - cross.room.usual + 1)
+  parts = (@carried.get(name) else 0) + cross.flies * jar.class.share
+  @carried[name] = parts % whole
+  parts / whole
+}
+
+// `luck` turns a vial's number, and what it should give, into what it does give.
+fn FlyRoom.collect(edit self, today: Int, luck: fn(Int, Int) -> Int) {
+  list = @read(today)
+  var vial = 0, name = "", found = List<(Int, Text)>()
+  for line in section(list, "Collect").filter(each => not each.starts_with("Stock")) {
+    if line.starts_with("Vial") {
+      vial = number(word(line, 1))
+      tube = @tubes[vial - 1]
+      room = @design.crosses[tube.cross].room
+      expect room.first <= today - tube.started <= room.last
+      expect offset(word(line, 7)) == tube.started + room.last
+    } else if line.cut_text(": ") is (label, some(markers)) {
+      name = "{word(label, 0)}"
+      jar = @design.jars[name]
+      expect sorted_out(@design.crosses[@tubes[vial - 1].cross].brood, markers) == [jar.class]
+      expect label.contains("virgins only")
+        == (jar.goal is none and jar.class.traits[0] == "female")
+      expect jar.cross == @tubes[vial - 1].cross and not found.has((vial, name))
+      found.push((vial, name))
+    } else {
+      expect number(word(line, 0)) == @count(name, today)
+    }
+  }
+
+  for (source, jar) in found {
+    count = luck(source, @emerged(jar, today - @tubes[source - 1].started))
+    @tool.collect(today, source, jar, count)
+    @flies.get_or_insert(jar, []).grow_by(count, today)
+  }
+
+  for line in section(list, "Tidy").filter(each => each.contains("discard it")) {
+    spent = number(word(line, 1))
+    tube = @tubes[spent - 1]
+    expect today - tube.started > @design.crosses[tube.cross].room.last
+    @tool.discard(today, spent)
+  }
+}
+
+// Both parents have to be there, young enough, and not used before.
+fn FlyRoom.start(edit self, today: Int, vials: Int, cross: Int) {
+  expect vials > 0
+  for _ in 0..vials {
+    for side in copy @design.crosses[cross].sides {
+      name = side.jar else continue
+      expect @count(name, today) >= side.count
+      @flies[name].remove_range(0, side.count)
+    }
+
+    @tool.start(today, "c{cross}")
+    @tubes.push(Tube { cross, started: today })
+  }
+}
+
+fn FlyRoom.start_as_listed(edit self, today: Int) {
+  lines = section(@read(today), "Start").filter(line => not line.contains("falling short"))
+  var batches = List<(Int, Int)>()
+  for three in lines.chunks(3) {
+    (vials, cross) = batch(three[0])
+    expect three[0].contains(" at {@design.crosses[cross].room.degrees}°C")
+    for at, side in copy @design.crosses[cross].sides {
+      line = three[at + 1]
+      expect number(word(line, 0)) == side.count
+      if side.jar is some(name) {
+        expect line.ends_with("from {name} ({@count(name, today)} in hand)")
+      } else {
+        expect in_full(line.cut_text("from stock ").1 else "") == side.fly
+      }
+    }
+
+    batches.push((vials, cross))
+  }
+
+  for (vials, cross) in batches { @start(today, vials, cross) }
+}
+
+fn FlyRoom.has_met(self, name: Str) -> Bool {
+  (@flies.get(name)?.size else 0) >= (@design.jars[name].goal else 0)
+}
+
+fn FlyRoom.has_met_goals(self) -> Bool { @design.jars.all((name, _) => @has_met(name)) }
+
+// This holds even where several crosses and goals share one cross's flies.
+test "the first day's list, carried out as printed, meets each goal by its date" (sketch: Sketch) {
+  set_time_limit(120s)
+  var room = FlyRoom(Design(sketch, is_whole: true))
+  first = room.read(0)
+  promises = section(first, "Goals").map(line => ("{line.cut(':').0}", offset(word(line, 7))))
+  expect promises.size == room.design.jars.count((_, jar) => jar.goal is not none)
+
+  room.start_as_listed(0)
+  for today in 1..=(promises.map(promise => promise.1).max() else 0) {
+    room.collect(today, (_, due) => due)
+    for line in section(first, "Coming up").filter(each => offset(word(each, 1)) == today) {
+      (vials, cross) = batch(line.cut_text("start ").1 else "")
+      room.start(today, vials, cross)
+    }
+
+    for (name, promised) in promises {
+      if today == promised { expect room.has_met(name) }
+    }
+  }
+}
+
+// The troubles end on day 40, which leaves time for the vials to run out, and then to begin again.
+test "each day's list can be followed, and meets the goals after a bad start" (
+  sketch: Sketch,
+  seed: u8,
+) {
+  set_time_limit(120s)
+  var room = FlyRoom(Design(sketch, is_whole: false)), rng = random.new(u64(seed))
+  var today = 0
+  while not room.has_met_goals() {
+    expect today <= 40 + 34 * (room.design.crosses.size + 1)
+    if today >= 40 {
+      room.collect(today, (_, due) => due)
+      room.start_as_listed(today)
+    } else if today % 7 != 6 {
+      room.collect(today, (vial, due) => if (vial + seed) % 5 == 0 {
+        0
+      } else {
+        rng.below(2 * due + 1)
+      })
+
+      room.start_as_listed(today)
+    }
+
+    today += 1
+  }
+
+  expect section(room.read(today), "Goals").all(line => line.ends_with(", done"))
+}
