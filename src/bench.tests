@@ -77,6 +77,8 @@ test "a vial is cleared of its parents, collected from, and then thrown out" {
   for today in 0..25 {
     text = bench.on(today)
     expect text.contains("take the parents out") == (6 <= today <= 8)
+    expect text.contains("offspring can emerge on Wed 2026-01-14.") == (6 <= today <= 8)
+    expect text.contains("Wed 2026-01-14  check vial 1 (driver) for its first") == (today <= 8)
     expect text.contains("Vial 1 (driver, day {today}), until Thu 2026-01-22") == (9 <= today <= 17)
     expect text.contains("discard it") == (today >= 18)
   }
@@ -91,6 +93,14 @@ test "a stock's virgins are collected in the days before their cross" {
   bench.start(0, "reporter")
   expect bench.on(6).contains("Nothing to do today.")
   expect bench.on(7).contains("Stock w; CyO/Sp; TM3/TM6B: 5 virgins for driver by Thu 2026-01-15")
+}
+
+test "a stock's virgins are enough for all the vials of their day" {
+  var bench = Bench(example_text().replace("cross driver", "cross driver yield=20"))
+  bench.start(0, "reporter")
+  bench.start(0, "reporter")
+  expect bench.on(7).contains("Thu 2026-01-15  start 3 vials of driver")
+  expect bench.on(7).contains("15 virgins for driver by Thu 2026-01-15")
 }
 
 test "spare parents are kept until the goal is met" {

@@ -1,15 +1,18 @@
+import ./commands { Overrides }
 import ./sample_bench { Bench }
-import ./samples { day }
+import ./samples { day, scheme_of }
 
 // A third of the living flies are wanted, so a vial should give 2 a day from day 10 to day 17.
+const curly_cross = """
+  chromosome CyO on 2 dominant=Curly lethal
+  cross a yield=48
+    virgins 5 stock +; +/CyO
+    males 3 stock +/Y; +/CyO
+    keep 16 curly: +; +/CyO
+  """
+
 fn started() -> Bench {
-  var bench = Bench("""
-    chromosome CyO on 2 dominant=Curly lethal
-    cross a yield=48
-      virgins 5 stock +; +/CyO
-      males 3 stock +/Y; +/CyO
-      keep 16 curly: +; +/CyO
-    """)
+  var bench = Bench(curly_cross)
   bench.start(0, "a")
   bench
 }
@@ -55,4 +58,26 @@ test "nothing is expected of missed days, or of a vial that's too old or discard
   bench.discard(4, 1)
   expect bench.expected_in_all(4) == 0
   expect bench.is_behind(4)
+}
+
+test "collections count the same in whatever order they're logged" {
+  var bench = started()
+  for on in each([11, 15], [15, 11]) { bench.collect(on, 1, "curly", 0) }
+  expect bench.expected_in_all(15) == 2 * 500
+}
+
+test "logging one class doesn't write off another's flies" {
+  var bench = started()
+  bench.scheme = scheme_of("{curly_cross}\nkeep 1 straight: +")
+  bench.collect(12, 1, "straight", 0)
+  expect bench.expected_in_all(12) == 6 * 2000
+}
+
+test "a vial is forecast at its own temperature, and not at its cross's" {
+  var bench = Bench(curly_cross)
+  bench.lab.apply(
+    commands.start(bench.scheme, bench.lab, day(0), "a", Overrides { temperature: :warm }).entry
+  )
+  expected = supply_of(bench.scheme, bench.lab, bench.scheme.keeps[0], day(0))
+  expect [7, 8, 12, 13, 14].map(on => expected.usable_on(on) / fly) == [0, 2, 13, 16, 16]
 }

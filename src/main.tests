@@ -153,6 +153,15 @@ test "starting a vial uses up its parents, oldest first" with scenarios {
   })
 }
 
+test "a vial with other numbers of parents uses up those numbers" with scenarios {
+  with_example(() => {
+    collect_both_parents()
+    log_all([(20, "start combine --virgins 2 --males 1")])
+    expect on(20, "lose reporter-virgins 1").stdout.ends_with("You have 2 in hand.\n")
+    expect on(20, "lose driver-males 1").stdout.ends_with("You have 2 in hand.\n")
+  })
+}
+
 test "a vial isn't relabeled when its cross is given other parents" with scenarios {
   with_example(() => {
     log_all([(0, "start driver")])
@@ -180,6 +189,14 @@ test "vials shows each one's age and yield, as of any day" with scenarios {
          1  reporter  2026-01-05  18°C   19  collect through 2026-02-07  2 reporter-virgins
          2  driver    2026-01-14  25°C   10  collect through 2026-01-31  0 driver-males
       """)
+  })
+}
+
+test "vials shows the yield of each class that a vial gives" with scenarios {
+  with_example(() => {
+    write_file("crosses.txt", "{sibling_cross}\nkeep 9 her: +; UAS/+\nkeep 9 him: +/Y; UAS/+")
+    log_all([(0, "start sibs"), (10, "collect 1 him 3"), (11, "collect 1 her 2")])
+    expect on(11, "vials").stdout.ends_with("  2 her, 3 him\n")
   })
 }
 

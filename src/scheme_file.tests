@@ -36,6 +36,16 @@ test "chromosomes that share a lethal can't be paired" {
     == "8: +; CyO/SM6; + dies, so it can't be a parent"
 }
 
+test "a chromosome may list its markers in several parts" {
+  scheme = parse("""
+    chromosome m on 2 dominant=A,B dominant=C recessive=d recessive=e,f,g hides=f hides=g
+    cross a
+      virgins 1 stock +; m
+      males 1 stock +/Y
+    """)
+  expect scheme.crosses[0].virgins.genotype.look().markers == ["A", "B", "C", "d", "e"]
+}
+
 test "a class that can't be selected can't be kept" {
   expect mistake_in("keep 5 k: +; UAS/+") == "none"
   expect mistake_in("keep 5 k: +; UAS/CyO")
