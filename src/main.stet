@@ -74,6 +74,10 @@ fn decode_journal(saved: [u8]?) -> Journal {
   }
 }
 
+fn encode_journal(changed: Journal) -> List<u8> {
+  "{json.pretty(json.encode(changed))}\n".into_bytes()
+}
+
 fn replay(entries: [Entry]) -> Lab {
   claim if succeeds { result.is_from(entries) }
 
@@ -94,7 +98,7 @@ fn change_journal(change: pure fn(edit Journal) -> Text fails Refusal) -> Text {
   io.update("vials.json", saved => {
     var changed = decode_journal(saved)
     message = change(edit changed)
-    "{json.pretty(json.encode(changed))}\n".into_bytes()
+    encode_journal(changed)
   })
 
   message

@@ -229,6 +229,54 @@ test "undo takes back the last entry, and only that" with scenarios {
   })
 }
 
+test "a journal reads back as it was saved" (saved: Journal) {
+  expect decode_journal(encode_journal(saved)) == saved
+}
+
+table Errand      | command: Str {
+  start_stock     | "start driver"
+  start_cross     | "start combine --virgins 2 --males 1"
+  collect_virgins | "collect 1 reporter-virgins 2"
+  collect_males   | "collect 2 driver-males 1"
+  collect_goal    | "collect 3 labeled 2"
+  lose_virgins    | "lose reporter-virgins 3"
+  lose_males      | "lose driver-males 2"
+  discard_first   | "discard 1"
+  discard_third   | "discard 3"
+  take_back       | "undo"
+}
+
+type BusyDay = Int where 18 <= it <= 35
+type Errands = List<(BusyDay, Errand)> where it.size <= 12
+
+test "entries for earlier days, in any order, lose nothing and leave each day readable" (
+  errands: Errands,
+) with scenarios {
+  set_time_limit(120s)
+  with_example(() => {
+    collect_both_parents()
+    var earlier = List<Text?>()
+    for (offset, errand) in errands {
+      if errand == :take_back and earlier.is_empty() { continue }
+      before = scenarios.read_file("vials.json")
+      ran = on(offset, errand.command)
+      after = scenarios.read_file("vials.json")
+      if errand == :take_back {
+        expect ran.exit_code == 0 and earlier.pop() == some(after)
+      } else if ran.exit_code == 0 {
+        expect entries_in(after)[..entries_in(after).size - 1] == entries_in(before)
+        earlier.push(before)
+      } else {
+        expect ran.exit_code == 1 and not ran.stderr.contains("damaged") and after == before
+      }
+    }
+
+    for (offset, _) in errands { expect on(offset, "today").stderr == "" }
+  })
+}
+
+fn entries_in(saved: Text?) -> List<Entry> { decode_journal(saved?.bytes).entries }
+
 test "a damaged journal is reported, and left as it is" with scenarios {
   with_example(() => {
     collect_both_parents()
