@@ -108,14 +108,7 @@ pub fn supply_of(scheme: Scheme, lab: Lab, keep: Keep, today: Date) -> Supply {
         or any each in vials { may_give(each, today, day) }
     }
 
-    for (day, amount) in still_to_come(cross, keep, vial, today) {
-      invariant every other: Int {
-        supply.collected_on(other) == fly * held_from(in_hand, today, other)
-          or any each in vials { may_give(each, today, other) }
-      }
-
-      supply.add(day, amount)
-    }
+    for (day, amount) in still_to_come(cross, keep, vial, today) { supply.add(day, amount) }
   }
 
   supply

@@ -144,7 +144,6 @@ pub fn Genotype.look(self) -> Look {
   var markers = carried.filter(marker => not hidden.has(marker))
   prove every marker: Text { markers.has(marker) == @shows(marker) }
   markers.sort()
-  prove every marker: Text { markers.has(marker) == @shows(marker) }
   markers.dedup()
   Look { sex: @sex(), markers }
 }

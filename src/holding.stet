@@ -57,8 +57,6 @@ pub fn in_hand(scheme: Scheme, lab: Lab, keep: Keep, date: Date) -> List<Held> {
         }
     }
 
-    invariant every held in found { is_young(held.date, date, max_age) }
-
     if vial.is_of(cross) { found += left_in(vial, genotype, date, max_age) }
   }
 
@@ -136,9 +134,6 @@ pub fn oldest(all: [Held], count: Count) -> List<Flies>? {
       and 0 < missing
       and missing == count - all[..at].sum(each => each.count)
     invariant picked.sum(flies => flies.count) == count - missing
-    invariant every i, flies in picked {
-      flies.lot() == all[i].lot() and flies.count == all[i].count
-    }
 
     invariant every lot: LotId { number_from(picked, lot) == number_held(all[..at], lot) }
 

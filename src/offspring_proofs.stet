@@ -10,20 +10,9 @@ proof fn outcomes_follow_mendel(mother: Genotype, father: Genotype, fly: Genotyp
   spec third = square(mother.third, father.third, fly.third)
   spec fourth = square(mother.fourth, father.fourth, fly.fourth)
   spec all = four_squares(x, second, third, fourth)
-  prove every n in 0..256 { all[n] == (child(mother, father, n) == fly) } by {
-    one_outcome(mother, father, fly, n)
-  }
+  prove every n in 0..256 { all[n] == (child(mother, father, n) == fly) }
 
   same_count(all, range_list(0, 256).map(n => child(mother, father, n)), fly)
-}
-
-proof fn one_outcome(mother: Genotype, father: Genotype, fly: Genotype, n: Int) {
-  require 0 <= n < 256
-  claim (child(mother, father, n) == fly)
-    == (square(mother.sex_pair, father.sex_pair, fly.sex_pair)[n / 64]
-      and square(mother.second, father.second, fly.second)[n / 16 % 4]
-      and square(mother.third, father.third, fly.third)[n / 4 % 4]
-      and square(mother.fourth, father.fourth, fly.fourth)[n % 4])
 }
 
 proof fn same_count(hits: [Bool], children: [Genotype], fly: Genotype) {

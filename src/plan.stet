@@ -328,7 +328,6 @@ fn total_on(day: Int, needs: [Need]) -> List<Need> {
 
   var totals = List<Need>()
   for at, need in needs {
-    invariant every total in totals { total.day == day }
     invariant every span: Span {
       needed(totals, span) == needed(needs[..at].filter(each => each.day == day), span)
     }
@@ -476,8 +475,6 @@ fn Draft.start_just_in_time(edit self, batch: Batch, needs: [Need]) -> Bool {
   cross = @scheme.crosses[batch.cross]
   due = batch.need.day
   for age in cross.temperature.usual_day..=min(cross.temperature.last_day(), due) {
-    invariant identical(self, old self)
-
     if needs.all(need => batch.vials * @new_vial_gives(need.keep, age) >= @shortage(need)) {
       timed = Batch { ..batch, day: due - age }
       @unmet.extend(parents_of(@scheme, timed))

@@ -113,9 +113,6 @@ fn guide_to(wanted: Look, others: [Look]) -> Guide {
 
   rivals = others.filter(look => look.sex == wanted.sex)
   var seen = rivals.flat_map(look => copy look.markers).sorted()
-  prove every look in rivals {
-    every marker in look.markers { seen.has(marker) }
-  }
 
   seen.dedup()
   prove every look in rivals {

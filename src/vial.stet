@@ -99,7 +99,6 @@ pub fn Vial.age(self, date: Date) -> Int { Int(date.day_number()) - @start.date.
 fn Vial.date_at(self, age: Int) -> Date {
   claim result.day_number() == @start.date.day_number() + age
 
-  proof time.date_round_trip_from_day(@start.date.day_number() + age)
   @start.date.plus_days(age) else panic("a vial's days are far from the calendar's ends")
 }
 
