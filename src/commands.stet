@@ -92,8 +92,8 @@ pub fn start(scheme: Scheme, lab: Lab, date: Date, name: Str, overrides: Overrid
   }
 }
 
-// Says that these are `count` flies of a kept class, which are all fit on the date, and haven't
-// been used or lost. None are logged for a stock.
+// Says that these are the oldest `count` flies of a kept class that are fit on the date, and
+// haven't been used or lost. None are logged for a stock.
 spec fn are_taken(
   all: [Flies],
   scheme: Scheme,
@@ -105,20 +105,43 @@ spec fn are_taken(
   opaque
   index = source else return all.is_empty()
   keep = scheme.keeps.get(index) else return false
-  all.sum(flies => flies.count) == count and every lot: LotId {
-    number_from(all, lot)
-      <= if holding.is_fit(scheme, lab, keep, date, lot) { lab.left(lot) } else { 0 }
-  }
+  all.sum(flies => flies.count) == count
+    and (every lot: LotId {
+      number_from(all, lot)
+        <= if holding.is_fit(scheme, lab, keep, date, lot) { lab.left(lot) } else { 0 }
+    })
+    and every flies in all {
+      every lot: LotId {
+        if lot.date < flies.date and holding.is_fit(scheme, lab, keep, date, lot) {
+          number_from(all, lot) == lab.left(lot)
+        }
+      }
+    }
 }
 
 fn pick(scheme: Scheme, lab: Lab, date: Date, source: Size?, count: Count) -> List<Flies> {
   claim if succeeds { are_taken(result, scheme, lab, date, source, count) }
 
+  // It's only refused if there are too few in hand.
+  claim fails
+    == (source is some(index)
+      and holding.in_hand(scheme, lab, scheme.keeps[index], date).sum(held => held.count) < count)
+
   keep = scheme.keeps[source else return []]
   held = holding.in_hand(scheme, lab, keep, date)
-  holding.oldest(held, count) else fail Refusal {
+  picked = holding.oldest(held, count) else fail Refusal {
     message: "that takes {count} of {keep.name}, and you have {holding.total(held)} in hand",
   }
+
+  prove every at, flies in picked {
+    every lot: LotId {
+      if lot.date < flies.date { number_from(picked, lot) == holding.number_held(held, lot) }
+    }
+  } by {
+    holding.none_older_is_left(held, picked, at, lot)
+  }
+
+  picked
 }
 
 pub fn collect(

@@ -113,6 +113,28 @@ pub fn total(all: [Held]) -> Int {
   all.sum(held => Int(held.count))
 }
 
+// If the list has the oldest first, taking from its front leaves no fly that's older than one
+// taken.
+pub proof fn none_older_is_left(all: [Held], picked: [Flies], at: Int, lot: LotId) {
+  require every i in 0..all.size {
+    every j in 0..i { all[j].date <= all[i].date }
+  }
+
+  require picked.size <= all.size and every i, flies in picked {
+    flies.lot() == all[i].lot() and (flies.count == all[i].count or i == picked.size - 1)
+  }
+
+  require 0 <= at < picked.size and lot.date < picked[at].date
+
+  claim number_from(picked, lot) == number_held(all, lot)
+
+  prove every held in all[at..] { held.lot() != lot }
+  prove number_held(all[at..], lot) == 0
+  prove every flies in picked[at..] { flies.lot() != lot }
+  prove number_from(picked[at..], lot) == 0
+  prove every n in 0..=at { number_from(picked[..n], lot) == number_held(all[..n], lot) }
+}
+
 // Takes `count` flies from the front of the list, or returns none if there are too few.
 pub fn oldest(all: [Held], count: Count) -> List<Flies>? {
   claim (result is none) == (all.sum(held => held.count) < count)

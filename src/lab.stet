@@ -35,7 +35,6 @@ pub fn Lab.new(entries: [Entry]) -> Lab {
   for at, entry in entries {
     invariant lab.is_from(entries[..at])
 
-    spec before = lab
     lab.apply(entry)
     prove entries[..at + 1] == entries[..at] + [entry]
   }

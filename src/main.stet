@@ -125,7 +125,6 @@ fn append(edit changed: Journal, command: pure fn(Lab) -> Logged fails Refusal) 
 
   var vials = replay(changed.entries)
   logged = command(vials)
-  spec before = vials
   vials.apply(logged.entry)
   changed.entries.push(logged.entry)
   prove vials.is_from(changed.entries)
