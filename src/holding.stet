@@ -128,11 +128,8 @@ pub proof fn none_older_is_left(all: [Held], picked: [Flies], at: Int, lot: LotI
 
   claim number_from(picked, lot) == number_held(all, lot)
 
-  prove every held in all[at..] { held.lot() != lot }
   prove number_held(all[at..], lot) == 0
-  prove every flies in picked[at..] { flies.lot() != lot }
   prove number_from(picked[at..], lot) == 0
-  prove every n in 0..=at { number_from(picked[..n], lot) == number_held(all[..n], lot) }
 }
 
 // Takes `count` flies from the front of the list, or returns none if there are too few.
@@ -155,7 +152,6 @@ pub fn oldest(all: [Held], count: Count) -> List<Flies>? {
     invariant picked.size == at
       and 0 < missing
       and missing == count - all[..at].sum(each => each.count)
-    invariant picked.sum(flies => flies.count) == count - missing
 
     invariant every lot: LotId { number_from(picked, lot) == number_held(all[..at], lot) }
 
