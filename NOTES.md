@@ -30,6 +30,7 @@
 - A vial's flies are expected evenly from its usual first day through its last. Once a class is logged
   from it, its own pace takes over, with the scheme's yield weighing as much as two days. Nothing is
   expected from days that were missed. Fewer parents than the scheme's don't lower the forecast.
+- What a vial is expected to give of a class in a day is rounded up to a thousandth of a fly.
 - The plan starts no extra vial just to be quicker, and starts a cross of two stocks as late as it
   can. Collected parents are used as soon as there are enough for a vial, unless its offspring would
   come too early, or starting the vials together would finish sooner.

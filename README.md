@@ -108,20 +108,48 @@ A vial is taken to stay at one temperature. If you'll move it, log the warmest, 
 stops in time.
 
 ## What's proved and what's tested
-Proved:
-- Before any class is removed, a cross's fractions add up to one. Each is exactly its part of the 256
-  equally likely outcomes, and reducing it doesn't round it. What each outcome inherits is only
-  tested, against Punnett squares.
-- A class is only selected if no other living class of its cross looks the same, and the markers to
-  select by fit that class and no other. How a genotype looks, whether it lives, the wording of the
-  markers, and that a distinct class is never refused are only tested.
-- The vials that the bench list picks for collecting, and every collection that's accepted, are past
-  the earliest emergence and short of twice that time, when the following generation could emerge.
-  The earliest times themselves, in the table above, are assumptions about your flies.
-- No more of a collection is marked as used than was collected, and the parents counted as in hand are
-  within their `hold`. That starting a vial marks the right flies is only tested.
+The proofs are about the scheme and the log once they've been read. They take the times in the table
+above, and the markers that you declare, to be true of your flies.
 
-Only tested: reading the scheme, the forecast, the plan and all that's printed. Generated schemes are
-followed day by day until their goals are met, with and without failing vials. Saving is tested with
-two commands at once, kills, power cuts and a failing disk. The log is checked against the rules for
-vials on every run that plans from it or adds to it.
+Proved:
+- **Fractions.** Before any class is removed, a cross's fractions add up to one. Each is exactly the
+  product of its four Punnett squares, no class is missing or listed twice, and reducing a fraction
+  doesn't round it. Printing them is only tested.
+- **Markers.** A fly shows the markers, and dies of the lethals, that its chromosomes call for. A living
+  class is selectable just when no other living class of its cross has the same sex and markers. In
+  each vial that the bench list sends you to, or that `collect` accepts a class from, that class's
+  markers fit it and no other living fly that the vial's logged parents can give. The wording of the
+  markers, the table that `classes` prints, and that a genotype's name in the log fits no other are
+  only tested.
+- **Dates.** Each vial that the bench list sends you to is past the earliest emergence and short of
+  twice that time, when the following generation could emerge. A collection enters the log only when
+  its vial is in that window and hasn't been discarded. The dates in "Collect from … through …", in
+  "until" and in the state column of `vials` are that window's ends. Neither the forecast nor the plan
+  counts on a fly from outside it. That the list leaves out no vial that you need, the dates under
+  Tidy and Coming up, and how a date is spelled are only tested.
+- **Flies in hand.** They're exactly what was collected, less what was used or lost, leaving out
+  parents that are past their `hold`. `start` and `lose` take just the number asked for, all of them
+  fit and unused, and the oldest first. That the printed counts are these is only tested.
+- **The plan.** In every plan, each vial to start has both of its parents, fit, on its day, and that
+  day isn't past. The flies in hand, the forecast and the new vials are enough for those parents and
+  for every open goal, and no fly is given to two uses. "Enough" is by expected yields, in parts of a
+  fly, so a real vial can still fall short. How much a vial that's already started is expected to
+  give is only tested. So is that a plan is found at all, that it's quick and starts few vials, and
+  that the list prints it as it is.
+- **The log.** Logging adds one entry and changes no other, `undo` removes just the last, and nothing
+  else writes a file. After logging, no collection is outside its vial's window, and no more of
+  one has been used than was collected. That the file holds those entries is only tested.
+
+Checked at run time: every run that plans from the log or adds to it first replays it, and refuses one
+that was edited to break those last two rules. The age of parents is only checked when their vial is
+started, since `hold` may change later.
+
+Only tested, besides what's named above:
+- Reading the scheme and the command line, that a valid command is accepted, and all else that's
+  printed. The classes and their markers are compared with a hand-written model of the genetics.
+- That following the list day after day meets the goals. Generated schemes, with markers and uneven
+  yields, are followed from the printed list alone, through failing vials and days off. The first
+  day's list, carried out as it stands, keeps its dates if the vials give what they should. But the
+  plan is made afresh each day, so where crosses share parents, a date can move or vials be added.
+- Saving, with two commands at once, kills, power cuts, a failing disk, and backdated entries in any
+  order.

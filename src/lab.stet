@@ -1,5 +1,5 @@
 // All the vials, as they're rebuilt from the journal. New entries and saved ones go through the
-// same checks, so a journal that was edited by hand can't break a rule either.
+// same checks, so a journal that was edited by hand can't break a vial's rules either.
 import time { Date }
 import ./journal { Entry, Flies, LotId }
 import ./refusal { Refusal }
