@@ -94,3 +94,25 @@ test "a damaged scheme is read or refused" (position: u16, new_byte: u8?) {
   text = damaged.utf8_lossy()
   _ = parse(text) catch e { expect 1 <= e.line <= text.lines().size }
 }
+
+// Text that's pasted from a web page or a paper often has these.
+test "a character that can't be seen doesn't make two markers of one" {
+  (one, other) =
+    each(("Curly\u{a0}", "Curly"), ("Curly\u{200b}", "Curly"), ("e\u{301}bony", "\u{e9}bony"))
+
+  expect mistake_in("""
+    chromosome A on 3 dominant={one}
+    chromosome B on 3 dominant={other}
+    cross b
+      virgins 5 stock +; +; A/B
+      males 3 stock +/Y
+      keep 5 k: +; +; A/+
+    """)
+    == "11: k can't be selected: +; +; +/A looks the same as +; +; +/B"
+}
+
+test "a no-break space parts two words, and a carriage return ends a line" {
+  expect mistake_in("chromosome A on 3 dominant=Sb\u{a0}lethal\ncross b\nvirgins 5 stock +; +; A")
+    == "8: +; +; A dies, so it can't be a parent"
+  expect parse(example_text().replace("\n", "\r")).crosses.size == 3
+}
