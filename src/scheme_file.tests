@@ -116,3 +116,59 @@ test "a no-break space parts two words, and a carriage return ends a line" {
     == "8: +; +; A dies, so it can't be a parent"
   expect parse(example_text().replace("\n", "\r")).crosses.size == 3
 }
+
+table Gap  | spelling: Str {
+  space    | " "
+  tab      | "\t"
+  no_break | "\u{a0}"
+  thin     | "\u{2009}"
+  wide     | "\u{3000}"
+  padded   | " \u{a0} "
+}
+
+table Ending | spelling: Str {
+  unix       | "\n"
+  windows    | "\r\n"
+  old_mac    | "\r"
+  next_line  | "\u{85}"
+  line       | "\u{2028}"
+  paragraph  | "\u{2029}"
+}
+
+table Accented | spelling: Str {
+  composed     | "\u{e9}"
+  decomposed   | "e\u{301}"
+  zero_width   | "\u{e9}\u{200b}"
+  soft_hyphen  | "\u{ad}\u{e9}"
+  joined       | "e\u{2060}\u{301}"
+}
+
+// Each space, line ending and é is typed in the way that's drawn for it, or else in the plain way.
+fn retyped(text: Str, gaps: [Gap], endings: [Ending], accents: [Accented]) -> Text {
+  var typed = "", seen = Map<Char, Int>()
+  for char in text.chars {
+    at = seen.get(char) else 0
+    seen[char] = at + 1
+    match char {
+      ' ' => typed.add((gaps.get(at % max(gaps.size, 1)) else Gap.space).spelling)
+      '\n' => typed.add((endings.get(at % max(endings.size, 1)) else Ending.unix).spelling)
+      '\u{e9}' =>
+        typed.add((accents.get(at % max(accents.size, 1)) else Accented.composed).spelling)
+      else => typed.push_char(char)
+    }
+  }
+
+  typed
+}
+
+test "two files that look the same are the same scheme" (
+  gaps: List<Gap>,
+  endings: List<Ending>,
+  accents: List<Accented>,
+) {
+  plain = example_text()
+    .replace("=white", "=whit\u{e9}")
+    .replace("=ebony", "=\u{e9}bony")
+    .replace("=Stubble", "=Stubble lethal=l\u{e9}tal")
+  expect parse(retyped(plain, gaps, endings, accents)) == parse(plain)
+}
