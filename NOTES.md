@@ -23,6 +23,8 @@
 ## Other rules
 - Flies look the same if they have the same sex and markers. One copy of a mini-white looks like two,
   and like a wild-type eye.
+- In crosses.txt, any kind of space or line ending will do. The names of markers and lethals are
+  matched without invisible characters, however their accents were typed. Capitals count.
 - A mistake anywhere in crosses.txt stops every command but `undo`.
 - A kept class is a goal or a parent, and not both. A goal's flies count however old they are.
 - Stocks are always at hand. Their virgins are listed for the three days before their cross, and

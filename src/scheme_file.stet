@@ -1,4 +1,5 @@
 // Reads a scheme from the text that the researcher writes. README.md describes the format.
+import unicode
 import ./genotype { Chromosome, Genotype, Kind, Sex }
 import ./offspring { Class }
 import ./scheme { Count, HoldDays, Parent, Scheme }
@@ -35,15 +36,35 @@ type Reader {
 
 pub fn parse(text: Str) -> Scheme {
   var reader = Reader {}
-  for index, line in text.trim_prefix("\u{feff}").lines() {
+  for index, line in with_line_feeds(text).lines() {
     reader.line = index + 1
-    reader.read_line(line.cut('#').0.words().list())
+    reader.read_line(unicode.words(line.cut('#').0))
   }
 
   reader.check_no_draft()
   reader.check_hidden_markers()
   reader.check_keeps_are_wanted()
   reader.scheme
+}
+
+// Whatever an editor shows as a new line has to end a comment.
+fn with_line_feeds(text: Str) -> Text {
+  var plain: Text = text
+  for ending in ["\r\n", "\r", "\u{85}", "\u{2028}", "\u{2029}"] {
+    plain = plain.replace(ending, "\n")
+  }
+
+  plain
+}
+
+// Markers and lethals are matched by name, so two names that look the same have to be equal.
+fn as_seen(name: Str) -> Text {
+  var visible = ""
+  for char in name.chars {
+    if not unicode.is_default_ignorable(char) { visible.push_char(char) }
+  }
+
+  unicode.nfc(visible)
 }
 
 fn Reader.mistake(self, message: Str) -> Mistake { Mistake { line: @line, message } }
@@ -85,7 +106,7 @@ fn Reader.read_chromosome(edit self, words: [Str]) {
       ("recessive", some(list)) => chromosome.recessive += @names(list)
       ("hides", some(list)) => chromosome.hides += @names(list)
       ("lethal", some(list)) => chromosome.lethals += @names(list)
-      ("lethal", none) => chromosome.lethals.push(name)
+      ("lethal", none) => chromosome.lethals.push(as_seen(name))
       else => fail @mistake("expected dominant=, recessive=, hides= or lethal, and not {word}")
     }
   }
@@ -99,7 +120,7 @@ fn Reader.read_chromosome(edit self, words: [Str]) {
 }
 
 fn Reader.names(self, list: Str) -> List<Text> {
-  names: List<Text> = list.split(',').map(name => "{name}")
+  names = list.split(',').map(name => as_seen(name))
   if names.has("") {
     fail @mistake("write a list with commas and no spaces, as in Stubble,Serrate")
   }

@@ -92,7 +92,8 @@ test "a damaged scheme is read or refused" (position: u16, new_byte: u8?) {
   index = Int(position) % damaged.size
   if new_byte is some(byte) { damaged[index] = byte } else { damaged.truncate(index) }
   text = damaged.utf8_lossy()
-  _ = parse(text) catch e { expect 1 <= e.line <= text.lines().size }
+  lines = text.replace("\r\n", "\n").replace("\r", "\n").lines()
+  _ = parse(text) catch e { expect 1 <= e.line <= lines.size }
 }
 
 // Text that's pasted from a web page or a paper often has these.
