@@ -173,3 +173,13 @@ test "two files that look the same are the same scheme" (
     .replace("=Stubble", "=Stubble lethal=l\u{e9}tal")
   expect parse(retyped(plain, gaps, endings, accents)) == parse(plain)
 }
+
+test "lethal=NAME kills over that chromosome, whatever its own lethal is called" {
+  expect mistake_in("""
+    chromosome TM3 on 3 lethal=Sb
+    chromosome TM3-GFP on 3 lethal=TM3
+    cross b
+      virgins 5 stock +; +; TM3/TM3-GFP
+    """)
+    == "9: +; +; TM3/TM3-GFP dies, so it can't be a parent"
+}
