@@ -183,3 +183,27 @@ test "lethal=NAME kills over that chromosome, whatever its own lethal is called"
     """)
     == "9: +; +; TM3/TM3-GFP dies, so it can't be a parent"
 }
+
+// Each way to say what kills a chromosome named A or B.
+const lethal_words: List<Str> = ["", "lethal", "lethal=A", "lethal=B", "lethal=x", "lethal=y,B"]
+
+fn named_in(word: Str) -> List<Str> { word.cut('=').1?.split(',').list() else [] }
+
+test "a pair dies just when README.md says that it does" {
+  a = each(lethal_words)
+  b = each(lethal_words)
+  scheme = parse("""
+    chromosome A on 2 {a}
+    chromosome B on 2 {b}
+    cross c
+      virgins 1 stock +; A/+
+      males 1 stock +/Y; B/+
+    """)
+
+  dead = scheme.crosses[0].classes.filter(class => not class.genotype.is_viable())
+  is_fatal = (named_in(a).has("B") and b != "")
+    or (named_in(b).has("A") and a != "")
+    or named_in(a).any(name => named_in(b).has(name))
+  expect dead.map(class => class.genotype.key()).sorted()
+    == if is_fatal { ["+/+; A/B; +/+; +/+", "+/Y; A/B; +/+; +/+"] } else { [] }
+}
