@@ -105,8 +105,11 @@ fn Reader.read_chromosome(edit self, words: [Str]) {
       ("dominant", some(list)) => chromosome.dominant += @names(list)
       ("recessive", some(list)) => chromosome.recessive += @names(list)
       ("hides", some(list)) => chromosome.hides += @names(list)
-      ("lethal", some(list)) => chromosome.lethals += @names(list)
-      ("lethal", none) => chromosome.lethals.push(as_seen(name))
+      ("lethal", shared) => {
+        // Another chromosome's `lethal=` may name this one, whatever else it shares.
+        chromosome.lethals.push_unique(as_seen(name))
+        if shared is some(list) { chromosome.lethals += @names(list) }
+      }
       else => fail @mistake("expected dominant=, recessive=, hides= or lethal, and not {word}")
     }
   }
