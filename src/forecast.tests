@@ -81,3 +81,9 @@ test "a vial is forecast at its own temperature, and not at its cross's" {
   expected = supply_of(bench.scheme, bench.lab, bench.scheme.keeps[0], day(0))
   expect [7, 8, 12, 13, 14].map(on => expected.usable_on(on) / fly) == [0, 2, 13, 16, 16]
 }
+
+test "flies that come early don't make a vial seem faster than it is" {
+  var bench = started()
+  bench.collect(9, 1, "curly", 2)
+  expect bench.expected_in_all(9) == 2000 + 16_000
+}

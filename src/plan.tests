@@ -106,3 +106,18 @@ test "a scheme whose vials multiply out of hand is refused" {
     message: "slow would need over 100000 vials, so check the yields",
   }
 }
+
+test "a vial that starts early still gets the second vial that its goal needs" {
+  var bench = Bench("""
+    cross a at=18 yield=60
+      virgins 5 stock +
+      males 3 stock +/Y
+      keep 50 product: +
+    """)
+
+  // It gives the 2 a day that it should, which makes 34 in all.
+  bench.start(0, "a")
+  bench.collect(17, 1, "product", 2)
+  bench.collect(18, 1, "product", 2)
+  expect bench.starts(18) == ["1 a on 18"]
+}
