@@ -87,3 +87,32 @@ test "flies that come early don't make a vial seem faster than it is" {
   bench.collect(9, 1, "curly", 2)
   expect bench.expected_in_all(9) == 2000 + 16_000
 }
+
+type Few = Int where 0 <= it <= 6
+
+// What was logged on each day from the first on which a vial may be collected from.
+type Record = List<Few?> where it.size <= 16
+
+test "a vial is expected to do no better than its best day, and no worse than its worst" (
+  temperature: Temperature,
+  record: Record,
+) {
+  // The scheme's yield counts as a day too, and comes to 2 flies.
+  var bench = Bench(
+    curly_cross.replace("yield=48", "at={temperature} yield={6 * temperature.yielding_days()}")
+  )
+
+  bench.start(0, "a")
+  var days: List<Int> = [2]
+  for at, logged in record.first_items(temperature.last_day() - temperature.earliest_day) {
+    today = temperature.earliest_day + at
+    if logged is some(count) { bench.collect(today, 1, "curly", count) }
+    days.push(logged else 0)
+
+    expected = supply_of(bench.scheme, bench.lab, bench.scheme.keeps[0], day(today))
+    last = temperature.last_day() - today
+    on_last_day = expected.usable_on(last) - expected.usable_on(last - 1)
+    expect days.any(flies => flies * fly >= on_last_day)
+    expect days.any(flies => flies * fly <= on_last_day)
+  }
+}
