@@ -30,8 +30,9 @@
 - Stocks are always at hand. Their virgins are listed for the three days before their cross, and
   aren't logged.
 - A vial's flies are expected evenly from its usual first day through its last. Once a class is logged
-  from it, its own pace takes over, with the scheme's yield weighing as much as two days. Nothing is
-  expected from days that were missed. Fewer parents than the scheme's don't lower the forecast.
+  from it, its own pace takes over, with the scheme's yield weighing as much as two days. Flies that
+  come before the usual day don't change the pace. Nothing is expected from days that were missed.
+  Fewer parents than the scheme's don't lower the forecast.
 - What a vial is expected to give of a class in a day is rounded up to a thousandth of a fly.
 - The plan starts no extra vial just to be quicker, and starts a cross of two stocks as late as it
   can. Collected parents are used as soon as there are enough for a vial, unless its offspring would

@@ -37,12 +37,18 @@ fn pace(cross: Cross, keep: Keep, vial: Vial) -> (Int, Int) {
   temperature = vial.start.temperature
   planned = planned_rate(cross, keep, temperature)
   genotype = keep.genotype().key()
-  logged_ages = vial.lots.filter(lot => lot.genotype == genotype).map(lot => vial.age(lot.date))
-  last_logged = logged_ages.max() else return (planned, temperature.usual_day)
 
-  next_age = max(last_logged + 1, temperature.usual_day)
+  // Flies that come before the usual day are a windfall, and say little about the days to come.
+  lots = vial.lots.filter(lot => {
+    lot.genotype == genotype and vial.age(lot.date) >= temperature.usual_day
+  })
+
+  last_logged =
+    lots.map(lot => vial.age(lot.date)).max() else return (planned, temperature.usual_day)
+
+  next_age = last_logged + 1
   days_seen = next_age - temperature.usual_day
-  weighted = vial.yield_of(genotype) * fly + planned * days_of_trust
+  weighted = lots.sum(lot => Int(lot.collected)) * fly + planned * days_of_trust
   (weighted.ceil_div(days_seen + days_of_trust), next_age)
 }
 
