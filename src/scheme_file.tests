@@ -207,3 +207,7 @@ test "a pair dies just when README.md says that it does" {
   expect dead.map(class => class.genotype.key()).sorted()
     == if is_fatal { ["+/+; A/B; +/+; +/+", "+/Y; A/B; +/+; +/+"] } else { [] }
 }
+
+test "a second scheme's hold doesn't silently replace the first one's" {
+  expect mistake_in("hold 3\nhold 30") == "7: the hold is already 3, for the whole file"
+}
