@@ -211,3 +211,21 @@ test "a pair dies just when README.md says that it does" {
 test "a second scheme's hold doesn't silently replace the first one's" {
   expect mistake_in("hold 3\nhold 30") == "7: the hold is already 3, for the whole file"
 }
+
+// Each thing that a file can set, with a place for two values, and some values that it may have.
+table Setting | lines: Str                                        | values: List<Int> {
+  hold        | "hold FIRST\ncross b\nPARENTS\nhold SECOND"       | [0, 10, 30]
+  at          | "cross b at=FIRST yield=9 at=SECOND\nPARENTS"     | [18, 25, 29]
+  flies       | "cross b yield=FIRST at=18 yield=SECOND\nPARENTS" | [1, 60, 80]
+}
+
+test "a file is refused just when it gives two values for one setting" {
+  setting = each(Setting.all)
+  first = each(setting.values)
+  second = each(setting.values)
+  lines = setting.lines
+    .replace("FIRST", "{first}")
+    .replace("SECOND", "{second}")
+    .replace("PARENTS", "virgins 1 stock +\nmales 1 stock +/Y")
+  expect (mistake_in(lines) == "none") == (first == second)
+}
