@@ -25,7 +25,8 @@
   and like a wild-type eye.
 - In crosses.txt, any kind of space or line ending will do. The names of markers and lethals are
   matched without invisible characters, however their accents were typed. Capitals count.
-- A mistake anywhere in crosses.txt stops every command but `undo`.
+- A mistake anywhere in crosses.txt stops every command but `undo`. It's a mistake to give two
+  different values for `hold`, or for a cross's `at=` or `yield=`.
 - A kept class is a goal or a parent, and not both. A goal's flies count however old they are.
 - Stocks are always at hand. Their virgins are listed for the three days before their cross, and
   aren't logged.

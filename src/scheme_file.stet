@@ -12,8 +12,8 @@ pub data Mistake { line: Int, message: Text, classes: List<Class> = [] }
 data Draft {
   name: Text,
   line: Int,
-  temperature: Temperature = :standard,
-  flies_per_vial: Count = 60,
+  temperature: Temperature,
+  flies_per_vial: Count,
   virgins: Parent? = none,
   males: Parent? = none,
 }
@@ -22,6 +22,7 @@ type Reader {
   scheme: Scheme = Scheme(),
   chromosomes: Map<Text, Chromosome> = Map(),
   draft: Draft? = none,
+  hold_days: HoldDays? = none,
   line: Int = 0,
 
   // Some mistakes only show at the end of the file, and need the line that each name came from.
@@ -86,7 +87,15 @@ fn Reader.read_line(edit self, words: [Str]) {
 fn Reader.read_hold(edit self, days: Str) {
   malformed = @mistake("expected a number of days from 0 to 100")
   number = days.to_int() else fail malformed
-  @scheme.hold_days = HoldDays.of(number) else fail malformed
+  given = HoldDays.of(number) else fail malformed
+  @check_agrees("the whole file's hold", @hold_days, given)
+  @hold_days = given
+  @scheme.hold_days = given
+}
+
+// If the last of two values won, the first would be ignored without a word.
+fn Reader.check_agrees<T: Equal + Shown>(self, what: Str, earlier: T?, given: T) {
+  if earlier is some(value) and value != given { fail @mistake("{what} is already {value}") }
 }
 
 fn Reader.read_chromosome(edit self, words: [Str]) {
@@ -136,17 +145,29 @@ fn Reader.read_cross(edit self, words: [Str]) {
   name = words.first() else fail @mistake("expected: cross NAME")
   if @scheme.find_cross(name) is not none { fail @mistake("there's already a cross named {name}") }
 
-  var draft = Draft { name, line: @line }
+  var degrees: Temperature? = none, flies: Count? = none
   for word in words[1..] {
     match word.cut('=') {
-      ("at", some(degrees)) => draft.temperature =
-        Temperature.read(degrees) else fail @mistake("the temperature {temperature.choices}")
-      ("yield", some(flies)) => draft.flies_per_vial = @count(flies)
+      ("at", some(text)) => {
+        given = Temperature.read(text) else fail @mistake("the temperature {temperature.choices}")
+        @check_agrees("the temperature", degrees, given)
+        degrees = given
+      }
+      ("yield", some(text)) => {
+        given = @count(text)
+        @check_agrees("the yield", flies, given)
+        flies = given
+      }
       else => fail @mistake("expected at= or yield=, and not {word}")
     }
   }
 
-  @draft = draft
+  @draft = Draft {
+    name,
+    line: @line,
+    temperature: degrees else :standard,
+    flies_per_vial: flies else 60,
+  }
 }
 
 fn Reader.count(self, digits: Str) -> Count {

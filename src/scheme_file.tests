@@ -209,7 +209,7 @@ test "a pair dies just when README.md says that it does" {
 }
 
 test "a second scheme's hold doesn't silently replace the first one's" {
-  expect mistake_in("hold 3\nhold 30") == "7: the hold is already 3, for the whole file"
+  expect mistake_in("hold 3\nhold 30") == "7: the whole file's hold is already 3"
 }
 
 // Each thing that a file can set, with a place for two values, and some values that it may have.
