@@ -122,3 +122,16 @@ test "no markers are given for a vial whose cross has since been changed" {
   expect bench.on(20).contains("Vial 3 (driver, day 10): not followed")
   expect not bench.on(20).contains("driver-males: males")
 }
+
+test "a scheme with no goal says why there's nothing to do" {
+  var bench = Bench(example_text().cut_text("  keep 4 labeled").0)
+  bench.start(0, "driver")
+  expect bench.on(11) == """
+    Bench list for Fri 2026-01-16
+
+    Nothing to do today.
+
+    Not planned
+      reporter, driver, combine: no goal needs their flies. Set one with `keep NUMBER NAME: GENOTYPE`.
+    """
+}
