@@ -196,3 +196,14 @@ test "each day's list can be followed, and meets the goals after a bad start" (
 
   expect section(room.read(today), "Goals").all(line => line.ends_with(", done"))
 }
+
+test "the first day's list either starts a cross, or says that it isn't planned" (sketch: Sketch) {
+  room = FlyRoom(Design(sketch, is_whole: false))
+  list = room.read(0)
+  starts = section(list, "Start") + section(list, "Coming up")
+  left_out =
+    section(list, "Not planned").join(" ").cut(':').0.split(',').map(name => "{name.trim()}")
+  for cross in 0..room.design.crosses.size {
+    expect starts.any(line => line.contains(" of c{cross} at ")) != left_out.has("c{cross}")
+  }
+}
