@@ -94,6 +94,7 @@ a command out, 2 for a bad command line or a file error, and 3 if output was los
   set it low.
 - **`keep NAME: GENOTYPE`** names a class to use as a parent, and `keep 10 NAME: GENOTYPE` is a goal.
   One that can't be told from its siblings is refused, with a table of the classes to choose from.
+  A cross that leads to no goal isn't planned, and the bench list says so.
 - **`hold 10`**, the default, is how many days a collected fly stays fit to be a parent. It's for the
   whole file, wherever it stands.
 - `#` begins a comment. One file can have any number of schemes.

@@ -27,6 +27,21 @@ pub fn list(scheme: Scheme, lab: Lab, date: Date) -> Text {
     + (if work.is_empty() { "\nNothing to do today.\n" } else { work })
     + section("Coming up", day.coming_up())
     + section("Goals", day.goals())
+    + section("Not planned", aimless(scheme))
+}
+
+// A cross may keep nothing yet, so that `classes` can show what there is to choose from.
+fn aimless(scheme: Scheme) -> List<Text> {
+  goals = scheme.keeps.filter(keep => keep.goal is not none)
+  planned = Set.of(goals.flat_map(goal => scheme.lineage(goal.cross)))
+  var names = List<Text>()
+  for index, cross in scheme.crosses {
+    if not planned.has(index) { names.push(cross.name) }
+  }
+
+  if names.is_empty() { return [] }
+  whose = if names.size == 1 { "its" } else { "their" }
+  ["{names.join(", ")}: no goal needs {whose} flies. Set one with `keep NUMBER NAME: GENOTYPE`."]
 }
 
 // Parents are worth collecting until all that descends from them is done, since spare ones save a
