@@ -288,6 +288,17 @@ test "a damaged journal is reported, and left as it is" with scenarios {
   })
 }
 
+test "a year that's mistyped in the journal doesn't just drop an entry from the list"
+    with scenarios {
+  with_example(() => {
+    collect_both_parents()
+    saved = scenarios.read_file("vials.json") else panic("it was just saved")
+    write_file("vials.json", saved.replace("2026-01-24", "2062-01-24"))
+    expect on(20, "today")
+      == refused("vials.json is damaged: vial 1 may hold the following generation after 2026-02-07")
+  })
+}
+
 test "two commands at once act as if one ran after the other" with scenarios {
   with_example(() => {
     collect_both_parents()
