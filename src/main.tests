@@ -277,13 +277,22 @@ test "entries for earlier days, in any order, lose nothing and leave each day re
 
 fn entries_in(saved: Text?) -> List<Entry> { decode_journal(saved?.bytes).entries }
 
-test "a damaged journal is reported, and left as it is" with scenarios {
+test "a damaged journal is reported by each command on any day, and left as it is" with scenarios {
   with_example(() => {
     collect_both_parents()
     saved = scenarios.read_file("vials.json") else panic("it was just saved")
     damaged = each("", saved.first_bytes(300), saved.replace("2026-01-24", "2026-03-24"))
     write_file("vials.json", damaged)
-    expect run_command("start driver").stderr.starts_with("flies: vials.json is damaged: ")
+    command = each(
+      "today",
+      "vials",
+      "start driver",
+      "collect 2 driver-males 1",
+      "lose driver-males 1",
+      "discard 2",
+    )
+
+    expect on(each(0, 20, 100), command).stderr.starts_with("flies: vials.json is damaged: ")
     expect scenarios.read_file("vials.json") == damaged
   })
 }
