@@ -6,7 +6,7 @@ import ./refusal { Refusal }
 import ./scheme { Cross }
 import ./vial { Vial, has_only_offspring }
 
-pub type Lab { pub readonly vials: Map<Int, Vial> = Map() }
+pub type Lab { pub readonly vials: Map<Int, Vial> = Map(), entries: List<Entry> = [] }
   claim every number, vial in @vials { vial.start.vial == number }
 
 // How many of a lot's flies haven't been used or lost.
@@ -40,6 +40,13 @@ pub fn Lab.new(entries: [Entry]) -> Lab {
   }
 
   lab
+}
+
+// Returns the vials as they were at the end of a day.
+pub fn Lab.as_of(self, date: Date) -> Lab {
+  Lab(@entries.filter(entry => entry.date() <= date)) catch _ {
+    panic("no entry rests on one for a later day")
+  }
 }
 
 // After a refusal, the Lab may be partly changed, and has to be dropped.
@@ -79,6 +86,8 @@ pub fn Lab.apply(edit self, entry: Entry) {
     :discarded(discard) => @vial(discard.vial).discard(discard.date)
     :lost(loss) => @use_up(loss.flies, loss.date)
   }
+
+  @entries.push(entry)
 }
 
 fn Lab.use_up(edit self, all: [Flies], date: Date) {

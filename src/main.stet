@@ -89,7 +89,7 @@ fn replay(entries: [Entry]) -> Lab {
 // Returns the vials as they were at the end of a day.
 fn load_lab(date: Date) -> Lab {
   saved = io.read("vials.json") catch io.Error { reason: :missing, .. } { return replay([]) }
-  replay(decode_journal(saved).entries.filter(entry => entry.date() <= date))
+  replay(decode_journal(saved).entries).as_of(date)
 }
 
 // Every change goes through here. Other runs wait their turn, and a failure saves nothing.
