@@ -211,6 +211,20 @@ test "flies that are lost can't be parents" with scenarios {
   })
 }
 
+test "a command for an earlier day gives that day's count, though flies were used since"
+    with scenarios {
+  with_example(() => {
+    collect_both_parents()
+    log_all([(22, "collect 1 reporter-virgins 4"), (22, "start combine")])
+    expect on(21, "collect 2 driver-males 1").stdout.ends_with("You have 5 in hand.\n")
+    expect on(21, "lose driver-males 1").stdout.ends_with("You have 4 in hand.\n")
+    expect on(21, "start combine") == refused("""
+      that takes 4 of reporter-virgins, and you have 5 in hand, but later days have used 4 of them.
+      Undo back to those entries, and log the days in order.
+      """)
+  })
+}
+
 test "undo takes back the last entry, and only that" with scenarios {
   with_example(() => {
     expect run_command("undo") == refused("nothing has been logged")
