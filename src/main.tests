@@ -263,7 +263,7 @@ table Errand      | command: Str {
 type BusyDay = Int where 18 <= it <= 35
 type Errands = List<(BusyDay, Errand)> where it.size <= 12
 
-test "entries for earlier days, in any order, lose nothing and leave each day readable" (
+test "entries for earlier days, in any order, lose nothing and give each day's own counts" (
   errands: Errands,
 ) with scenarios {
   set_time_limit(120s)
@@ -283,6 +283,13 @@ test "entries for earlier days, in any order, lose nothing and leave each day re
       } else {
         expect ran.exit_code == 1 and not ran.stderr.contains("damaged") and after == before
       }
+
+      said = ran.stdout + ran.stderr
+      for (name, vial) in [("reporter-virgins", 1), ("driver-males", 2)] {
+        if said.contains(name) and said.contains("in hand") {
+          expect said.contains("have {parents_in_hand(entries_in(after), vial, offset)} in hand")
+        }
+      }
     }
 
     for (offset, _) in errands { expect on(offset, "today").stderr == "" }
@@ -290,6 +297,25 @@ test "entries for earlier days, in any order, lose nothing and leave each day re
 }
 
 fn entries_in(saved: Text?) -> List<Entry> { decode_journal(saved?.bytes).entries }
+
+// Counts a vial's flies that are at most 10 days old and still there, at the end of a day.
+fn parents_in_hand(entries: [Entry], vial: Int, offset: Int) -> Int {
+  var count = 0
+  for entry in entries.filter(each => each.date() <= day(offset)) {
+    (sign, moved) = match entry {
+      :collected(flies) => (1, List.filled(1, flies))
+      :started(start) => (-1, start.parents)
+      :lost(loss) => (-1, loss.flies)
+      :discarded(_) => continue
+    }
+
+    for flies in moved {
+      if flies.vial == vial and flies.date >= day(offset - 10) { count += sign * flies.count }
+    }
+  }
+
+  count
+}
 
 test "a damaged journal is reported by each command on any day, and left as it is" with scenarios {
   with_example(() => {
