@@ -43,6 +43,8 @@
 - A vial to start is called a backup if an earlier one of its cross is finished or behind.
 - Parents are listed for collecting, as spares, until every goal that descends from them is met.
 - Starting a vial, or losing flies, takes the oldest in hand. It's refused if there are too few.
+  One for an earlier day can't take flies that were logged as used since, and says so if that's why
+  it's refused. The count that a command prints is for the end of its own day.
 - Vials are numbered from 1. Nothing can be logged for a future day, by the machine's time zone.
 - If a cross is renamed or given other parents, its earlier vials and their flies stop counting, until
   that's changed back. Renaming a kept class, or correcting markers, changes nothing in the log.

@@ -5,7 +5,7 @@ import ./holding
 import ./journal { Discard, Entry, Flies, Journal, Loss, LotId, Start, Tally, number_from }
 import ./lab { Lab }
 import ./refusal { Refusal }
-import ./scheme { Count, Scheme }
+import ./scheme { Count, Keep, Scheme }
 import ./temperature { Temperature }
 import ./vial { Vial, is_first_day, is_last_day, own_markers_sort_it }
 
@@ -122,16 +122,15 @@ spec fn are_taken(
 fn pick(scheme: Scheme, lab: Lab, date: Date, source: Size?, count: Count) -> List<Flies> {
   claim if succeeds { are_taken(result, scheme, lab, date, source, count) }
 
-  // It's only refused if there are too few in hand.
+  // It's only refused if too few are in hand that no entry, for whatever day, has used.
   claim fails
     == (source is some(index)
       and holding.in_hand(scheme, lab, scheme.keeps[index], date).sum(held => held.count) < count)
 
   keep = scheme.keeps[source else return []]
   held = holding.in_hand(scheme, lab, keep, date)
-  picked = holding.oldest(held, count) else fail Refusal {
-    message: "that takes {count} of {keep.name}, and you have {holding.total(held)} in hand",
-  }
+  picked = holding.oldest(held, count)
+    else fail too_few(keep, count, count_on(scheme, lab, keep, date), holding.total(held))
 
   prove every at, flies in picked {
     every lot: LotId {
@@ -142,6 +141,22 @@ fn pick(scheme: Scheme, lab: Lab, date: Date, source: Size?, count: Count) -> Li
   }
 
   picked
+}
+
+// What that day's bench list shows. Unlike the flies that can be taken, it includes those that were
+// used on later days.
+fn count_on(scheme: Scheme, lab: Lab, keep: Keep, date: Date) -> Int {
+  holding.total(holding.in_hand(scheme, lab.as_of(date), keep, date))
+}
+
+fn too_few(keep: Keep, wanted: Count, in_hand: Int, unused: Int) -> Refusal {
+  var message = "that takes {wanted} of {keep.name}, and you have {in_hand} in hand"
+  if in_hand >= wanted {
+    message.add(", but later days have used {in_hand - unused} of them.\n")
+    message.add("Undo back to those entries, and log the days in order.")
+  }
+
+  Refusal { message }
 }
 
 pub fn collect(
@@ -175,7 +190,7 @@ pub fn collect(
   }
 
   proof own_markers_sort_it(source, scheme, index)
-  in_hand = holding.total(holding.in_hand(scheme, lab, keep, date)) + count
+  in_hand = count_on(scheme, lab, keep, date) + count
   Logged {
     entry: :collected(Flies { vial: number, date, genotype: keep.genotype().key(), count }),
     message: "Collected {count} of {name} from vial {number}. You have {in_hand} in hand.\n",
@@ -196,7 +211,7 @@ pub fn lose(scheme: Scheme, lab: Lab, date: Date, name: Str, count: Count) -> Lo
 
   index = keep_named(scheme, name)
   flies = pick(scheme, lab, date, index, count)
-  in_hand = holding.total(holding.in_hand(scheme, lab, scheme.keeps[index], date)) - count
+  in_hand = count_on(scheme, lab, scheme.keeps[index], date) - count
   Logged {
     entry: :lost(Loss { date, flies }),
     message: "Lost {count} of {name}. You have {in_hand} in hand.\n",
