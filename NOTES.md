@@ -7,6 +7,21 @@
   fastest egg-to-adult time at the vial's temperature. A lab with faster flies needs shorter times.
 - **When is a cross falling short?** Here it's when the flies in hand, and those that its vials are
   still expected to give, won't be enough on the day that they're needed.
+- **Should taking the parents out of a vial be logged?** Here it's only a reminder, on the three days
+  before the first flies. If those days are missed, the markers can fit the parents: in README.md's
+  `balance` cross, "females that are Curly" fits the mated mothers. Logging it would let the list
+  hold a vial back until it's done.
+- **May a goal's females become mothers?** They aren't collected as virgins, but if the scheme is
+  extended to breed from them, those within their `hold` count as virgins. The log could record
+  which were.
+- **Which flies does `lose` take?** Here it's the oldest. If it was the young ones that escaped, the
+  old ones count for too long. It could take the youngest, or ask for their day.
+- **Are `Curly` and `curly` one marker?** Here they're two, as the symbols B and b are. So a slip of
+  a capital makes two classes seem to differ. Such pairs could be refused.
+- **Should a forgotten vial be able to take flies that a later one was given?** Here the later
+  entries have to be undone and logged again, since logging changes no other entry.
+- **Is a link to a missing vials.json an empty log?** Here it is, as before the first entry. So if
+  the log's disk is away, the list says to start from the beginning. It could be refused.
 
 ## Rules that must always hold
 1. The fractions of a cross's offspring are exact, and add up to one before the classes that die are

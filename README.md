@@ -111,7 +111,8 @@ stops in time.
 
 ## What's proved and what's tested
 The proofs are about the scheme and the log once they've been read. They take the times in the table
-above, and the markers that you declare, to be true of your flies.
+above, and the markers that you declare, to be true of your flies. They also take it that you've
+taken the parents out of a vial before its first day, since the markers may fit the parents too.
 
 Proved:
 - **Fractions.** Before any class is removed, a cross's fractions add up to one. Each is exactly the
@@ -135,9 +136,9 @@ Proved:
 - **The plan.** In every plan, each vial to start has both of its parents, fit, on its day, and that
   day isn't past. The flies in hand, the forecast and the new vials are enough for those parents and
   for every open goal, and no fly is given to two uses. "Enough" is by expected yields, in parts of a
-  fly, so a real vial can still fall short. How much a vial that's already started is expected to
-  give is only tested. So is that a plan is found at all, that it's quick and starts few vials, and
-  that the list prints it as it is.
+  fly and rounded up, so a real vial can still fall short. How much a vial that's already started is
+  expected to give is only tested. So is that a plan is found at all, that it's quick and starts few
+  vials, and that the list prints it as it is.
 - **The log.** Logging adds one entry and changes no other, `undo` removes just the last, and nothing
   else writes a file. After logging, no collection is outside its vial's window, and no more of
   one has been used than was collected. That the file holds those entries is only tested.
@@ -147,11 +148,13 @@ that was edited to break those last two rules. The age of parents is only checke
 started, since `hold` may change later.
 
 Only tested, besides what's named above:
-- Reading the scheme and the command line, that a valid command is accepted, and all else that's
-  printed. The classes and their markers are compared with a hand-written model of the genetics.
+- Reading the scheme and the command line, going back to a day in the log, that a valid command is
+  accepted, and all else that's printed. The classes and their markers are compared with a
+  hand-written model of the genetics.
 - That following the list day after day meets the goals. Generated schemes, with markers and uneven
   yields, are followed from the printed list alone, through failing vials and days off. The first
   day's list, carried out as it stands, keeps its dates if the vials give what they should. But the
-  plan is made afresh each day, so where crosses share parents, a date can move or vials be added.
+  plan is made afresh each day. So a date can move to save a vial, and where crosses share parents,
+  it can move by a generation or vials be added.
 - Saving, with two commands at once, kills, power cuts, a failing disk, and backdated entries in any
   order.

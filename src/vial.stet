@@ -13,7 +13,7 @@ pub type Vial {
   pub readonly lots: List<Lot> = [],
   pub readonly discarded: Date? = none,
 }
-  // No fly on record can be one of the parents, or one of the following generation.
+  // Each fly on record came when the offspring could emerge, and the following generation couldn't.
   claim every lot in @lots { has_only_offspring(@start, lot.date) }
 
   // No more flies are used than were collected.
