@@ -1,6 +1,6 @@
 // These tests run the real main on a simulated machine.
 import server/scenarios { CommandResult, run_command, write_file }
-import ./samples { day, example_text }
+import ./samples { balance_alone, both_crosses, day, example_text }
 
 // The machine's date is day 100, so that the days before it can be logged.
 fn with_example(scene: fn()) {
@@ -208,6 +208,57 @@ test "flies that are lost can't be parents" with scenarios {
     expect on(20, "lose driver-males 2") == printed("Lost 2 of driver-males. You have 2 in hand.")
     expect on(20, "start combine")
       == refused("that takes 3 of driver-males, and you have 2 in hand")
+  })
+}
+
+test "females that were logged toward a goal aren't virgins once they're bred from" with scenarios {
+  with_example(() => {
+    write_file("crosses.txt", balance_alone())
+    log_all([(0, "start balance"), (11, "collect 1 fathers 3")])
+    expect on(12, "collect 1 mothers 6")
+      == printed("Collected 6 of mothers from vial 1. You have 6 in hand.")
+
+    write_file("crosses.txt", both_crosses())
+    expect on(12, "start siblings") == refused("that takes 5 of mothers, and you have 0 in hand")
+    expect on(12, "lose mothers 1") == refused("that takes 1 of mothers, and you have 0 in hand")
+    list = on(12, "today").stdout
+    expect list.contains("0 in hand, 5 needed. This vial has given 6.")
+    expect list.contains("3 in hand, 3 needed. This vial has given 3.")
+
+    // The plan waits for new virgins, which come at the pace that the six have set.
+    expect list.contains("Tue 2026-01-20  start 1 vial of siblings")
+    expect on(12, "collect 1 mothers 2")
+      == printed("Collected 2 of mothers from vial 1. You have 2 in hand.")
+
+    write_file("crosses.txt", balance_alone())
+    expect on(12, "today").stdout.contains("mothers: 8 of 6, done")
+  })
+}
+
+// This is what was saved before the log said which females may have mated.
+const older_journal = `
+  {"entries": [
+  {"event": "started", "vial": 1, "date": "2026-01-05", "cross": "balance", "temperature": "25",
+    "mother": "w/w; +/CyO; +/+; +/+", "father": "Y/w; UAS/UAS; +/+; +/+", "parents": []},
+  {"event": "collected", "vial": 1, "date": "2026-01-16", "genotype": "Y/w; CyO/UAS; +/+; +/+",
+    "count": 3},
+  {"event": "collected", "vial": 1, "date": "2026-01-16", "genotype": "w/w; CyO/UAS; +/+; +/+",
+    "count": 6},
+  {"event": "lost", "date": "2026-01-17", "flies":
+    [{"vial": 1, "date": "2026-01-16", "genotype": "w/w; CyO/UAS; +/+; +/+", "count": 1}]}
+  ]}
+  `
+
+test "the females in an older journal count toward a goal, or as virgins" with scenarios {
+  with_example(() => {
+    write_file("vials.json", older_journal)
+    write_file("crosses.txt", balance_alone())
+    expect on(12, "today").stdout.contains("mothers: 5 of 6")
+    log_all([(12, "collect 1 mothers 1")])
+
+    write_file("crosses.txt", both_crosses())
+    expect on(12, "today").stdout.contains("5 virgins from mothers (5 in hand)")
+    log_all([(12, "start siblings")])
   })
 }
 

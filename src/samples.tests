@@ -65,6 +65,37 @@ const example_bytes: [u8] = embed "../example/crosses.txt"
 
 pub fn example_text() -> Text { example_bytes.utf8() else panic("the example is UTF-8") }
 
+// The first cross in README.md, before anything is kept from it.
+const balance = """
+  chromosome w on X recessive=white
+  chromosome CyO on 2 dominant=Curly lethal
+  chromosome UAS on 2 hides=white
+  cross balance
+    virgins 5 stock w; +/CyO
+    males 3 stock w/Y; UAS
+  """
+
+// README.md's scheme as it's written a generation at a time: first this, and then both_crosses.
+pub fn balance_alone() -> Text {
+  """
+    {balance}
+      keep 6 mothers: w; UAS/CyO
+      keep 3 fathers: w/Y; UAS/CyO
+    """
+}
+
+pub fn both_crosses() -> Text {
+  """
+    {balance}
+      keep mothers: w; UAS/CyO
+      keep fathers: w/Y; UAS/CyO
+    cross siblings
+      virgins 5 from mothers
+      males 3 from fathers
+      keep 10 homozygous: w; UAS
+    """
+}
+
 pub fn scheme_of(text: Str) -> Scheme {
   scheme_file.parse(text) catch e { panic("a sample is well formed") }
 }
