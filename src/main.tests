@@ -1,5 +1,6 @@
 // These tests run the real main on a simulated machine.
 import server/scenarios { CommandResult, run_command, write_file }
+import ./model_jar { Jar }
 import ./samples { balance_alone, both_crosses, day, example_text }
 
 // The machine's date is day 100, so that the days before it can be logged.
@@ -259,6 +260,64 @@ test "the females in an older journal count toward a goal, or as virgins" with s
     write_file("crosses.txt", both_crosses())
     expect on(12, "today").stdout.contains("5 virgins from mothers (5 in hand)")
     log_all([(12, "start siblings")])
+  })
+}
+
+type Handful = Int where 1 <= it <= 3
+type FirstVial = Int where 1 <= it <= 2
+
+// Each round writes the scheme and collects, and then may take flies. Two of them share a day.
+data Round { is_goal: Bool, vial: FirstVial, found: Handful, taken: Taking? }
+type Rounds = List<Round> where 4 <= it.size <= 12
+type Taking = breed(Handful) | lose(Handful)
+
+fn take_flies(edit jar: Jar, today: Int, taking: Taking) {
+  saved = scenarios.read_file("vials.json")
+  match taking {
+    :breed(count) => {
+      ran = on(today, "start second --{if jar.is_female { "virgins" } else { "males" }} {count}")
+      if not jar.is_goal and jar.remove(count, today) {
+        expect ran.exit_code == 0
+        return
+      }
+
+      expect ran.exit_code == 1
+    }
+    :lose(count) => {
+      ran = on(today, "lose kept {count}")
+      if jar.remove(count, today) {
+        expect ran == printed("Lost {count} of kept. You have {jar.in_hand(today)} in hand.")
+        return
+      }
+
+      expect ran.exit_code == 1
+    }
+  }
+
+  expect scenarios.read_file("vials.json") == saved
+}
+
+test "the flies in hand are those in a model jar, whatever their class has been kept for" (
+  rounds: Rounds,
+) with scenarios {
+  set_time_limit(120s)
+  with_example(() => {
+    var jar = Jar { is_female: each(true, false), is_goal: false }
+    write_file("crosses.txt", jar.scheme())
+    log_all([(0, "start first"), (0, "start first")])
+    for at, round in rounds {
+      today = 20 + at / 2
+      jar.is_goal = round.is_goal
+      write_file("crosses.txt", jar.scheme())
+      jar.add(round.found, today)
+      said = on(today, "collect {round.vial} kept {round.found}").stdout
+      expect said.ends_with("You have {jar.in_hand(today)} in hand.\n")
+
+      if round.taken is some(taking) { take_flies(edit jar, today, taking) }
+      in_hand = jar.in_hand(today)
+      count = if jar.is_goal { "kept: {in_hand} of 100" } else { " {in_hand} in hand, " }
+      expect on(today, "today").stdout.contains(count)
+    }
   })
 }
 
