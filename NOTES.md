@@ -11,9 +11,6 @@
   before the first flies. If those days are missed, the markers can fit the parents: in README.md's
   `balance` cross, "females that are Curly" fits the mated mothers. Logging it would let the list
   hold a vial back until it's done.
-- **May a goal's females become mothers?** They aren't collected as virgins, but if the scheme is
-  extended to breed from them, those within their `hold` count as virgins. The log could record
-  which were.
 - **Which flies does `lose` take?** Here it's the oldest. If it was the young ones that escaped, the
   old ones count for too long. It could take the youngest, or ask for their day.
 - **Are `Curly` and `curly` one marker?** Here they're two, as the symbols B and b are. So a slip of
@@ -34,6 +31,7 @@
 5. If I follow the bench list, both parents of each cross are ready together, and a cross that falls
    short is restarted.
 6. What I've logged is never lost or half written, even if two commands run at once.
+7. A female that I log toward a goal is never counted as a virgin.
 
 ## Other rules
 - Flies look the same if they have the same sex and markers. One copy of a mini-white looks like two,
@@ -43,6 +41,9 @@
 - A mistake anywhere in crosses.txt stops every command but `undo`. It's a mistake to give two
   different values for `hold`, or for a cross's `at=` or `yield=`.
 - A kept class is a goal or a parent, and not both. A goal's flies count however old they are.
+- Whether females count as virgins goes by the scheme when they're logged, even for an earlier day.
+  Those that were logged toward a goal always count in their vial's yield and pace.
+- Of a goal's females from one day, a loss takes any that were logged as virgins first.
 - Stocks are always at hand. Their virgins are listed for the three days before their cross, and
   aren't logged.
 - A vial's flies are expected evenly from its usual first day through its last. Once a class is logged

@@ -95,6 +95,9 @@ a command out, 2 for a bad command line or a file error, and 3 if output was los
 - **`keep NAME: GENOTYPE`** names a class to use as a parent, and `keep 10 NAME: GENOTYPE` is a goal.
   One that can't be told from its siblings is refused, with a table of the classes to choose from.
   A cross that leads to no goal isn't planned, and the bench list says so.
+- **Females that you log toward a goal are never virgins.** If you later breed from their class, they
+  aren't in hand until it's a goal again. Older versions of `flies` didn't record this, so the
+  females that they logged count for either purpose.
 - **`hold 10`**, the default, is how many days a collected fly stays fit to be a parent. It's for the
   whole file, wherever it stands.
 - `#` begins a comment. One file can have any number of schemes.
@@ -131,8 +134,9 @@ Proved:
   counts on a fly from outside it. That the list leaves out no vial that you need, the dates under
   Tidy and Coming up, and how a date is spelled are only tested.
 - **Flies in hand.** They're exactly what was collected, less what was used or lost, leaving out
-  parents that are past their `hold`. `start` and `lose` take just the number asked for, all of them
-  fit and unused, and the oldest first. That the printed counts are these is only tested.
+  parents that are past their `hold`, and mothers that were logged toward a goal. `start` and `lose`
+  take just the number asked for, all of them fit and unused, and the oldest first. That the printed
+  counts are these is only tested.
 - **The plan.** In every plan, each vial to start has both of its parents, fit, on its day, and that
   day isn't past. The flies in hand, the forecast and the new vials are enough for those parents and
   for every open goal, and no fly is given to two uses. "Enough" is by expected yields, in parts of a

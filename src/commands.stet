@@ -57,6 +57,13 @@ pub fn start(scheme: Scheme, lab: Lab, date: Date, name: Str, overrides: Overrid
     }
   }
 
+  // No female that was kept for a goal goes into a vial.
+  claim if succeeds and result.entry is :started(start) {
+    every lot: LotId {
+      if lot.may_have_mated { number_from(start.parents, lot) == 0 }
+    }
+  }
+
   // The label's dates are the first and the last on which the vial can be collected from.
   claim if succeeds and result.entry is :started(start) {
     any first: Date {
@@ -168,6 +175,7 @@ pub fn collect(
   count: Tally,
 ) -> Logged {
   // The flies are logged as typed, and only for a vial in which their markers fit them alone.
+  // Those of a goal, if they're female, are marked as not virgins.
   claim if succeeds {
     result.entry is :collected(flies)
       and flies.vial == number
@@ -177,6 +185,7 @@ pub fn collect(
       and any keep in scheme.keeps {
         keep.name == name
           and flies.genotype == keep.genotype().key()
+          and flies.may_have_mated == (keep.goal is not none and keep.genotype().sex() == :female)
           and vial.can_be_sorted_for(scheme, keep)
       }
   }
@@ -191,8 +200,10 @@ pub fn collect(
 
   proof own_markers_sort_it(source, scheme, index)
   in_hand = count_on(scheme, lab, keep, date) + count
+  genotype = keep.genotype().key()
+  may_have_mated = keep.goal is not none and keep.genotype().sex() == :female
   Logged {
-    entry: :collected(Flies { vial: number, date, genotype: keep.genotype().key(), count }),
+    entry: :collected(Flies { vial: number, date, genotype, count, may_have_mated }),
     message: "Collected {count} of {name} from vial {number}. You have {in_hand} in hand.\n",
   }
 }

@@ -6,16 +6,18 @@ import ./scheme { Count, Keep, Scheme }
 import ./vial { Vial }
 
 // What's left of one of a vial's lots.
-pub data Held { vial: Int, date: Date, genotype: Text, count: Size }
+pub data Held { vial: Int, date: Date, genotype: Text, may_have_mated: Bool, count: Size }
 
-pub spec fn Held.lot(self) -> LotId { LotId { vial: @vial, date: @date, genotype: @genotype } }
+pub spec fn Held.lot(self) -> LotId {
+  LotId { vial: @vial, date: @date, genotype: @genotype, may_have_mated: @may_have_mated }
+}
 
 pub spec fn number_held(all: [Held], lot: LotId) -> Int {
   all.sum(held => if held.lot() == lot { Int(held.count) } else { 0 })
 }
 
-// Says that a lot is of a kept class, from its own cross, and is young enough on a date. An end
-// product counts toward its goal however old it is.
+// Says that a lot is of a kept class, from its own cross, and is fit for its purpose on a date. A
+// parent has to be young enough, and a mother a virgin. An end product needn't be either.
 pub spec fn is_fit(scheme: Scheme, lab: Lab, keep: Keep, date: Date, lot: LotId) -> Bool {
   vial = lab.vials.get(lot.vial) else return false
   cross = scheme.crosses.get(keep.cross) else return false
@@ -23,7 +25,7 @@ pub spec fn is_fit(scheme: Scheme, lab: Lab, keep: Keep, date: Date, lot: LotId)
   vial.is_of(cross)
     and lot.genotype == keep.genotype().key()
     and age >= 0
-    and (keep.goal is not none or age <= scheme.hold_days)
+    and (keep.goal is not none or (age <= scheme.hold_days and not lot.may_have_mated))
 }
 
 pub fn in_hand(scheme: Scheme, lab: Lab, keep: Keep, date: Date) -> List<Held> {
@@ -31,6 +33,11 @@ pub fn in_hand(scheme: Scheme, lab: Lab, keep: Keep, date: Date) -> List<Held> {
   claim every held in result {
     held.date.day_number() <= date.day_number()
       and (keep.goal is not none or date.day_number() - held.date.day_number() <= scheme.hold_days)
+  }
+
+  // Nor is a female that may have mated.
+  claim if keep.goal is none {
+    every held in result { not held.may_have_mated }
   }
 
   // Each fly that's fit, and hasn't been used or lost, is counted once. No other is counted.
@@ -46,6 +53,7 @@ pub fn in_hand(scheme: Scheme, lab: Lab, keep: Keep, date: Date) -> List<Held> {
   cross = scheme.crosses[keep.cross]
   genotype = keep.genotype().key()
   max_age = scheme.max_age(keep)
+  is_goal = keep.goal is not none
   var found = List<Held>()
   for _, vial in lab.vials {
     invariant every lot: LotId {
@@ -57,10 +65,11 @@ pub fn in_hand(scheme: Scheme, lab: Lab, keep: Keep, date: Date) -> List<Held> {
         }
     }
 
-    if vial.is_of(cross) { found += left_in(vial, genotype, date, max_age) }
+    if vial.is_of(cross) { found += left_in(vial, genotype, date, max_age, is_goal) }
   }
 
-  found.sorted_by(held => held.date)
+  // A loss that could be of either kind takes a day's virgins first, so that none is made up.
+  found.sorted_by(held => (held.date, held.may_have_mated))
 }
 
 fn is_young(collected: Date, date: Date, max_age: Int?) -> Bool {
@@ -68,14 +77,18 @@ fn is_young(collected: Date, date: Date, max_age: Int?) -> Bool {
   age >= 0 and not (max_age is some(days) and age > days)
 }
 
-fn left_in(vial: Vial, genotype: Text, date: Date, max_age: Int?) -> List<Held> {
-  claim every held in result { is_young(held.date, date, max_age) }
+fn left_in(vial: Vial, genotype: Text, date: Date, max_age: Int?, is_goal: Bool) -> List<Held> {
+  claim every held in result {
+    is_young(held.date, date, max_age) and (is_goal or not held.may_have_mated)
+  }
+
   claim every id: LotId {
     number_held(result, id)
       == if id.vial == vial.start.vial
           and id.genotype == genotype
-          and is_young(id.date, date, max_age) {
-            vial.left(id.date, id.genotype)
+          and is_young(id.date, date, max_age)
+          and (is_goal or not id.may_have_mated) {
+            vial.left(id)
           } else {
             0
           }
@@ -87,20 +100,23 @@ fn left_in(vial: Vial, genotype: Text, date: Date, max_age: Int?) -> List<Held> 
       number_held(found, id)
         == if id.vial == vial.start.vial
             and id.genotype == genotype
-            and is_young(id.date, date, max_age) {
-              vial.lots[..at].sum(each => if each.date == id.date and each.genotype == id.genotype {
-                each.collected - each.gone
-              } else {
-                0
-              })
+            and is_young(id.date, date, max_age)
+            and (is_goal or not id.may_have_mated) {
+              vial.lots[..at].sum(each => each.left_of(id))
             } else {
               0
             }
     }
 
+    if lot.may_have_mated and not is_goal { continue }
     if is_young(lot.date, date, max_age) and lot.genotype == genotype and lot.gone < lot.collected {
-      count = lot.collected - lot.gone
-      found.push(Held { vial: vial.start.vial, date: lot.date, genotype, count })
+      found.push(Held {
+        vial: vial.start.vial,
+        date: lot.date,
+        genotype,
+        may_have_mated: lot.may_have_mated,
+        count: lot.collected - lot.gone,
+      })
     }
   }
 
@@ -156,7 +172,14 @@ pub fn oldest(all: [Held], count: Count) -> List<Flies>? {
     invariant every lot: LotId { number_from(picked, lot) == number_held(all[..at], lot) }
 
     taken = min(missing, held.count)
-    picked.push(Flies { vial: held.vial, date: held.date, genotype: held.genotype, count: taken })
+    picked.push(Flies {
+      vial: held.vial,
+      date: held.date,
+      genotype: held.genotype,
+      count: taken,
+      may_have_mated: held.may_have_mated,
+    })
+
     missing -= taken
     if missing == 0 { return picked }
   }

@@ -27,8 +27,10 @@ pub data Start {
   parents: List<Flies>,
 }
 
-// Some flies of one class, which were collected from a vial on a date.
-pub data Flies { vial: Int, date: Date, genotype: Text, count: Tally }
+// Some flies of one class, which were collected from a vial on a date. Females that were kept for a
+// goal may have mated, since they weren't collected as virgins. Older journals don't say which
+// were.
+pub data Flies { vial: Int, date: Date, genotype: Text, count: Tally, may_have_mated: Bool = false }
 
 pub data Discard { vial: Int, date: Date }
 pub data Loss { date: Date, flies: List<Flies> }
@@ -45,10 +47,13 @@ pub fn Entry.date(self) -> Date {
   }
 }
 
-// Names the flies of one class that one vial gave on one day.
-pub data LotId { vial: Int, date: Date, genotype: Text }
+// Names the flies of one class that one vial gave on one day, with virgins apart from other
+// females.
+pub data LotId { vial: Int, date: Date, genotype: Text, may_have_mated: Bool }
 
-pub spec fn Flies.lot(self) -> LotId { LotId { vial: @vial, date: @date, genotype: @genotype } }
+pub spec fn Flies.lot(self) -> LotId {
+  LotId { vial: @vial, date: @date, genotype: @genotype, may_have_mated: @may_have_mated }
+}
 
 // How many of some flies are from a lot.
 pub spec fn number_from(all: [Flies], lot: LotId) -> Int {

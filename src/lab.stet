@@ -14,7 +14,7 @@ pub spec fn Lab.left(self, lot: LotId) -> Int {
   claim result >= 0
 
   vial = @vials.get(lot.vial) else return 0
-  vial.left(lot.date, lot.genotype)
+  vial.left(lot)
 }
 
 // Says that these are the vials that some entries started, and that what's left of each lot is what

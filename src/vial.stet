@@ -1,12 +1,21 @@
 // One vial: when flies may be collected from it, and what has become of them.
 import time { Date }
-import ./journal { Flies, Start }
+import ./journal { Flies, LotId, Start }
 import ./refusal { Refusal }
 import ./scheme { Cross, Keep, Scheme }
 import ./selection
 
 // The flies of one class that a vial gave on one day. `gone` of them have been used or lost.
-pub data Lot { date: Date, genotype: Text, collected: Size, gone: Size = 0 }
+pub data Lot { date: Date, genotype: Text, may_have_mated: Bool, collected: Size, gone: Size = 0 }
+
+// How many of a lot's flies are left, if it's the one that an id names in its vial.
+pub spec fn Lot.left_of(self, id: LotId) -> Int {
+  if @date == id.date and @genotype == id.genotype and @may_have_mated == id.may_have_mated {
+    @collected - @gone
+  } else {
+    0
+  }
+}
 
 pub type Vial {
   pub readonly start: Start,
@@ -19,25 +28,23 @@ pub type Vial {
   // No more flies are used than were collected.
   claim every lot in @lots { lot.gone <= lot.collected }
 
-  // A day's flies of one class are all in one lot.
+  // A day's flies of one class are all in one lot, or in two if only some may have mated.
   claim every i in 0..@lots.size {
     every j in 0..i {
-      @lots[i].date != @lots[j].date or @lots[i].genotype != @lots[j].genotype
+      @lots[i].date != @lots[j].date
+        or @lots[i].genotype != @lots[j].genotype
+        or @lots[i].may_have_mated != @lots[j].may_have_mated
     }
   }
 
   // A vial never changes its parents or its age.
   claim every method { @start == old @start }
 
-// How many of the flies of a class that were collected on a date haven't been used or lost.
-pub spec fn Vial.left(self, date: Date, genotype: Text) -> Int {
+// How many of the flies in one of this vial's lots haven't been used or lost.
+pub spec fn Vial.left(self, id: LotId) -> Int {
   claim result >= 0
 
-  @lots.sum(lot => if lot.date == date and lot.genotype == genotype {
-    lot.collected - lot.gone
-  } else {
-    0
-  })
+  @lots.sum(lot => lot.left_of(id))
 }
 
 // Offspring may have emerged by this date, but the offspring of the very first of them can't have,
@@ -137,13 +144,9 @@ fn Vial.refusal(self, reason: Str) -> Refusal { Refusal { message: "vial {@start
 
 pub fn Vial.collect(edit self, flies: Flies) {
   claim succeeds == (has_only_offspring(@start, flies.date) and not @is_discarded_by(flies.date))
-  claim every date: Date {
-    every genotype: Text {
-      if succeeds {
-        @left(date, genotype)
-          == (old self).left(date, genotype)
-            + if date == flies.date and genotype == flies.genotype { Int(flies.count) } else { 0 }
-      }
+  claim every id: LotId {
+    if succeeds and id.vial == flies.vial {
+      @left(id) == (old self).left(id) + if id == flies.lot() { Int(flies.count) } else { 0 }
     }
   }
 
@@ -157,31 +160,36 @@ pub fn Vial.collect(edit self, flies: Flies) {
   if @find_lot(flies) is some(index) {
     @lots[index].collected += flies.count
   } else {
-    @lots.push(Lot { date: flies.date, genotype: flies.genotype, collected: flies.count })
+    @lots.push(Lot {
+      date: flies.date,
+      genotype: flies.genotype,
+      may_have_mated: flies.may_have_mated,
+      collected: flies.count,
+    })
   }
 }
 
 fn Vial.find_lot(self, flies: Flies) -> Size? {
-  claim @left(flies.date, flies.genotype)
+  claim @left(flies.lot())
     == if result is some(index) { @lots[index].collected - @lots[index].gone } else { 0 }
 
-  @lots.find_where(lot => lot.date == flies.date and lot.genotype == flies.genotype)
+  @lots.find_where(lot => {
+    lot.date == flies.date
+      and lot.genotype == flies.genotype
+      and lot.may_have_mated == flies.may_have_mated
+  })
 }
 
 // Records that flies from this vial were used or lost on a date.
 pub fn Vial.use_up(edit self, flies: Flies, date: Date) {
   // Flies can be used if they've been collected, and are still there.
   claim if flies.count > 0 {
-    succeeds == (flies.date <= date and flies.count <= (old self).left(flies.date, flies.genotype))
+    succeeds == (flies.date <= date and flies.count <= (old self).left(flies.lot()))
   }
 
-  claim every day: Date {
-    every genotype: Text {
-      if succeeds {
-        @left(day, genotype)
-          == (old self).left(day, genotype)
-            - if day == flies.date and genotype == flies.genotype { Int(flies.count) } else { 0 }
-      }
+  claim every id: LotId {
+    if succeeds and id.vial == flies.vial {
+      @left(id) == (old self).left(id) - if id == flies.lot() { Int(flies.count) } else { 0 }
     }
   }
 
