@@ -1,5 +1,5 @@
 import ./sample_bench { Bench }
-import ./samples { day, example_text, scheme_of }
+import ./samples { both_crosses, day, example_text, scheme_of }
 
 fn Bench.on(self, today: Int) -> Text { list(@scheme, @lab, day(today)).trim_end() }
 
@@ -85,6 +85,36 @@ test "a vial is cleared of its parents, collected from, and then thrown out" {
 
   bench.discard(25, 1)
   expect not bench.on(25).contains("Vial 1")
+}
+
+test "markers that fit a parent come with a warning" {
+  var bench = Bench(both_crosses())
+  bench.start(0, "balance")
+  expect bench.on(9) == """
+    Bench list for Wed 2026-01-14
+
+    Collect
+      Vial 1 (balance, day 9), until Thu 2026-01-22
+        mothers (virgins only): females that are Curly
+          0 in hand, 5 needed. This vial has given 0.
+          These markers fit a parent too. If the parents are still in, empty the vial and keep none today.
+        fathers: males that are Curly
+          0 in hand, 3 needed. This vial has given 0.
+
+    Coming up
+      Sat 2026-01-17  start 1 vial of siblings at 25°C
+
+    Goals
+      homozygous: 0 of 10, expected by Tue 2026-02-03
+    """
+}
+
+test "a vial's warning lasts until the day of its first collection, of whatever class or number" {
+  var bench = Bench(both_crosses())
+  bench.start(0, "balance")
+  bench.start(0, "balance")
+  bench.collect(12, 1, each("mothers", "fathers"), each(0, 2))
+  expect [9, 11, 12, 17].map(today => bench.on(today).count("fit a parent too")) == [2, 2, 1, 1]
 }
 
 test "a stock's virgins are collected in the days before their cross" {
