@@ -3,12 +3,13 @@
 import random
 import time { Date }
 import ./bench
-import ./model_flies { in_full, sorted_out }
+import ./model_flies { fits, in_full, sorted_out }
 import ./model_scheme { Design, Sketch }
 import ./sample_bench { Bench }
 import ./samples { day }
 
-data Tube { cross: Int, started: Int }
+// Nothing says that the parents are out until the vial has been collected from.
+data Tube { cross: Int, started: Int, may_hold_parents: Bool = true }
 
 data FlyRoom {
   design: Design,
@@ -69,6 +70,7 @@ fn FlyRoom.emerged(edit self, name: Str, age: Int) -> Int {
 fn FlyRoom.collect(edit self, today: Int, luck: fn(Int, Int) -> Int) {
   list = @read(today)
   var vial = 0, name = "", found = List<(Int, Text)>()
+  var risky = List<(Int, Text)>(), warned = List<(Int, Text)>()
   for line in section(list, "Collect").filter(each => not each.starts_with("Stock")) {
     if line.starts_with("Vial") {
       vial = number(word(line, 1))
@@ -84,12 +86,20 @@ fn FlyRoom.collect(edit self, today: Int, luck: fn(Int, Int) -> Int) {
         == (jar.goal is none and jar.class.traits[0] == "female")
       expect jar.cross == @tubes[vial - 1].cross and not found.has((vial, name))
       found.push((vial, name))
+      if @tubes[vial - 1].may_hold_parents
+          and @design.crosses[jar.cross].sides.any(parent => fits(parent.fly, markers)) {
+        risky.push((vial, name))
+      }
+    } else if line.starts_with("These markers fit a parent too.") {
+      warned.push((vial, name))
     } else {
       expect number(word(line, 0)) == @count(name, today)
     }
   }
 
+  expect warned == risky
   for (source, jar) in found {
+    @tubes[source - 1].may_hold_parents = false
     count = luck(source, @emerged(jar, today - @tubes[source - 1].started))
     @tool.collect(today, source, jar, count)
     @flies.get_or_insert(jar, []).grow_by(count, today)

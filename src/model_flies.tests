@@ -60,6 +60,8 @@ fn copies(names: [Text], among: [Str]) -> Int { names.count(name => among.has(na
 
 pub fn lives(fly: Str) -> Bool { sibling(fly, 0).lives }
 
+pub fn fits(fly: Str, words: Str) -> Bool { not sorted_out([sibling(fly, 0)], words).is_empty() }
+
 // Multiplies the four Punnett squares out, one after another.
 pub fn brood(mother: Str, father: Str) -> List<Sibling> {
   var shares = Map<Text, Int>()
