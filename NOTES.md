@@ -7,10 +7,6 @@
   fastest egg-to-adult time at the vial's temperature. A lab with faster flies needs shorter times.
 - **When is a cross falling short?** Here it's when the flies in hand, and those that its vials are
   still expected to give, won't be enough on the day that they're needed.
-- **Should taking the parents out of a vial be logged?** Here it's only a reminder, on the three days
-  before the first flies. If those days are missed, the markers can fit the parents: in README.md's
-  `balance` cross, "females that are Curly" fits the mated mothers. Logging it would let the list
-  hold a vial back until it's done.
 - **Which flies does `lose` take?** Here it's the oldest. If it was the young ones that escaped, the
   old ones count for too long. It could take the youngest, or ask for their day.
 - **Are `Curly` and `curly` one marker?** Here they're two, as the symbols B and b are. So a slip of
@@ -32,6 +28,7 @@
    short is restarted.
 6. What I've logged is never lost or half written, even if two commands run at once.
 7. A female that I log toward a goal is never counted as a virgin.
+8. I'm never given markers that fit a parent who may still be in the vial without being told so.
 
 ## Other rules
 - Flies look the same if they have the same sex and markers. One copy of a mini-white looks like two,
@@ -46,6 +43,8 @@
 - Of a goal's females from one day, a loss takes any that were logged as virgins first.
 - Stocks are always at hand. Their virgins are listed for the three days before their cross, and
   aren't logged.
+- The reminder to take the parents out is on the three days before a vial's first flies. Only the
+  bench list warns of markers that fit a parent, since `classes` isn't about any vial.
 - A vial's flies are expected evenly from its usual first day through its last. Once a class is logged
   from it, its own pace takes over, with the scheme's yield weighing as much as two days. Flies that
   come before the usual day don't change the pace. Nothing is expected from days that were missed.

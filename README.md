@@ -112,10 +112,14 @@ a command out, 2 for a bad command line or a file error, and 3 if output was los
 A vial is taken to stay at one temperature. If you'll move it, log the warmest, so that collection
 stops in time.
 
+The list reminds you to take the parents out before a vial's first day, and you don't log that. If a
+class's markers also fit one of the parents, the list warns you under its count, until you've logged
+any collection from that vial, even of 0.
+
 ## What's proved and what's tested
 The proofs are about the scheme and the log once they've been read. They take the times in the table
-above, and the markers that you declare, to be true of your flies. They also take it that you've
-taken the parents out of a vial before its first day, since the markers may fit the parents too.
+above, and the markers that you declare, to be true of your flies. They also take it that a vial's
+parents are out once you've logged a collection from it.
 
 Proved:
 - **Fractions.** Before any class is removed, a cross's fractions add up to one. Each is exactly the
@@ -127,6 +131,9 @@ Proved:
   markers fit it and no other living fly that the vial's logged parents can give. The wording of the
   markers, the table that `classes` prints, and that a genotype's name in the log fits no other are
   only tested.
+- **Parents.** If a class's markers fit a parent of a vial that hasn't been collected from, its lines
+  for the bench list end with the warning. That the list prints those lines as they are, and warns at
+  no other time, is only tested.
 - **Dates.** Each vial that the bench list sends you to is past the earliest emergence and short of
   twice that time, when the following generation could emerge. A collection enters the log only when
   its vial is in that window and hasn't been discarded. The dates in "Collect from … through …", in

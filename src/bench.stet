@@ -5,11 +5,14 @@ import ./forecast
 import ./holding
 import ./lab { Lab }
 import ./plan { Batch, Plan }
-import ./scheme { Cross, Parent, Scheme }
+import ./scheme { Cross, Keep, Parent, Scheme }
 import ./vial { Vial, has_only_offspring, is_last_day, own_markers_sort_it }
 
 // How many days ahead to mention work that takes more than a day, or can be done on any of them.
 const days_of_notice = 3
+
+const parent_warning =
+  "These markers fit a parent too. If the parents are still in, empty the vial and keep none today."
 
 type Day { scheme: read Scheme, lab: read Lab, date: Date, plan: Plan }
 
@@ -145,24 +148,49 @@ fn Day.heading(self, vial: Vial) -> Text {
   "{@title(vial)}, until {date_name(vial.last_date())}"
 }
 
-// This is the only place where the bench list gives markers.
 fn Day.describe(self, visit: Visit) -> List<Text> {
   proved require visit.is_safe(@scheme, @date)
 
   var lines: List<Text> = [@heading(visit.vial)]
-  for index in visit.keeps {
-    keep = @scheme.keeps[index]
-    is_mother = keep.goal is none and keep.genotype().sex() == :female
-    needed = @plan.needs.filter(need => need.keep == index).sum(need => need.flies)
-    purpose = if needed == 0 { "as spares for a restart" } else { "{needed} needed" }
-    given = visit.vial.yield_of(keep.genotype().key())
-    lines.push(
-      "  {keep.name}{if is_mother { " (virgins only)" } else { "" }}: {keep.selection.guide}"
-    )
-    lines.push("    {@in_hand(index)} in hand, {purpose}. This vial has given {given}.")
+  for index in visit.keeps { lines += @describe_class(visit.vial, index) }
+  lines
+}
+
+// This is the only place where the bench list gives markers.
+fn Day.describe_class(self, vial: Vial, index: Size) -> List<Text> {
+  proved require index < @scheme.keeps.size
+    and vial.can_be_sorted_for(@scheme, @scheme.keeps[index])
+
+  // Markers that would pick out a parent come with a warning, until the vial is collected from.
+  claim if would_keep_a_parent(@scheme, @scheme.keeps[index])
+      and every lot in vial.lots { lot.date > @date } {
+    result.last() is some(line) and line == "    {parent_warning}"
+  }
+
+  keep = @scheme.keeps[index]
+  is_mother = keep.goal is none and keep.genotype().sex() == :female
+  needed = @plan.needs.filter(need => need.keep == index).sum(need => need.flies)
+  purpose = if needed == 0 { "as spares for a restart" } else { "{needed} needed" }
+  given = vial.yield_of(keep.genotype().key())
+  var lines: List<Text> = [
+    "  {keep.name}{if is_mother { " (virgins only)" } else { "" }}: {keep.selection.guide}",
+    "    {@in_hand(index)} in hand, {purpose}. This vial has given {given}.",
+  ]
+
+  // Taking the parents out isn't logged, so a collection is the only sign that they're gone.
+  parents = @scheme.crosses[keep.cross].parents()
+  if parents.any(parent => keep.selection.guide.fits(parent.genotype.look()))
+      and not vial.lots.any(lot => lot.date <= @date) {
+    lines.push("    {parent_warning}")
   }
 
   lines
+}
+
+spec fn would_keep_a_parent(scheme: Scheme, keep: Keep) -> Bool {
+  cross = scheme.crosses.get(keep.cross) else return false
+  guide = keep.selection.guide
+  guide.keeps(cross.virgins.genotype) or guide.keeps(cross.males.genotype)
 }
 
 fn Day.starting(self) -> List<Text> {

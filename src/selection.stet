@@ -5,7 +5,7 @@ import ./offspring { Class }
 // What the bench list tells a person to look for.
 pub data Guide { sex: Sex, present: List<Text>, absent: List<Text> }
 
-fn Guide.fits(self, look: Look) -> Bool {
+pub fn Guide.fits(self, look: Look) -> Bool {
   look.sex == @sex
     and @present.all(marker => look.markers.has(marker))
     and not @absent.any(marker => look.markers.has(marker))
