@@ -229,3 +229,29 @@ test "a file is refused just when it gives two values for one setting" {
     .replace("PARENTS", "virgins 1 stock +\nmales 1 stock +/Y")
   expect (mistake_in(lines) == "none") == (first == second)
 }
+
+test "a slipped capital doesn't make two markers of one" {
+  expect mistake_in("""
+    chromosome SM6 on 2 dominant=curly lethal
+    cross b
+      virgins 5 stock +; CyO/SM6
+      males 3 stock +/Y
+      keep 5 wanted: +; +/CyO
+    """)
+    == "6: the markers Curly and curly differ only in capitals"
+  expect mistake_in("chromosome GAL4 on 3 hides=curly")
+    == "6: no chromosome has a marker named curly to hide, but one has Curly"
+}
+
+test "a dominant B and a recessive b are two markers" {
+  scheme = parse("""
+    chromosome FM7 on X dominant=B
+    chromosome b1 on 2 recessive=b
+    cross test
+      virgins 5 stock +/FM7; b1
+      males 3 stock +/Y; b1
+      keep 5 wanted: FM7/Y; b1
+    """)
+  expect scheme.keeps[0].genotype().look().markers == ["B", "b"]
+  expect "{scheme.keeps[0].selection.guide}" == "males that are B"
+}
