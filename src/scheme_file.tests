@@ -1,3 +1,4 @@
+import unicode
 import ./samples { example_text }
 
 const first_cross = """
@@ -254,4 +255,50 @@ test "a dominant B and a recessive b are two markers" {
     """)
   expect scheme.keeps[0].genotype().look().markers == ["B", "b"]
   expect "{scheme.keeps[0].selection.guide}" == "males that are B"
+}
+
+// The spellings of one word differ only in capitals. An accent makes another word.
+table Marker | spelling: Str  | word: Int {
+  lower      | "\u{e9}bony"   | 1
+  title      | "E\u{301}bony" | 1
+  upper      | "\u{c9}BONY"   | 1
+  unaccented | "Ebony"        | 2
+}
+
+data Mention { marker: Marker, is_dominant: Bool, is_on_new_line: Bool }
+type Mentions = List<Mention> where it.size <= 5
+
+fn is_only(all: [Mention], marker: Marker, is_dominant: Bool) -> Bool {
+  all.all(mention => mention.marker != marker or mention.is_dominant == is_dominant)
+}
+
+fn are_confused(all: [Mention], one: Marker, other: Marker) -> Bool {
+  one != other
+    and one.word == other.word
+    and not (is_only(all, one, true) and is_only(all, other, false))
+    and not (is_only(all, one, false) and is_only(all, other, true))
+}
+
+test "markers may differ only in capitals just if one is always dominant, and the other recessive" (
+  mentions: Mentions,
+) {
+  var text = "chromosome c on 3"
+  for at, mention in mentions {
+    if mention.is_on_new_line { text.add("\nchromosome c{at} on 2") }
+    text.add(
+      " {if mention.is_dominant { "dominant" } else { "recessive" }}={mention.marker.spelling}"
+    )
+  }
+
+  var right = List<Text>()
+  for one in Set.of(mentions.map(mention => mention.marker)) {
+    for other in Set.of(mentions.map(mention => mention.marker)) {
+      if are_confused(mentions, one, other) {
+        right.push(unicode.nfc("the markers {one.spelling} and {other.spelling} differ"))
+      }
+    }
+  }
+
+  said = mistake_in(text)
+  expect if right.is_empty() { said == "none" } else { right.any(words => said.contains(words)) }
 }
