@@ -9,8 +9,6 @@
   still expected to give, won't be enough on the day that they're needed.
 - **Which flies does `lose` take?** Here it's the oldest. If it was the young ones that escaped, the
   old ones count for too long. It could take the youngest, or ask for their day.
-- **Are `Curly` and `curly` one marker?** Here they're two, as the symbols B and b are. So a slip of
-  a capital makes two classes seem to differ. Such pairs could be refused.
 - **Should a forgotten vial be able to take flies that a later one was given?** Here the later
   entries have to be undone and logged again, since logging changes no other entry.
 - **Is a link to a missing vials.json an empty log?** Here it is, as before the first entry. So if
@@ -34,7 +32,8 @@
 - Flies look the same if they have the same sex and markers. One copy of a mini-white looks like two,
   and like a wild-type eye.
 - In crosses.txt, any kind of space or line ending will do. The names of markers and lethals are
-  matched without invisible characters, however their accents were typed. Capitals count.
+  matched without invisible characters, however their accents were typed. Capitals count, and only
+  markers are checked for a slip of one.
 - A mistake anywhere in crosses.txt stops every command but `undo`. It's a mistake to give two
   different values for `hold`, or for a cross's `at=` or `yield=`.
 - A kept class is a goal or a parent, and not both. A goal's flies count however old they are.

@@ -86,6 +86,9 @@ a command out, 2 for a bad command line or a file error, and 3 if output was los
   the same way everywhere, and list only those that you can really score. `hides=` lists markers that
   its carriers never show, as a mini-white hides white. `lethal` kills homozygotes, and males if it's
   on the X. `lethal=Sb` also kills it over a lethal chromosome named Sb, or another with `lethal=Sb`.
+- **Two markers that differ only in capitals** are a mistake, unless one is only ever dominant and
+  the other only ever recessive, as B and b are. So a slip between `dominant=Curly` and
+  `recessive=curly` isn't caught.
 - **A genotype** is `X; 2; 3; 4`. One name means two copies, `+` is wild type, and so are pairs left
   off the end. A male is written with his Y, as in `w/Y`.
 - **`cross NAME`** is followed by the `virgins` and `males` for one vial, from a `stock` or `from` a

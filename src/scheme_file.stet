@@ -25,6 +25,9 @@ type Reader {
   hold_days: HoldDays? = none,
   line: Int = 0,
 
+  // How each marker is spelled, by whether it's dominant and by its name without capitals.
+  spellings: Map<(Bool, Text), Text> = Map(),
+
   // Some mistakes only show at the end of the file, and need the line that each name came from.
   chromosome_lines: Map<Text, Int> = Map(),
   keep_lines: List<Int> = [],
@@ -111,8 +114,8 @@ fn Reader.read_chromosome(edit self, words: [Str]) {
   var chromosome = Chromosome { name, kind }
   for word in words[3..] {
     match word.cut('=') {
-      ("dominant", some(list)) => chromosome.dominant += @names(list)
-      ("recessive", some(list)) => chromosome.recessive += @names(list)
+      ("dominant", some(list)) => chromosome.dominant += @markers(list, is_dominant: true)
+      ("recessive", some(list)) => chromosome.recessive += @markers(list, is_dominant: false)
       ("hides", some(list)) => chromosome.hides += @names(list)
       ("lethal", shared) => {
         // Another chromosome's `lethal=` may name this one, whatever else it shares.
@@ -135,6 +138,20 @@ fn Reader.names(self, list: Str) -> List<Text> {
   names = list.split(',').map(name => as_seen(name))
   if names.has("") {
     fail @mistake("write a list with commas and no spaces, as in Stubble,Serrate")
+  }
+
+  names
+}
+
+// A slipped capital would make two markers of one. But B and b are both real, so dominant markers
+// are only compared with dominant ones, and recessive with recessive.
+fn Reader.markers(edit self, list: Str, is_dominant: Bool) -> List<Text> {
+  names = @names(list)
+  for name in names {
+    first = @spellings.get_or_insert((is_dominant, unicode.name_key(name)), name)
+    if first != name {
+      fail @mistake("the markers {first} and {name} differ only in capitals")
+    }
   }
 
   names
@@ -261,7 +278,13 @@ fn Reader.check_hidden_markers(self) {
   markers = Set.of(@chromosomes.values().flat_map(each => each.dominant + each.recessive))
   for name, line in @chromosome_lines {
     if @chromosomes[name].hides.first_where(marker => not markers.has(marker)) is some(unknown) {
-      fail Mistake { line, message: "no chromosome has a marker named {unknown} to hide" }
+      var message = "no chromosome has a marker named {unknown} to hide"
+      key = unicode.name_key(unknown)
+      if (@spellings.get((false, key)) else @spellings.get((true, key))) is some(known) {
+        message.add(", but one has {known}")
+      }
+
+      fail Mistake { line, message }
     }
   }
 }
