@@ -263,6 +263,52 @@ test "the females in an older journal count toward a goal, or as virgins" with s
   })
 }
 
+// Leaves five mothers from day 10 and five from day 17, which came from two vials.
+fn collect_old_and_young() {
+  write_file("crosses.txt", both_crosses())
+  log_all([
+    (0, "start balance"),
+    (0, "start balance"),
+    (10, "collect 1 mothers 5"),
+    (17, "collect 1 mothers 2"),
+    (17, "collect 2 mothers 3"),
+    (17, "collect 1 fathers 3"),
+  ])
+}
+
+test "when the young flies escape, the old ones don't count for longer" with scenarios {
+  with_example(() => {
+    collect_old_and_young()
+    expect on(18, "lose mothers 5 --collected 2026-01-22")
+      == printed("Lost 5 of mothers. You have 5 in hand.")
+    expect on(21, "start siblings") == refused("that takes 5 of mothers, and you have 0 in hand")
+    expect not on(26, "today").stdout.contains("virgins from mothers")
+  })
+}
+
+test "a loss of one day's flies is refused if too few of those are in hand" with scenarios {
+  with_example(() => {
+    collect_old_and_young()
+    log_all([(19, "start siblings --virgins 2")])
+    saved = scenarios.read_file("vials.json")
+    expect on(18, "lose mothers 6 --collected 2026-01-22")
+      == refused("that takes 6 of mothers collected on 2026-01-22, and you have 5 in hand")
+    expect on(18, "lose mothers 4 --collected 2026-01-15") == refused("""
+      that takes 4 of mothers collected on 2026-01-15, and you have 5 in hand, but later days have used 2 of them.
+      Undo back to those entries, and log the days in order.
+      """)
+
+    // None were collected that day, they're past their hold, or they haven't been collected yet.
+    for (today, collected) in [(18, day(11)), (21, day(10)), (16, day(17))] {
+      expect on(today, "lose mothers 1 --collected {collected}")
+        == refused("that takes 1 of mothers collected on {collected}, and you have 0 in hand")
+    }
+
+    expect on(18, "lose mothers 1 --collected yesterday").exit_code == 2
+    expect scenarios.read_file("vials.json") == saved
+  })
+}
+
 type Handful = Int where 1 <= it <= 3
 type FirstVial = Int where 1 <= it <= 2
 
