@@ -315,7 +315,8 @@ type FirstVial = Int where 1 <= it <= 2
 // Each round writes the scheme and collects, and then may take flies. Two of them share a day.
 data Round { is_goal: Bool, vial: FirstVial, found: Handful, taken: Taking? }
 type Rounds = List<Round> where 4 <= it.size <= 12
-type Taking = breed(Handful) | lose(Handful)
+type Taking = breed(Handful) | lose(Handful, DaysAgo?)
+type DaysAgo = Int where 0 <= it <= 3
 
 fn take_flies(edit jar: Jar, today: Int, taking: Taking) {
   saved = scenarios.read_file("vials.json")
@@ -329,9 +330,11 @@ fn take_flies(edit jar: Jar, today: Int, taking: Taking) {
 
       expect ran.exit_code == 1
     }
-    :lose(count) => {
-      ran = on(today, "lose kept {count}")
-      if jar.remove(count, today) {
+    :lose(count, days_ago) => {
+      only = days_ago.map(days => today - days)
+      option = if only is some(offset) { " --collected {day(offset)}" } else { "" }
+      ran = on(today, "lose kept {count}{option}")
+      if jar.remove(count, today, only) {
         expect ran == printed("Lost {count} of kept. You have {jar.in_hand(today)} in hand.")
         return
       }

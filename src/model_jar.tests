@@ -37,12 +37,13 @@ fn Jar.counts(self, fly: Fly, today: Int) -> Bool {
 
 pub fn Jar.in_hand(self, today: Int) -> Int { @flies.count(fly => @counts(fly, today)) }
 
-// Takes the oldest in hand, and of one day's flies the virgins first. If there are too few, it
-// takes none and returns false.
-pub fn Jar.remove(edit self, count: Int, today: Int) -> Bool {
+// Takes the oldest in hand, or just those of the day `only`, and of one day's flies the virgins
+// first. If there are too few, it takes none and returns false.
+pub fn Jar.remove(edit self, count: Int, today: Int, only: Int? = none) -> Bool {
   var left = List<Fly>(), missing = count
   for fly in @flies.sorted_by(each => (each.day, not each.can_breed)) {
-    if missing > 0 and @counts(fly, today) { missing -= 1 } else { left.push(fly) }
+    is_meant = @counts(fly, today) and (only is none or only == fly.day)
+    if missing > 0 and is_meant { missing -= 1 } else { left.push(fly) }
   }
 
   if missing > 0 { return false }
