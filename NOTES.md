@@ -7,8 +7,6 @@
   fastest egg-to-adult time at the vial's temperature. A lab with faster flies needs shorter times.
 - **When is a cross falling short?** Here it's when the flies in hand, and those that its vials are
   still expected to give, won't be enough on the day that they're needed.
-- **Which flies does `lose` take?** Here it's the oldest. If it was the young ones that escaped, the
-  old ones count for too long. It could take the youngest, or ask for their day.
 - **Should a forgotten vial be able to take flies that a later one was given?** Here the later
   entries have to be undone and logged again, since logging changes no other entry.
 - **Is a link to a missing vials.json an empty log?** Here it is, as before the first entry. So if
@@ -27,6 +25,7 @@
 6. What I've logged is never lost or half written, even if two commands run at once.
 7. A female that I log toward a goal is never counted as a virgin.
 8. I'm never given markers that fit a parent who may still be in the vial without being told so.
+9. When I say which day's flies I lost, no others are taken.
 
 ## Other rules
 - Flies look the same if they have the same sex and markers. One copy of a mini-white looks like two,
@@ -56,9 +55,10 @@
   later one's date may move.
 - A vial to start is called a backup if an earlier one of its cross is finished or behind.
 - Parents are listed for collecting, as spares, until every goal that descends from them is met.
-- Starting a vial, or losing flies, takes the oldest in hand. It's refused if there are too few.
+- Starting a vial takes the oldest in hand. It's refused if there are too few, and so is a loss.
   One for an earlier day can't take flies that were logged as used since, and says so if that's why
-  it's refused. The count that a command prints is for the end of its own day.
+  it's refused. The count that a command prints is for the end of its own day. After
+  `lose --collected` it's all that are in hand, but a refusal counts only those collected that day.
 - Vials are numbered from 1. Nothing can be logged for a future day, by the machine's time zone.
 - If a cross is renamed or given other parents, its earlier vials and their flies stop counting, until
   that's changed back. Renaming a kept class, or correcting markers, changes nothing in the log.

@@ -56,7 +56,7 @@ The last of those prints:
 | `flies classes [CROSS]` | Shows the offspring classes, their fractions, and which can be selected. |
 | `flies start CROSS` | Logs one new vial. `--at`, `--virgins` and `--males` say how it differs from the scheme. |
 | `flies collect VIAL NAME COUNT` | Logs the flies that you kept. Log 0 too, since that shows a vial is failing. |
-| `flies lose NAME COUNT` | Logs collected flies that died or escaped. |
+| `flies lose NAME COUNT` | Logs collected flies that died or escaped. It takes the oldest in hand, or with `--collected YYYY-MM-DD`, only those collected on that day. |
 | `flies discard VIAL` | Logs a vial that's been thrown out. |
 | `flies undo` | Takes back the last thing that was logged. |
 | `flies vials` | Shows each vial's age and yield. |
@@ -145,8 +145,8 @@ Proved:
   Tidy and Coming up, and how a date is spelled are only tested.
 - **Flies in hand.** They're exactly what was collected, less what was used or lost, leaving out
   parents that are past their `hold`, and mothers that were logged toward a goal. `start` and `lose`
-  take just the number asked for, all of them fit and unused, and the oldest first. That the printed
-  counts are these is only tested.
+  take just the number asked for, all of them fit and unused, and the oldest first, or with
+  `--collected`, only that day's. That the printed counts are these is only tested.
 - **The plan.** In every plan, each vial to start has both of its parents, fit, on its day, and that
   day isn't past. The flies in hand, the forecast and the new vials are enough for those parents and
   for every open goal, and no fly is given to two uses. "Enough" is by expected yields, in parts of a

@@ -1,7 +1,7 @@
 // The commands, as functions from what was typed to what's printed. They use no ports.
 import time { Date }
 import ./class_report
-import ./holding
+import ./holding { is_fit, is_from_day }
 import ./journal { Discard, Entry, Flies, Journal, Loss, LotId, Start, Tally, number_from }
 import ./lab { Lab }
 import ./refusal { Refusal }
@@ -44,6 +44,7 @@ pub fn start(scheme: Scheme, lab: Lab, date: Date, name: Str, overrides: Overrid
             date,
             cross.virgins.keep,
             overrides.virgins else cross.virgins.count,
+            none,
           )
             and are_taken(
               start.parents[at..],
@@ -52,6 +53,7 @@ pub fn start(scheme: Scheme, lab: Lab, date: Date, name: Str, overrides: Overrid
               date,
               cross.males.keep,
               overrides.males else cross.males.count,
+              none,
             )
         }
     }
@@ -80,6 +82,12 @@ pub fn start(scheme: Scheme, lab: Lab, date: Date, name: Str, overrides: Overrid
   males = pick(scheme, lab, date, cross.males.keep, overrides.males else cross.males.count)
   spec mothers = virgins
   spec fathers = males
+  prove every lot: LotId {
+    if lot.may_have_mated {
+      number_from(mothers, lot) == 0 and number_from(fathers, lot) == 0
+    }
+  }
+
   started = Start {
     vial: lab.next_number(),
     date,
@@ -100,7 +108,8 @@ pub fn start(scheme: Scheme, lab: Lab, date: Date, name: Str, overrides: Overrid
 }
 
 // Says that these are the oldest `count` flies of a kept class that are fit on the date, and
-// haven't been used or lost. None are logged for a stock.
+// haven't been used or lost. With `collected`, they're all from that day. None are logged for a
+// stock.
 spec fn are_taken(
   all: [Flies],
   scheme: Scheme,
@@ -108,6 +117,7 @@ spec fn are_taken(
   date: Date,
   source: Size?,
   count: Count,
+  collected: Date?,
 ) -> Bool {
   opaque
   index = source else return all.is_empty()
@@ -115,29 +125,55 @@ spec fn are_taken(
   all.sum(flies => flies.count) == count
     and (every lot: LotId {
       number_from(all, lot)
-        <= if holding.is_fit(scheme, lab, keep, date, lot) { lab.left(lot) } else { 0 }
+        <= if is_fit(scheme, lab, keep, date, lot) and is_from_day(lot, collected) {
+          lab.left(lot)
+        } else {
+          0
+        }
     })
     and every flies in all {
       every lot: LotId {
-        if lot.date < flies.date and holding.is_fit(scheme, lab, keep, date, lot) {
+        if lot.date < flies.date
+            and is_fit(scheme, lab, keep, date, lot)
+            and is_from_day(lot, collected) {
           number_from(all, lot) == lab.left(lot)
         }
       }
     }
 }
 
-fn pick(scheme: Scheme, lab: Lab, date: Date, source: Size?, count: Count) -> List<Flies> {
-  claim if succeeds { are_taken(result, scheme, lab, date, source, count) }
+fn pick(
+  scheme: Scheme,
+  lab: Lab,
+  date: Date,
+  source: Size?,
+  count: Count,
+  collected: Date? = none,
+) -> List<Flies> {
+  claim if succeeds {
+    are_taken(result, scheme, lab, date, source, count, collected)
+  }
+
+  // Females that may have mated are only ever taken from a goal.
+  claim if succeeds and not (source is some(index) and scheme.keeps[index].goal is not none) {
+    every lot: LotId {
+      if lot.may_have_mated { number_from(result, lot) == 0 }
+    }
+  }
 
   // It's only refused if too few are in hand that no entry, for whatever day, has used.
   claim fails
     == (source is some(index)
-      and holding.in_hand(scheme, lab, scheme.keeps[index], date).sum(held => held.count) < count)
+      and holding.from_day(holding.in_hand(scheme, lab, scheme.keeps[index], date), collected)
+          .sum(held => held.count)
+        < count)
 
   keep = scheme.keeps[source else return []]
-  held = holding.in_hand(scheme, lab, keep, date)
-  picked = holding.oldest(held, count)
-    else fail too_few(keep, count, count_on(scheme, lab, keep, date), holding.total(held))
+  held = holding.from_day(holding.in_hand(scheme, lab, keep, date), collected)
+  picked = holding.oldest(held, count) else {
+    in_hand = count_on(scheme, lab, keep, date, collected)
+    fail too_few(keep, count, collected, in_hand, holding.total(held))
+  }
 
   prove every at, flies in picked {
     every lot: LotId {
@@ -150,14 +186,15 @@ fn pick(scheme: Scheme, lab: Lab, date: Date, source: Size?, count: Count) -> Li
   picked
 }
 
-// What that day's bench list shows. Unlike the flies that can be taken, it includes those that were
-// used on later days.
-fn count_on(scheme: Scheme, lab: Lab, keep: Keep, date: Date) -> Int {
-  holding.total(holding.in_hand(scheme, lab.as_of(date), keep, date))
+// What that day's bench list shows, or the part of it from the day `collected`. Unlike the flies
+// that can be taken, it includes those that were used on later days.
+fn count_on(scheme: Scheme, lab: Lab, keep: Keep, date: Date, collected: Date? = none) -> Int {
+  holding.total(holding.from_day(holding.in_hand(scheme, lab.as_of(date), keep, date), collected))
 }
 
-fn too_few(keep: Keep, wanted: Count, in_hand: Int, unused: Int) -> Refusal {
-  var message = "that takes {wanted} of {keep.name}, and you have {in_hand} in hand"
+fn too_few(keep: Keep, wanted: Count, collected: Date?, in_hand: Int, unused: Int) -> Refusal {
+  which = if collected is some(day) { " collected on {day}" } else { "" }
+  var message = "that takes {wanted} of {keep.name}{which}, and you have {in_hand} in hand"
   if in_hand >= wanted {
     message.add(", but later days have used {in_hand - unused} of them.\n")
     message.add("Undo back to those entries, and log the days in order.")
@@ -212,16 +249,30 @@ pub fn discard(date: Date, vial: Int) -> Logged {
   Logged { entry: :discarded(Discard { vial, date }), message: "Discarded vial {vial}.\n" }
 }
 
-pub fn lose(scheme: Scheme, lab: Lab, date: Date, name: Str, count: Count) -> Logged {
+pub fn lose(
+  scheme: Scheme,
+  lab: Lab,
+  date: Date,
+  name: Str,
+  count: Count,
+  collected: Date?,
+) -> Logged {
   claim if succeeds {
     result.entry is :lost(loss)
       and loss.date == date
       and scheme.find_keep(name) is some(index)
-      and are_taken(loss.flies, scheme, lab, date, index, count)
+      and are_taken(loss.flies, scheme, lab, date, index, count, collected)
+  }
+
+  // If the day is given, no other day's flies are taken.
+  claim if succeeds and result.entry is :lost(loss) and collected is some(day) {
+    every lot: LotId {
+      if lot.date != day { number_from(loss.flies, lot) == 0 }
+    }
   }
 
   index = keep_named(scheme, name)
-  flies = pick(scheme, lab, date, index, count)
+  flies = pick(scheme, lab, date, index, count, collected)
   in_hand = count_on(scheme, lab, scheme.keeps[index], date) - count
   Logged {
     entry: :lost(Loss { date, flies }),

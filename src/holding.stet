@@ -123,6 +123,18 @@ fn left_in(vial: Vial, genotype: Text, date: Date, max_age: Int?, is_goal: Bool)
   found
 }
 
+// Says that a lot is from the day that was named, if one was.
+pub spec fn is_from_day(lot: LotId, day: Date?) -> Bool { day is none or day == lot.date }
+
+// Returns the flies that were collected on a day, or all of them if it's none.
+pub fn from_day(all: [Held], day: Date?) -> List<Held> {
+  claim every lot: LotId {
+    number_held(result, lot) == if is_from_day(lot, day) { number_held(all, lot) } else { 0 }
+  }
+
+  all.filter(held => day is none or day == held.date)
+}
+
 pub fn total(all: [Held]) -> Int {
   claim result == all.sum(held => held.count)
 

@@ -32,7 +32,7 @@ type Command =
   | classes(cross: Text?)  // show the offspring of every cross, or of one
   | start(cross: Text, StartOptions)  // log a new vial of a cross
   | collect(vial: Int, name: Text, count: Tally)  // log the flies that you kept, even if 0
-  | lose(name: Text, count: Count)  // log collected flies that died or escaped
+  | lose(name: Text, count: Count, LoseOptions)  // log collected flies that died or escaped
   | discard(vial: Int)  // log a vial that's been thrown out
   | undo  // take back the last thing that was logged
   | vials  // show each vial's age and yield
@@ -43,8 +43,13 @@ data StartOptions {
   males: Count?,     // the same for males
 }
 
+data LoseOptions {
+  collected: BenchDate?,  // the day that they were collected, if they aren't the oldest
+}
+
 Options is cli.Cli { date as "--date YYYY-MM-DD", command as "COMMAND" }
 StartOptions is cli.Cli { at as "--at DEGREES" }
+LoseOptions is cli.Cli { collected as "--collected YYYY-MM-DD" }
 
 fn today() -> Date {
   local = zone.local(system.time_zone()) catch e { fail Refusal { message: "{e}" } }
@@ -149,8 +154,9 @@ fn run(options: Options) -> Text {
     :collect(vial, name, count) => log(options.date, (scheme, lab, date) => {
       commands.collect(scheme, lab, date, vial, name, count)
     })
-    :lose(name, count) =>
-      log(options.date, (scheme, lab, date) => { commands.lose(scheme, lab, date, name, count) })
+    :lose(name, count, given) => log(options.date, (scheme, lab, date) => {
+      commands.lose(scheme, lab, date, name, count, given.collected)
+    })
     :discard(vial) => log(options.date, (_, _, date) => commands.discard(date, vial))
     :undo => undo()
     :vials => {

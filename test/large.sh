@@ -48,5 +48,7 @@ flies collect 200 driver1-males 100000
 grep -q 'You have 100200 in hand' out
 flies lose driver1-males 100000
 grep -q 'You have 200 in hand' out
+flies lose driver1-males 25 --collected 2026-01-18
+grep -q 'You have 175 in hand' out
 flies discard 200
 flies undo
