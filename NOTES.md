@@ -1,16 +1,7 @@
 # Notes
 
 ## Open questions about the spec
-- **What is "an unwanted" class?** Here it's any other class that lives, even one that's kept under
-  another name, since the two couldn't be sorted into their own vials.
-- **When could the following generation emerge?** The spec gives no times. Here it's twice the
-  fastest egg-to-adult time at the vial's temperature. A lab with faster flies needs shorter times.
-- **When is a cross falling short?** Here it's when the flies in hand, and those that its vials are
-  still expected to give, won't be enough on the day that they're needed.
-- **Should a forgotten vial be able to take flies that a later one was given?** Here the later
-  entries have to be undone and logged again, since logging changes no other entry.
-- **Is a link to a missing vials.json an empty log?** Here it is, as before the first entry. So if
-  the log's disk is away, the list says to start from the beginning. It could be refused.
+None.
 
 ## Rules that must always hold
 1. The fractions of a cross's offspring are exact, and add up to one before the classes that die are
@@ -28,6 +19,11 @@
 9. When I say which day's flies I lost, no others are taken.
 
 ## Other rules
+- An unwanted class is any other that lives, even one that's kept under another name.
+- The following generation could emerge at twice the fastest egg-to-adult time at the vial's
+  temperature.
+- A cross is falling short when the flies in hand, and those that its vials are still expected to
+  give, won't be enough on the day that they're needed.
 - Flies look the same if they have the same sex and markers. One copy of a mini-white looks like two,
   and like a wild-type eye.
 - In crosses.txt, any kind of space or line ending will do. The names of markers and lethals are
@@ -59,6 +55,9 @@
   One for an earlier day can't take flies that were logged as used since, and says so if that's why
   it's refused. The count that a command prints is for the end of its own day. After
   `lose --collected` it's all that are in hand, but a refusal counts only those collected that day.
+- A forgotten vial whose flies a later entry took needs the later entries undone and logged again.
+- A link to a missing vials.json is an empty log, as before the first entry.
+- A date that's edited by hand in vials.json isn't checked against `hold`.
 - Vials are numbered from 1. Nothing can be logged for a future day, by the machine's time zone.
 - If a cross is renamed or given other parents, its earlier vials and their flies stop counting, until
   that's changed back. Renaming a kept class, or correcting markers, changes nothing in the log.
