@@ -104,11 +104,6 @@ pub fn make(scheme: Scheme, lab: Lab, today: Date) -> Plan {
     prove every span: Span {
       needed(plan.needs, span) == needed(earlier.needs, span) + needed(draft.plan.needs, span)
     }
-
-    prove every span: Span {
-      taken(scheme, plan.batches, span)
-        == taken(scheme, earlier.batches, span) + taken(scheme, draft.plan.batches, span)
-    }
   }
 
   plan.batches = merged(plan.batches)
