@@ -1,7 +1,9 @@
 # Notes
 
 ## Open questions about the spec
-None.
+- Is a vial worth saving if that means waiting out a holiday? The plan "chooses as now", so it starts
+  no extra vial just to be quicker. If one vial after a holiday does what would take two before it,
+  the goal can be put off by the whole holiday. Starting the two anyway brings the date back.
 
 ## Rules that must always hold
 1. The fractions of a cross's offspring are exact, and add up to one before the classes that die are
@@ -17,6 +19,9 @@ None.
 7. A female that I log toward a goal is never counted as a virgin.
 8. I'm never given markers that fit a parent who may still be in the vial without being told so.
 9. When I say which day's flies I lost, no others are taken.
+10. The plan never needs me on a day off, and never counts on a virgin that emerges on one.
+11. If I carry out a list's plan as it stands, on working days alone, and the vials give what they
+    should, I meet its dates.
 
 ## Other rules
 - An unwanted class is any other that lives, even one that's kept under another name.
@@ -35,21 +40,33 @@ None.
 - Whether females count as virgins goes by the scheme when they're logged, even for an earlier day.
   Those that were logged toward a goal always count in their vial's yield and pace.
 - Of a goal's females from one day, a loss takes any that were logged as virgins first.
-- Stocks are always at hand. Their virgins are listed for the three days before their cross, and
-  aren't logged.
-- The reminder to take the parents out is on the three days before a vial's first flies. Only the
-  bench list warns of markers that fit a parent, since `classes` isn't about any vial.
+- Stocks are always at hand, even straight after a holiday, and their flies aren't logged. Their
+  virgins are listed from the third working day before their cross, but no further ahead than `hold`
+  days, or three if that's more.
+- The reminder to take the parents out runs from the third working day before a vial's first flies,
+  but not before its day 3. Only the bench list warns of markers that fit a parent, since `classes`
+  isn't about any vial.
+- "check vial" is dated the first working day on which the vial can be collected from, and is left out
+  if there's none. It's only listed until flies can emerge, even if that's on a day off.
+- The warning that females may have mated goes by the latest day off before the list's own day. Any
+  collection from the vial on that day or since ends it.
 - A vial's flies are expected evenly from its usual first day through its last. Once a class is logged
   from it, its own pace takes over, with the scheme's yield weighing as much as two days. Flies that
-  come before the usual day don't change the pace. Nothing is expected from days that were missed.
-  Fewer parents than the scheme's don't lower the forecast.
+  come before the usual day don't change the pace. A working day that was missed is written off, with
+  all that was expected on it. Fewer parents than the scheme's don't lower the forecast.
+- A vial's pace for virgins leaves out days off, except those on which that class was logged from it.
+  Its pace for other flies counts every day.
 - What a vial is expected to give of a class in a day is rounded up to a thousandth of a fly.
 - The plan starts no extra vial just to be quicker, and starts a cross of two stocks as late as it
   can. Collected parents are used as soon as there are enough for a vial, unless its offspring would
-  come too early, or starting the vials together would finish sooner.
+  come too early, days off would make that start cost more vials, or starting the vials together
+  would finish sooner.
+- If days off cost a plan vials, it tries the next 14 days on which it could finish, and takes a later
+  one only if that saves a vial. From there it looks ahead again.
 - Goals are planned in the order of the file, so an earlier one has first call on shared flies, and a
   later one's date may move.
-- A vial to start is called a backup if an earlier one of its cross is finished or behind.
+- A vial to start is called a backup if an earlier one of its cross is finished or behind. The flies
+  that days off cost a vial, at its own pace, don't make it behind.
 - Parents are listed for collecting, as spares, until every goal that descends from them is met.
 - Starting a vial takes the oldest in hand. It's refused if there are too few, and so is a loss.
   One for an earlier day can't take flies that were logged as used since, and says so if that's why
@@ -61,5 +78,6 @@ None.
 - Vials are numbered from 1. Nothing can be logged for a future day, by the machine's time zone.
 - If a cross is renamed or given other parents, its earlier vials and their flies stop counting, until
   that's changed back. Renaming a kept class, or correcting markers, changes nothing in the log.
-- A number of flies is at most 100,000, `hold` is at most 100 days, and dates are from 1900 to 2999.
-  A plan that needs over 100,000 vials of a cross at once is refused.
+- A number of flies is at most 100,000, `hold` is at most 100 days, and dates are from 1900 to 2999,
+  in `off` lines too. A plan that needs over 100,000 vials of a cross at once is refused, even if it's
+  days off that make it so many.
