@@ -26,7 +26,8 @@ pub fn list(scheme: Scheme, lab: Lab, date: Date) -> Text {
     + section("Start", day.starting())
     + section("Tidy", day.tidying())
 
-  "Bench list for {day.name(0)}\n"
+  is_working = scheme.calendar.is_working(date.day_number())
+  "Bench list for {day.name(0)}{if is_working { "" } else { " (day off)" }}\n"
     + (if work.is_empty() { "\nNothing to do today.\n" } else { work })
     + section("Coming up", day.coming_up())
     + section("Goals", day.goals())

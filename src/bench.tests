@@ -165,3 +165,9 @@ test "a scheme with no goal says why there's nothing to do" {
       reporter, driver, combine: no goal needs their flies. Set one with `keep NUMBER NAME: GENOTYPE`.
     """
 }
+
+test "a day off's list says that it's one" {
+  bench = Bench("off Sat")
+  expect bench.on(11) == "Bench list for Fri 2026-01-16\n\nNothing to do today."
+  expect bench.on(12) == "Bench list for Sat 2026-01-17 (day off)\n\nNothing to do today."
+}

@@ -1,4 +1,5 @@
 // A breeding scheme, as the researcher describes it.
+import ./calendar { Calendar }
 import ./genotype { Genotype, Sex }
 import ./offspring { Class }
 import ./selection { Selection }
@@ -12,6 +13,7 @@ pub type HoldDays = Int where 0 <= it <= 100
 
 pub type Scheme {
   pub hold_days: HoldDays = 10,  // A fly is fit to be a parent for this long after it's collected.
+  pub calendar: Calendar = Calendar(),
   pub readonly crosses: List<Cross> = [],
   pub readonly keeps: List<Keep> = [],
 }

@@ -1,9 +1,20 @@
 // Reads a scheme from the text that the researcher writes. README.md describes the format.
+import time { Date }
 import unicode
+import ./calendar
 import ./genotype { Chromosome, Genotype, Kind, Sex }
+import ./journal { BenchDate }
 import ./offspring { Class }
 import ./scheme { Count, HoldDays, Parent, Scheme }
 import ./temperature { Temperature }
+
+// With fewer, some crosses could never be started and collected from on working days.
+const min_working_weekdays = 3
+
+const max_days_in_range = 366
+
+const expected_days_off =
+  "expected weekdays such as `Sat Sun`, one date such as `2026-04-03`, or `DATE to DATE`"
 
 // If a class can't be kept, `classes` has what its cross gives instead.
 pub data Mistake { line: Int, message: Text, classes: List<Class> = [] }
@@ -83,7 +94,8 @@ fn Reader.read_line(edit self, words: [Str]) {
     "males" => @read_parent(:male, rest)
     "keep" => @read_keep(rest.join(" "))
     "hold" => @read_hold(rest.join(" "))
-    else => fail @mistake("expected chromosome, cross, virgins, males, keep or hold")
+    "off" => @read_off(rest)
+    else => fail @mistake("expected chromosome, cross, virgins, males, keep, hold or off")
   }
 }
 
@@ -94,6 +106,39 @@ fn Reader.read_hold(edit self, days: Str) {
   @check_agrees("the whole file's hold", @hold_days, given)
   @hold_days = given
   @scheme.hold_days = given
+}
+
+fn Reader.read_off(edit self, words: [Str]) {
+  weekdays = words.filter_map(word => calendar.weekday_named(word))
+  if not words.is_empty() and weekdays.size == words.size {
+    for weekday in weekdays { @scheme.calendar.add_weekday_off(weekday) }
+    if @scheme.calendar.working_weekdays() < min_working_weekdays {
+      fail @mistake("that leaves fewer than {min_working_weekdays} working days in the week")
+    }
+
+    return
+  }
+
+  (first, last) = match words {
+    [date] => (@date_off(date), @date_off(date))
+    [from, "to", through] => (@date_off(from), @date_off(through))
+    else => fail @mistake(expected_days_off)
+  }
+
+  if last < first {
+    fail @mistake("the range from {first} to {last} runs backwards")
+  }
+
+  if time.days_between(first, last) + 1 > max_days_in_range {
+    fail @mistake("a range can't have over {max_days_in_range} days")
+  }
+
+  @scheme.calendar.add_dates_off(first, last)
+}
+
+fn Reader.date_off(self, word: Str) -> Date {
+  date = Date.parse(word) else fail @mistake(expected_days_off)
+  BenchDate.of(date) else fail @mistake("a date must be between 1900 and 2999")
 }
 
 // If the last of two values won, the first would be ignored without a word.

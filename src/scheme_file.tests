@@ -1,5 +1,6 @@
 import unicode
-import ./samples { example_text }
+import zone
+import ./samples { day, example_text }
 
 const first_cross = """
   chromosome CyO on 2 dominant=Curly lethal
@@ -30,6 +31,65 @@ test "hold sets how long parents keep" {
   expect parse("hold 14 # at 18 degrees").hold_days == 14
   expect mistake_in(each("hold", "hold -1", "hold 101"))
     == "6: expected a number of days from 0 to 100"
+}
+
+// Lists the days off in the two weeks from Monday, 5 January 2026.
+fn days_off(text: Str) -> List<Int> {
+  read = parse(text).calendar
+  List.filled_by(14, on => on).filter(on => not read.is_working(day(on).day_number()))
+}
+
+test "days off add up, and may overlap" {
+  expect days_off("") == []
+  expect days_off("off Sat Sun") == [5, 6, 12, 13]
+  expect days_off("off 2026-01-07") == [2]
+  expect days_off("off 2026-01-07 to 2026-01-07") == [2]
+  expect days_off("off Sun Sun\noff 2026-01-09 to 2026-01-12\noff 2026-01-12\noff Tue Sun # why")
+    == [1, 4, 5, 6, 7, 8, 13]
+}
+
+test "a weekday is spelled as the list spells it" {
+  date = day(each(0..7) + each(0, -7 * 6000))
+  read = parse("off {zone.format("%a", date.start_of_day())}").calendar
+  expect not read.is_working(date.day_number()) and read.working_weekdays() == 6
+}
+
+test "days off can stand anywhere" {
+  lines = example_text().lines()
+  at = each(0..=lines.size)
+  expect days_off("{lines[..at].join("\n")}\noff Wed\n{lines[at..].join("\n")}") == [2, 9]
+}
+
+test "an off line has weekdays, one date or a range, and nothing else" {
+  words = each(
+    "",
+    "sat",
+    "Saturday",
+    "Sat,Sun",
+    "Sat to Sun",
+    "Sat 2026-04-03",
+    "2026-04-03 2026-04-04",
+    "2026-04-03 to",
+    "2026-04-03 - 2026-04-04",
+    "2026-04-03 to 2026-04-04 Sat",
+    "2026-4-3",
+    "2026-02-29",
+  )
+
+  expect mistake_in("off {words}") == "6: {expected_days_off}"
+}
+
+test "days off have limits" {
+  (lines, expected) = each(
+    ("off 2026-01-02 to 2026-01-01", "6: the range from 2026-01-02 to 2026-01-01 runs backwards"),
+    ("off 2026-01-01 to 2027-01-01", "none"),
+    ("off 2026-01-01 to 2027-01-02", "6: a range can't have over 366 days"),
+    ("off 0226-04-03", "6: a date must be between 1900 and 2999"),
+    ("off Sat Sun\noff Sun Mon Tue", "none"),
+    ("off Sat Sun\noff Mon Tue Fri", "7: that leaves fewer than 3 working days in the week"),
+  )
+
+  expect mistake_in(lines) == expected
 }
 
 test "chromosomes that share a lethal can't be paired" {

@@ -1,0 +1,25 @@
+// Which days the researcher works. A day is given by its number, as in `Date.day_number`.
+import time { Date }
+
+// Day 0 was a Thursday.
+const weekday_names: List<Str> = ["Thu", "Fri", "Sat", "Sun", "Mon", "Tue", "Wed"]
+
+pub type Weekday = Int where 0 <= it < 7
+
+pub fn weekday_named(name: Str) -> Weekday? { Weekday.of(try weekday_names.find(name)) }
+
+pub type Calendar { is_weekday_off: [Bool; 7] = [false; 7], dates_off: Set<Int> = Set() }
+
+pub fn Calendar.new() -> Calendar { Calendar {} }
+
+pub fn Calendar.add_weekday_off(edit self, weekday: Weekday) { @is_weekday_off[weekday] = true }
+
+pub fn Calendar.add_dates_off(edit self, first: Date, last: Date) {
+  for day in first.day_number()..=last.day_number() { @dates_off.add(day) }
+}
+
+pub fn Calendar.working_weekdays(self) -> Int { @is_weekday_off.count(is_off => not is_off) }
+
+pub fn Calendar.is_working(self, day: Int) -> Bool {
+  not @is_weekday_off[day.floor_mod(7)] and not @dates_off.has(day)
+}
