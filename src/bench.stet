@@ -169,12 +169,11 @@ fn Day.describe_class(self, vial: Vial, index: Size) -> List<Text> {
   }
 
   keep = @scheme.keeps[index]
-  is_mother = keep.goal is none and keep.genotype().sex() == :female
   needed = @plan.needs.filter(need => need.keep == index).sum(need => need.flies)
   purpose = if needed == 0 { "as spares for a restart" } else { "{needed} needed" }
   given = vial.yield_of(keep.genotype().key())
   var lines: List<Text> = [
-    "  {keep.name}{if is_mother { " (virgins only)" } else { "" }}: {keep.selection.guide}",
+    "  {keep.name}{if keep.is_virgins() { " (virgins only)" } else { "" }}: {keep.selection.guide}",
     "    {@in_hand(index)} in hand, {purpose}. This vial has given {given}.",
   ]
 
@@ -222,7 +221,8 @@ fn Day.source(self, parent: Parent) -> Text {
 fn Day.is_backup(self, batch: Batch) -> Bool {
   cross = @scheme.crosses[batch.cross]
   keep = @scheme.keeps[batch.need.keep]
-  @lab.vials_of(cross).any(vial => forecast.is_spent_or_behind(cross, keep, vial, @date))
+  @lab.vials_of(cross)
+    .any(vial => forecast.is_spent_or_behind(@scheme.calendar, cross, keep, vial, @date))
 }
 
 fn Day.batch_title(self, batch: Batch) -> Text {

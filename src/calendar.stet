@@ -23,3 +23,21 @@ pub fn Calendar.working_weekdays(self) -> Int { @is_weekday_off.count(is_off => 
 pub fn Calendar.is_working(self, day: Int) -> Bool {
   not @is_weekday_off[day.floor_mod(7)] and not @dates_off.has(day)
 }
+
+pub spec fn Calendar.works_between(self, first: Int, last: Int) -> Bool {
+  any day in first..last + 1 { @is_working(day) }
+}
+
+// The earliest working day from `first` through `last`.
+pub fn Calendar.first_working(self, first: Int, last: Int) -> Int? {
+  claim (result is not none) == @works_between(first, last)
+  claim if result is some(day) {
+    first <= day <= last and @is_working(day) and not @works_between(first, day - 1)
+  }
+
+  for day in first..=last {
+    if @is_working(day) { return day }
+  }
+
+  none
+}

@@ -116,6 +116,9 @@ pub fn Cross.parents(self) -> List<Parent> { [@virgins, @males] }
 
 pub fn Keep.genotype(self) -> read Genotype { @selection.class.genotype }
 
+// Females that are kept as parents have to be virgins.
+pub fn Keep.is_virgins(self) -> Bool { @goal is none and @genotype().sex() == :female }
+
 // How many days a collected fly counts for. An end product counts however old it is.
 pub fn Scheme.max_age(self, keep: Keep) -> Int? {
   claim (result is none) == (keep.goal is not none)

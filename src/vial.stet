@@ -103,6 +103,9 @@ pub proof fn own_markers_sort_it(vial: Vial, scheme: Scheme, keep: Size) {
 
 pub fn Vial.age(self, date: Date) -> Int { Int(date.day_number()) - @start.date.day_number() }
 
+// The number of the day on which the vial reaches an age.
+pub fn Vial.day_at(self, age: Int) -> Int { Int(@start.date.day_number()) + age }
+
 fn Vial.date_at(self, age: Int) -> Date {
   claim result.day_number() == @start.date.day_number() + age
 
