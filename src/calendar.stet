@@ -20,6 +20,8 @@ pub fn Calendar.add_dates_off(edit self, first: Date, last: Date) {
 
 pub fn Calendar.working_weekdays(self) -> Int { @is_weekday_off.count(is_off => not is_off) }
 
+pub fn Calendar.has_days_off(self) -> Bool { @working_weekdays() < 7 or not @dates_off.is_empty() }
+
 pub fn Calendar.is_working(self, day: Int) -> Bool {
   not @is_weekday_off[day.floor_mod(7)] and not @dates_off.has(day)
 }

@@ -4,20 +4,27 @@
 // day after another, and works backward from it: whatever the present vials won't give has to come
 // from new ones, whose parents are needed in turn. The first day that needs no vial to be started
 // in the past is the plan. So the slower side of a cross starts first, and a shortfall restarts as
-// many generations as it has to.
+// many generations as it has to. shortfall.stet fits each batch around the days off.
 part plan_proofs
 
 import time { Date }
-import ./budget { Span, all_days, given, needed, one_vial_gives, one_vial_takes, taken }
+import ./budget {
+  Span, all_days, given, is_collected_for, needed, one_vial_gives, one_vial_takes, taken,
+}
 import ./forecast
 import ./holding
 import ./lab { Lab }
 import ./refusal { Refusal }
 import ./scheme { Cross, Parent, Scheme }
-import ./supply { Supply, fly, lasts_into }
+import ./shortfall { Shortfall, Start }
+import ./supply { Supply, fly, is_usable }
 
 // With few offspring to each parent, the vials multiply with every generation back.
 const max_vials = 100_000
+
+// How many more finishing days are tried for one that saves a vial, when days off have cost some.
+// That covers a week's pattern of days off, and the time that a slow vial takes to give its flies.
+const days_to_compare = 14
 
 // So many flies of a kept class are needed on a day.
 pub data Need { keep: Size, day: Int, flies: Size }
@@ -37,9 +44,12 @@ pub fn Plan.vials(self) -> Int { @batches.sum(batch => batch.vials) }
 // A plan in the making, and the flies of each kept class that it hasn't yet spoken for.
 type Draft {
   scheme: read Scheme,
+  today: Int,  // This is a day's number, as the calendar takes it.
+  finishing_day: Int,
   supplies: Map<Int, Supply>,
   unmet: List<Need>,
   plan: Plan = Plan {},
+  has_extra_vials: Bool = false,  // Says whether a batch would be smaller without days off.
 }
   claim every index, supply in @supplies {
     0 <= index < @scheme.keeps.size and supply.hold_days == @scheme.max_age(@scheme.keeps[index])
@@ -70,7 +80,7 @@ pub fn make(scheme: Scheme, lab: Lab, today: Date) -> Plan {
     every span: Span {
       if span.keep < scheme.keeps.size {
         fly * needed(result.needs, span)
-          <= given(scheme, result.batches, span)
+          <= given(scheme, today.day_number(), result.batches, span)
             + forecast.supply_of(scheme, lab, scheme.keeps[span.keep], today)
               .usable_within(span.first, span.last)
       }
@@ -82,7 +92,7 @@ pub fn make(scheme: Scheme, lab: Lab, today: Date) -> Plan {
   var plan = Plan {}
   for index in 0..scheme.crosses.size {
     invariant are_for(scheme, supplies) and plan.has_parents(scheme)
-    invariant plan.leaves(scheme, forecasts, supplies)
+    invariant plan.leaves(scheme, today.day_number(), forecasts, supplies)
     invariant every at, keep in scheme.keeps {
       if keep.cross < index
           and keep.goal is some(goal)
@@ -94,11 +104,11 @@ pub fn make(scheme: Scheme, lab: Lab, today: Date) -> Plan {
     goals = open_goals(scheme, lab, today, index)
     if goals.is_empty() { continue }
 
-    draft = soonest(scheme, supplies, scheme.lineage(index), goals)
+    draft = soonest(scheme, today.day_number(), supplies, scheme.lineage(index), goals)
     spec before = supplies
     spec earlier = plan
     draft.put_back(edit supplies)
-    prove draft.plan.leaves(scheme, before, supplies)
+    prove draft.plan.leaves(scheme, today.day_number(), before, supplies)
     plan.batches.extend(draft.plan.batches)
     plan.needs.extend(draft.plan.needs)
     prove every span: Span {
@@ -136,8 +146,9 @@ fn merged(batches: [Batch]) -> List<Batch> {
   claim every batch in result { batches.any(each => each.day == batch.day) }
   claim every scheme: Scheme {
     every span: Span {
-      taken(scheme, result, span) == taken(scheme, batches, span)
-        and given(scheme, result, span) == given(scheme, batches, span)
+      taken(scheme, result, span) == taken(scheme, batches, span) and every today: Int {
+        given(scheme, today, result, span) == given(scheme, today, batches, span)
+      }
     }
   }
 
@@ -153,7 +164,9 @@ fn merged(batches: [Batch]) -> List<Batch> {
 
     invariant every scheme: Scheme {
       every span: Span {
-        given(scheme, found, span) == given(scheme, ordered[..at], span)
+        every today: Int {
+          given(scheme, today, found, span) == given(scheme, today, ordered[..at], span)
+        }
       }
     }
 
@@ -188,27 +201,75 @@ fn open_goals(scheme: Scheme, lab: Lab, today: Date, cross: Size) -> List<Need> 
   })
 }
 
-// Finds the first day that works if flies that are on their way are waited for. That search ends,
-// since a day that's far enough off leaves time to start the whole lineage afresh.
-//
-// Waiting is meant to save vials, but it doesn't when the flies trickle in too slowly to be used
-// together. So an earlier day wins if it takes no more vials.
-fn soonest(scheme: Scheme, supplies: [Supply], lineage: [Size], goals: [Need]) -> Draft {
+// Waiting for flies that are on their way is meant to save vials, but it doesn't when they trickle
+// in too slowly to be used together. So an earlier day wins if it takes no more vials.
+fn soonest(
+  scheme: Scheme,
+  today: Int,
+  supplies: [Supply],
+  lineage: [Size],
+  goals: [Need],
+) -> Draft {
   from scheme
   proved require are_for(scheme, supplies)
     and scheme.is_lineage(lineage)
     and are_from(scheme, goals, lineage)
-  claim if succeeds { result.is_complete(scheme, supplies, goals) }
+  claim if succeeds { result.is_complete(scheme, today, supplies, goals) }
 
-  var day = 0
+  patient = soonest_patient(scheme, today, supplies, lineage, goals)
+  for day in 0..patient.finishing_day {
+    found = draft_for(scheme, today, supplies, lineage, goals, day, may_wait: false) catch refusal {
+      if scheme.calendar.has_days_off() { continue }
+      fail refusal
+    }
+
+    if found is some(hasty) and hasty.plan.vials() <= patient.plan.vials() { return hasty }
+  }
+
+  patient
+}
+
+// Finds the first day that works if flies that are on their way are waited for. That search ends,
+// since a day that's far enough off leaves time to start the whole lineage afresh.
+//
+// If days off cost that draft vials, or take it over the limit, a later day may fit around them.
+fn soonest_patient(
+  scheme: Scheme,
+  today: Int,
+  supplies: [Supply],
+  lineage: [Size],
+  goals: [Need],
+) -> Draft {
+  from scheme
+  proved require are_for(scheme, supplies)
+    and scheme.is_lineage(lineage)
+    and are_from(scheme, goals, lineage)
+  claim if succeeds { result.is_complete(scheme, today, supplies, goals) }
+
+  var best: Draft? = none, misses = 0, day = 0
   loop {
-    if draft_for(scheme, supplies, lineage, goals, day, may_wait: true) is some(patient) {
-      for earlier in 0..day {
-        hasty = draft_for(scheme, supplies, lineage, goals, earlier, may_wait: false) else continue
-        if hasty.plan.vials() <= patient.plan.vials() { return hasty }
+    invariant if best is some(draft) { draft.is_complete(scheme, today, supplies, goals) }
+
+    found = draft_for(scheme, today, supplies, lineage, goals, day, may_wait: true) catch refusal {
+      misses += 1
+      if best is none and (misses > days_to_compare or not scheme.calendar.has_days_off()) {
+        fail refusal
       }
 
-      return patient
+      none
+    }
+
+    if found is some(draft) {
+      if best is some(earlier) and earlier.plan.vials() <= draft.plan.vials() {
+        misses += 1
+      } else {
+        best = draft
+        misses = 0
+      }
+    }
+
+    if best is some(draft) and (not draft.has_extra_vials or misses >= days_to_compare) {
+      return draft
     }
 
     day += 1
@@ -217,6 +278,7 @@ fn soonest(scheme: Scheme, supplies: [Supply], lineage: [Size], goals: [Need]) -
 
 fn draft_for(
   scheme: Scheme,
+  today: Int,
   supplies: [Supply],
   lineage: [Size],
   goals: [Need],
@@ -227,11 +289,15 @@ fn draft_for(
   proved require are_for(scheme, supplies)
     and scheme.is_lineage(lineage)
     and are_from(scheme, goals, lineage)
-  claim if succeeds and result is some(draft) { draft.is_complete(scheme, supplies, goals) }
+  claim if succeeds and result is some(draft) { draft.is_complete(scheme, today, supplies, goals) }
+
+  if not scheme.calendar.is_working(today + day) { return none }
 
   keeps = lineage.flat_map(cross => copy scheme.crosses[cross].keeps)
   var draft = Draft {
     scheme,
+    today,
+    finishing_day: day,
     supplies: Map.of(keeps, keep => (Int(keep), supplies[keep])),
     unmet: goals.map(goal => Need { ..goal, day }),
   }
@@ -346,18 +412,36 @@ fn Draft.provide(edit self, cross: Size, needs: [Need], may_wait: Bool) -> Bool 
 
   batch = needs.map(need => @batch_for(cross, need, may_wait)).max_by(each => each.vials)
     else panic("a day is only provided for if it has a need")
-  if batch.vials > max_vials {
-    name = @scheme.crosses[cross].name
-    fail Refusal { message: "{name} would need over {max_vials} vials, so check the yields" }
+  @check_size(cross, batch.vials)
+  if batch.vials > 0 {
+    var shortfall = Shortfall(@scheme, cross, @today, batch.need.day)
+    for need in needs {
+      shortfall.add(need.keep, @shortage(need), need.flies * fly - @expected(need, may_wait))
+    }
+
+    var vials = if may_wait { @start_as_parents_come(batch, edit shortfall) } else { 0 }
+    if shortfall.wants_vials() {
+      start = shortfall.best_start() else return false
+      timed = Batch { ..batch, day: start.day, vials: start.vials }
+      vials += timed.vials
+      @check_size(cross, vials)
+      @start_just_in_time(timed)
+    }
+
+    if vials > batch.vials { @has_extra_vials = true }
   }
 
-  started = if may_wait { @start_as_parents_come(batch) } else { 0 }
-  rest = Batch { ..batch, vials: batch.vials - started }
-  if rest.vials > 0 and not @start_just_in_time(rest, needs) { return false }
   if not needs.all(need => @shortage(need) <= 0) { return false }
 
   @reserve(needs)
   true
+}
+
+fn Draft.check_size(self, cross: Size, vials: Int) {
+  if vials > max_vials {
+    name = @scheme.crosses[cross].name
+    fail Refusal { message: "{name} would need over {max_vials} vials, so check the yields" }
+  }
 }
 
 fn Draft.reserve(edit self, needs: [Need]) {
@@ -381,13 +465,17 @@ fn Draft.reserve(edit self, needs: [Need]) {
   @plan.needs.extend(needs)
 }
 
-// Sizes a batch for one need. No vial is started just to beat flies that are already on their way.
+// Sizes a batch for one need, as if its vials lost nothing to days off.
 fn Draft.batch_for(self, cross: Size, need: Need, may_wait: Bool) -> Batch {
-  supply = @supplies[need.keep]
-  expected = if may_wait { supply.peak_from(need.day) } else { supply.usable_on(need.day) }
-  per_vial = @new_vial_gives(need.keep, @scheme.crosses[cross].temperature.last_day())
-  vials = max(need.flies * fly - expected, 0).ceil_div(per_vial)
+  expected = @expected(need, may_wait)
+  vials = max(need.flies * fly - expected, 0).ceil_div(@new_vial_gives(need.keep))
   Batch { cross, day: need.day, vials, need, expected: expected / fly }
+}
+
+// No vial is started just to beat flies that are already on their way.
+fn Draft.expected(self, need: Need, may_wait: Bool) -> Int {
+  supply = @supplies[need.keep]
+  if may_wait { supply.peak_from(need.day) } else { supply.usable_on(need.day) }
 }
 
 fn Draft.shortage(self, need: Need) -> Int {
@@ -401,12 +489,12 @@ fn Draft.rate(self, keep: Size) -> Int {
   forecast.planned_rate(cross, @scheme.keeps[keep], cross.temperature)
 }
 
-// How much of a class from a new vial is usable when that vial reaches an age.
-fn Draft.new_vial_gives(self, keep: Size, age: Int) -> Int {
+// How much of a class from a new vial is usable on its last day, if it's collected every day.
+fn Draft.new_vial_gives(self, keep: Size) -> Int {
   temperature = @scheme.crosses[@scheme.keeps[keep].cross].temperature
   var days = 0
   for collected in temperature.usual_day..=temperature.last_day() {
-    if @supplies[keep].is_usable(collected, age) { days += 1 }
+    if is_usable(@supplies[keep].hold_days, collected, temperature.last_day()) { days += 1 }
   }
 
   days * @rate(keep)
@@ -414,30 +502,32 @@ fn Draft.new_vial_gives(self, keep: Size, age: Int) -> Int {
 
 // Starts what it can of a batch with parents that are in hand or on their way, rather than let them
 // grow old waiting for the rest. Returns how many vials that is.
-fn Draft.start_as_parents_come(edit self, batch: Batch) -> Int {
+fn Draft.start_as_parents_come(edit self, batch: Batch, edit shortfall: Shortfall) -> Int {
   claim @has_provided(old self, batch.cross, [])
 
   cross = @scheme.crosses[batch.cross]
-  due = batch.need.day
+  if cross.virgins.keep is none and cross.males.keep is none { return 0 }
 
-  // Offspring that have to stay young mustn't come long before they're due.
-  first = if @supplies[batch.need.keep].hold_days is some(hold_days) {
-    max(due - min(cross.temperature.last_day(), cross.temperature.usual_day + hold_days), 0)
-  } else {
-    0
-  }
-
+  together = shortfall.best_start()
   var started = 0
-  for day in first..=due - cross.temperature.usual_day {
+  for day in shortfall.first_start()..=batch.need.day - cross.temperature.usual_day {
     invariant @has_provided(old self, batch.cross, [])
 
-    vials = min(batch.vials - started, @vials_with_parents(cross, day))
-    if vials == 0 { continue }
+    if not shortfall.wants_vials() { break }
+    possible = @vials_with_parents(cross, day)
+    if possible == 0 or not @scheme.can_start(cross, @today + day) or shortfall.is_too_early(day) {
+      continue
+    }
 
-    early = Batch { ..batch, day, vials }
+    // Parents wait for a better day if days off would make this one take more vials.
+    wanted = shortfall.unhurried_vials(day) else continue
+    if together is some(start) and started + wanted > start.vials { continue }
+
+    early = Batch { ..batch, day, vials: min(wanted, possible) }
     @reserve(parents_of(@scheme, early))
     @add(early)
-    started += vials
+    shortfall.count_on(Start { day, vials: early.vials })
+    started += early.vials
   }
 
   started
@@ -463,22 +553,12 @@ fn Draft.vials_with(self, parent: Parent, day: Int) -> Int? {
   @supplies[try parent.keep].usable_on(day) / (parent.count * fly)
 }
 
-// Puts a batch on the last day that meets the needs, so that its flies wait as little as they can.
-fn Draft.start_just_in_time(edit self, batch: Batch, needs: [Need]) -> Bool {
-  claim @has_provided(old self, batch.cross, [])
+// Leaves a batch's parents for their own crosses to provide.
+fn Draft.start_just_in_time(edit self, batch: Batch) {
+  claim if batch.day >= 0 { @has_provided(old self, batch.cross, []) }
 
-  cross = @scheme.crosses[batch.cross]
-  due = batch.need.day
-  for age in cross.temperature.usual_day..=min(cross.temperature.last_day(), due) {
-    if needs.all(need => batch.vials * @new_vial_gives(need.keep, age) >= @shortage(need)) {
-      timed = Batch { ..batch, day: due - age }
-      @unmet.extend(parents_of(@scheme, timed))
-      @add(timed)
-      return true
-    }
-  }
-
-  false
+  @unmet.extend(parents_of(@scheme, batch))
+  @add(batch)
 }
 
 fn Draft.add(edit self, batch: Batch) {
@@ -491,7 +571,7 @@ fn Draft.add(edit self, batch: Batch) {
       left(@supplies, span)
         == left(old @supplies, span)
           + if cross.keeps[..at].any(each => each == span.keep) {
-            batch.vials * one_vial_gives(@scheme, batch.cross, batch.day, span)
+            batch.vials * one_vial_gives(@scheme, @today, batch.cross, batch.day, span)
           } else {
             0
           }
@@ -501,13 +581,13 @@ fn Draft.add(edit self, batch: Batch) {
       0 <= index < @scheme.keeps.size and supply.hold_days == @scheme.max_age(@scheme.keeps[index])
     }
 
-    add_offspring(edit @supplies[keep], @scheme, keep, batch)
+    add_offspring(edit @supplies[keep], @scheme, @today, keep, batch)
   }
 
   @plan.batches.push(batch)
 }
 
-fn add_offspring(edit supply: Supply, scheme: Scheme, keep: Size, batch: Batch) {
+fn add_offspring(edit supply: Supply, scheme: Scheme, today: Int, keep: Size, batch: Batch) {
   proved require keep < scheme.keeps.size and scheme.keeps[keep].cross == batch.cross
   proved require supply.hold_days == scheme.max_age(scheme.keeps[keep])
   claim supply.hold_days == old supply.hold_days
@@ -515,7 +595,7 @@ fn add_offspring(edit supply: Supply, scheme: Scheme, keep: Size, batch: Batch) 
     if span.keep == keep {
       supply.usable_within(span.first, span.last)
         == (old supply).usable_within(span.first, span.last)
-          + batch.vials * one_vial_gives(scheme, batch.cross, batch.day, span)
+          + batch.vials * one_vial_gives(scheme, today, batch.cross, batch.day, span)
     }
   }
 
@@ -523,15 +603,28 @@ fn add_offspring(edit supply: Supply, scheme: Scheme, keep: Size, batch: Batch) 
   rate = forecast.planned_rate(cross, scheme.keeps[keep], cross.temperature)
   prove rate == forecast.daily_yield(cross, scheme.keeps[keep], cross.temperature)
   amount = batch.vials * rate
+  last = today + batch.day + cross.temperature.last_day()
+  is_virgins = scheme.keeps[keep].is_virgins()
   for age in cross.temperature.usual_day..cross.temperature.last_day() + 1 {
     invariant every span: Span {
       supply.usable_within(span.first, span.last)
         == (old supply).usable_within(span.first, span.last)
-          + amount * range_list(cross.temperature.usual_day, age)
-            .count(each => lasts_into(supply.hold_days, batch.day + each, span.first, span.last))
+          + amount * range_list(cross.temperature.usual_day, age).count(
+            each => is_collected_for(
+              scheme,
+              today,
+              scheme.keeps[keep],
+              batch.day + each,
+              last - today,
+              span,
+            )
+          )
     }
 
-    supply.add(batch.day + age, amount)
+    emerged = today + batch.day + age
+    if forecast.collection_day(scheme.calendar, is_virgins, emerged, last) is some(collected) {
+      supply.add(collected - today, amount)
+    }
   }
 }
 

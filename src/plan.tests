@@ -121,3 +121,92 @@ test "a vial that starts early still gets the second vial that its goal needs" {
   bench.collect(18, 1, "product", 2)
   expect bench.starts(18) == ["1 a on 18"]
 }
+
+// A vial should give 5 sons a day. Day 0 is a Monday.
+fn sons(days_off: Str, goal: Int) -> Bench {
+  Bench("""
+    {days_off}
+    cross a yield=80
+      virgins 5 stock +
+      males 3 stock +/Y
+      keep {goal} sons: +/Y
+    """)
+}
+
+// A vial of `a` should give 2 virgins a day, and one of `b` 5 sons.
+fn two_generations(days_off: Str, virgins: Int, goal: Int) -> Bench {
+  Bench("""
+    {days_off}
+    cross a yield=32
+      virgins 5 stock +
+      males 3 stock +/Y
+      keep mothers: +
+    cross b yield=80
+      virgins {virgins} from mothers
+      males 3 stock +/Y
+      keep {goal} sons: +/Y
+    """)
+}
+
+test "a cross starts as late as it can for flies that wait until Monday" {
+  expect sons("off Sat Sun", 12).starts(0) == ["1 a on 2"]
+}
+
+test "days off cost a vial when no start gives enough virgins" {
+  expect two_generations("", 14, 5).starts(0) == ["1 a on 0", "1 b on 16"]
+  expect two_generations("off Sat Sun", 14, 5).starts(0) == ["2 a on 0", "1 b on 15"]
+}
+
+// Only a vial from Monday, Tuesday or Friday gives all of its 40 sons, or 12 virgins.
+test "no vial is added just to beat a better day of the week" {
+  expect sons("off Sat Sun", 40).starts(0) == ["1 a on 0"]
+  expect sons("off Sat Sun", 40).starts(each(2, 3, 4)) == ["1 a on 4"]
+  expect two_generations("off Sat Sun", 12, 5).starts(2) == ["1 a on 4", "1 b on 21"]
+}
+
+test "no vial is added just to make up for a holiday" {
+  bench = sons("off {day(-30)} to {day(20)}", 40)
+  expect bench.starts(each(0, 20, 21)) == ["1 a on 21"]
+}
+
+test "a vial isn't started if its virgins would all emerge in a holiday" {
+  bench = two_generations("off {day(5)} to {day(370)}", 8, 5)
+  expect bench.starts(0) == ["1 a on 371", "1 b on 384"]
+}
+
+test "virgins are held over a holiday if they last" {
+  bench = two_generations("off {day(18)} to {day(23)}\noff {day(27)} to {day(35)}", 8, 40)
+  expect bench.starts(0) == ["1 a on 4", "1 b on 24"]
+}
+
+test "parents in hand wait for a day that saves a vial, but only while they last" {
+  var bench = two_generations("off Sat Sun", 4, 40)
+  bench.start(-10, "a")
+  bench.collect(1, 1, "mothers", 8)
+  bench.discard(1, 1)
+  expect bench.starts(2) == ["1 b on 4"]
+  bench.scheme.hold_days = 1
+  expect bench.starts(2) == ["2 b on 2"]
+}
+
+test "a day that needs too many vials is passed over if days off are why" {
+  bench = Bench("""
+    off Sat Sun
+    cross a yield=2
+      virgins 5 stock +
+      males 3 stock +/Y
+      keep 100000 sons: +/Y
+    """)
+  expect bench.starts(2) == ["100000 a on 4"]
+}
+
+test "a scheme is refused if days off make every day need too many vials" {
+  expect two_generations("off Sat Sun", 100_000, 600).starts(0) fails Refusal {
+    message: "a would need over 100000 vials, so check the yields",
+  }
+}
+
+test "days off that the plan doesn't reach change nothing" {
+  days_off = each("off {day(-40)} to {day(-1)}", "off {day(60)} to {day(90)}")
+  expect Bench("{days_off}\n{two_sides}").starts(0) == Bench(two_sides).starts(0)
+}

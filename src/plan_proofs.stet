@@ -35,7 +35,9 @@ spec fn left(supplies: Map<Int, Supply>, span: Span) -> Int {
 // The flies that a draft has spoken for or has left, less those that its own batches give. No step
 // makes that grow, since no step makes flies out of nothing.
 spec fn Draft.drawn(self, span: Span) -> Int {
-  left(@supplies, span) + fly * needed(@plan.needs, span) - given(@scheme, @plan.batches, span)
+  left(@supplies, span)
+    + fly * needed(@plan.needs, span)
+    - given(@scheme, @today, @plan.batches, span)
 }
 
 // The flies that a draft needs, met or not, other than as parents of its own batches.
@@ -47,6 +49,7 @@ spec fn Draft.owed(self, span: Span) -> Int {
 // time.
 spec fn Draft.follows(self, earlier: Draft) -> Bool {
   identical(@scheme, earlier.scheme)
+    and @today == earlier.today
     and (every keep: Int { @supplies.has(keep) == earlier.supplies.has(keep) })
     and (every span: Span { @drawn(span) <= earlier.drawn(span) })
     and if earlier.plan.batches.all(batch => batch.day >= 0) {
@@ -65,9 +68,16 @@ spec fn Draft.has_provided(self, earlier: Draft, cross: Size, needs: [Need]) -> 
 }
 
 // Says that a draft meets some goals from the supplies, and has parents for all its batches.
-spec fn Draft.is_complete(self, scheme: Scheme, supplies: [Supply], goals: [Need]) -> Bool {
+spec fn Draft.is_complete(
+  self,
+  scheme: Scheme,
+  today: Int,
+  supplies: [Supply],
+  goals: [Need],
+) -> Bool {
   opaque
   identical(@scheme, scheme)
+    and @today == today
     and @plan.has_parents(scheme)
     and (every goal in goals { needed(@plan.needs, all_days(goal.keep)) >= goal.flies })
     and every span: Span {
@@ -83,11 +93,12 @@ spec fn Draft.is_complete(self, scheme: Scheme, supplies: [Supply], goals: [Need
 }
 
 // Says that a plan can meet its needs from the supplies `before`, and still leave those `after`.
-spec fn Plan.leaves(self, scheme: Scheme, before: [Supply], after: [Supply]) -> Bool {
+spec fn Plan.leaves(self, scheme: Scheme, today: Int, before: [Supply], after: [Supply]) -> Bool {
   before.size == after.size and every span: Span {
     if span.keep < before.size {
       fly * needed(@needs, span) + after[span.keep].usable_within(span.first, span.last)
-        <= given(scheme, @batches, span) + before[span.keep].usable_within(span.first, span.last)
+        <= given(scheme, today, @batches, span)
+          + before[span.keep].usable_within(span.first, span.last)
     }
   }
 }

@@ -127,6 +127,9 @@ pub fn Scheme.max_age(self, keep: Keep) -> Int? {
   if keep.goal is none { Int(@hold_days) } else { none }
 }
 
+// Says whether the plan may start a vial of a cross on a day, which is given by its number.
+pub fn Scheme.can_start(self, _cross: Cross, day: Int) -> Bool { @calendar.is_working(day) }
+
 pub fn Scheme.find_cross(self, name: Str) -> Size? {
   @crosses.find_where(cross => cross.name == name)
 }

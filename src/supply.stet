@@ -56,14 +56,14 @@ pub fn Supply.add(edit self, day: Int, amount: Int) {
 }
 
 // Says whether flies that are collected on one day can be used on another.
-pub fn Supply.is_usable(self, collected: Int, used: Int) -> Bool {
-  collected <= used and not (@hold_days is some(days) and used - collected > days)
+pub fn is_usable(hold_days: Int?, collected: Int, used: Int) -> Bool {
+  collected <= used and not (hold_days is some(days) and used - collected > days)
 }
 
 pub fn Supply.usable_on(self, day: Int) -> Int {
   claim result == @usable_within(day, day)
 
-  @portions.sum(portion => if @is_usable(portion.day, day) { portion.amount } else { 0 })
+  @portions.sum(portion => if is_usable(@hold_days, portion.day, day) { portion.amount } else { 0 })
 }
 
 // The most that will be usable at once, on this day or on any later one.
@@ -112,7 +112,7 @@ pub fn Supply.reserve(edit self, day: Int, amount: Int) {
       }
     }
 
-    if not @is_usable(@portions[at].day, day) { continue }
+    if not is_usable(@hold_days, @portions[at].day, day) { continue }
     taken = min(missing, @portions[at].amount)
     @portions[at].amount -= taken
     missing -= taken
