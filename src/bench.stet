@@ -178,8 +178,7 @@ fn Day.describe_class(self, vial: Vial, index: Size) -> List<Text> {
   ]
 
   // Taking the parents out isn't logged, so a collection is the only sign that they're gone.
-  parents = @scheme.crosses[keep.cross].parents()
-  if parents.any(parent => keep.selection.guide.fits(parent.genotype.look()))
+  if @scheme.crosses[keep.cross].has_parent_like(keep)
       and not vial.lots.any(lot => lot.date <= @date) {
     lines.push("    {parent_warning}")
   }

@@ -175,7 +175,7 @@ test "a vial isn't started if its virgins would all emerge in a holiday" {
 }
 
 test "virgins are held over a holiday if they last" {
-  bench = two_generations("off {day(18)} to {day(23)}\noff {day(27)} to {day(35)}", 8, 40)
+  bench = two_generations("off {day(18)} to {day(23)}\noff {day(28)} to {day(35)}", 8, 40)
   expect bench.starts(0) == ["1 a on 4", "1 b on 24"]
 }
 
@@ -209,4 +209,25 @@ test "a scheme is refused if days off make every day need too many vials" {
 test "days off that the plan doesn't reach change nothing" {
   days_off = each("off {day(-40)} to {day(-1)}", "off {day(60)} to {day(90)}")
   expect Bench("{days_off}\n{two_sides}").starts(0) == Bench(two_sides).starts(0)
+}
+
+// A vial from day 0 can have flies on day 9, and gives all of them on day 17.
+test "if a kept class looks like a parent, there's a working day for taking the parents out" {
+  holiday = "off {day(10)} to {day(16)}"
+  expect sons("{holiday}\noff {day(1)} to {day(7)}", 40).starts(0) == ["1 a on 0"]
+  expect sons("{holiday}\noff {day(1)}\noff {day(4)} to {day(9)}", 40).starts(0) == ["1 a on 0"]
+  expect sons("{holiday}\noff {day(3)} to {day(8)}", 40).starts(0) == ["1 a on 1"]
+}
+
+test "parents can stay in if no kept class looks like one" {
+  text = """
+    chromosome CyO on 2 dominant=Curly lethal
+    off {day(1)} to {day(16)}
+    cross a yield=160
+      virgins 5 stock +
+      males 3 stock +/Y; +/CyO
+      keep 40 curly: +; +/CyO
+    """
+  expect Bench(text).starts(0) == ["1 a on 0"]
+  expect Bench("{text}\nkeep 1 brothers: +/Y; +/CyO").starts(0) == ["1 a on 17"]
 }

@@ -8,6 +8,9 @@ import ./temperature { Temperature }
 // This is far more than a person could sort, and keeps the forecast's arithmetic in range.
 pub const max_flies = 100_000
 
+// Parents are left to lay eggs until their vial is this many days old.
+pub const laying_days = 3
+
 pub type Count = Int where 1 <= it <= max_flies
 pub type HoldDays = Int where 0 <= it <= 100
 
@@ -127,8 +130,20 @@ pub fn Scheme.max_age(self, keep: Keep) -> Int? {
   if keep.goal is none { Int(@hold_days) } else { none }
 }
 
-// Says whether the plan may start a vial of a cross on a day, which is given by its number.
-pub fn Scheme.can_start(self, _cross: Cross, day: Int) -> Bool { @calendar.is_working(day) }
+pub fn Cross.has_parent_like(self, keep: Keep) -> Bool {
+  guide = keep.selection.guide
+  guide.fits(@virgins.genotype.look()) or guide.fits(@males.genotype.look())
+}
+
+// Says whether the plan may start a vial of a cross on a day, which is given by its number. If a
+// parent could be taken for a kept class, there has to be a working day for taking the parents out.
+pub fn Scheme.can_start(self, cross: Cross, day: Int) -> Bool {
+  if not @calendar.is_working(day) { return false }
+
+  first_flies = day + cross.temperature.earliest_day
+  @calendar.first_working(day + laying_days, first_flies - 1) is not none
+    or not cross.keeps.any(keep => cross.has_parent_like(@keeps[keep]))
+}
 
 pub fn Scheme.find_cross(self, name: Str) -> Size? {
   @crosses.find_where(cross => cross.name == name)
