@@ -5,10 +5,11 @@ import ./forecast
 import ./holding
 import ./lab { Lab }
 import ./plan { Batch, Plan }
-import ./scheme { Cross, Keep, Parent, Scheme }
+import ./scheme { Cross, Keep, Parent, Scheme, laying_days }
 import ./vial { Vial, has_only_offspring, is_last_day, own_markers_sort_it }
 
-// How many days ahead to mention work that takes more than a day, or can be done on any of them.
+// How many working days ahead to mention work that takes more than a day, or can be done on any of
+// them.
 const days_of_notice = 3
 
 const parent_warning =
@@ -118,6 +119,12 @@ fn Day.name(self, offset: Int) -> Text {
   date_name(@date.plus_days(offset) else panic("a plan ends long before the calendar does"))
 }
 
+// Says whether a later day is near enough to give notice of.
+fn Day.is_soon(self, offset: Int) -> Bool {
+  today = Int(@date.day_number())
+  offset > 0 and @scheme.calendar.working_days(today + 1, today + offset - 1) < days_of_notice
+}
+
 fn Day.title(self, vial: Vial) -> Text {
   "Vial {vial.start.vial} ({vial.start.cross}, day {vial.age(@date)})"
 }
@@ -130,9 +137,10 @@ fn Day.collecting(self) -> List<Text> {
   var lines = List<Text>()
   for visit in visits(@scheme, @lab, @plan, @date) { lines += @describe(visit) }
 
+  furthest = max(Int(@scheme.hold_days), days_of_notice)
   for batch in @plan.batches {
     cross = @scheme.crosses[batch.cross]
-    if 0 < batch.day <= days_of_notice and cross.virgins.keep is none {
+    if cross.virgins.keep is none and batch.day <= furthest and @is_soon(batch.day) {
       virgins = (batch.vials * cross.virgins.count).with_noun("virgin", "virgins")
       lines.push("Stock {cross.virgins.genotype}: {virgins} for {cross.name} by {@name(batch.day)}")
     }
@@ -250,8 +258,8 @@ fn Day.chore(self, vial: Vial) -> Text? {
     return "not followed, since the scheme no longer has this cross with these parents."
   }
 
-  earliest = vial.start.temperature.earliest_day
-  if not (earliest - days_of_notice <= vial.age(@date) < earliest) { return none }
+  age = vial.age(@date)
+  if age < laying_days or not @is_soon(vial.start.temperature.earliest_day - age) { return none }
   "take the parents out, since offspring can emerge on {date_name(vial.first_date())}."
 }
 
@@ -259,7 +267,11 @@ fn Day.coming_up(self) -> List<Text> {
   var events = List<(Int, Text)>()
   for _, vial in @lab.vials {
     if vial.stage(@date) == :developing and @scheme.crosses.any(cross => vial.is_of(cross)) {
-      offset = time.days_between(@date, vial.first_date())
+      first = @scheme.calendar.first_working(
+        vial.first_date().day_number(),
+        vial.last_date().day_number(),
+      ) else continue
+      offset = first - @date.day_number()
       events.push((offset, "check vial {vial.start.vial} ({vial.start.cross}) for its first flies"))
     }
   }

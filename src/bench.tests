@@ -166,6 +166,50 @@ test "a scheme with no goal says why there's nothing to do" {
     """
 }
 
+// Returns the days, of the first 25, on which the list has some words.
+fn Bench.days_with(self, words: Str) -> List<Int> {
+  List.filled_by(25, today => today).filter(today => @on(today).contains(words))
+}
+
+fn driver_started(days_off: Str) -> Bench {
+  var bench = Bench("{days_off}\n{example_text()}")
+  bench.start(0, "driver")
+  bench
+}
+
+test "the parents are taken out from the third working day before the first flies, or day 3" {
+  expect driver_started("off Sat Sun").days_with("take the parents out") == [4, 5, 6, 7, 8]
+  expect driver_started("off Fri Sat Sun Mon").days_with("take the parents out")
+    == [3, 4, 5, 6, 7, 8]
+}
+
+test "a vial is checked on the first working day that it can be collected from, if there's one" {
+  bench = driver_started("off {day(8)} to {day(16)}")
+  expect bench.days_with("Thu 2026-01-22  check vial 1") == [0, 1, 2, 3, 4, 5, 6, 7, 8]
+  expect bench.on(12).contains("Vial 1 (driver, day 12), until Thu 2026-01-22")
+  expect driver_started("off {day(9)} to {day(17)}").days_with("check vial 1") == []
+}
+
+test "a stock's virgins are listed from the third working day before, if they'll last" {
+  (hold, first) = each((10, 9), (5, 9), (4, 10), (3, 11), (0, 11))
+  var bench = Bench("""
+    off Sat Sun
+    hold {hold}
+    cross a yield=80
+      virgins 5 stock +
+      males 3 stock +/Y
+      keep him: +/Y
+    cross b
+      virgins 7 stock +
+      males 1 from him
+      keep 1 son: +/Y
+    """)
+  bench.start(3, "a")
+  for today in 3..=14 {
+    expect bench.on(today).contains("7 virgins for b by Mon 2026-01-19") == (first <= today < 14)
+  }
+}
+
 test "a day off's list says that it's one" {
   bench = Bench("off Sat")
   expect bench.on(11) == "Bench list for Fri 2026-01-16\n\nNothing to do today."

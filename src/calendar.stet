@@ -26,6 +26,16 @@ pub fn Calendar.is_working(self, day: Int) -> Bool {
   not @is_weekday_off[day.floor_mod(7)] and not @dates_off.has(day)
 }
 
+// Counts the working days from `first` through `last`.
+pub fn Calendar.working_days(self, first: Int, last: Int) -> Int {
+  var count = 0
+  for day in first..=last {
+    if @is_working(day) { count += 1 }
+  }
+
+  count
+}
+
 pub spec fn Calendar.works_between(self, first: Int, last: Int) -> Bool {
   any day in first..last + 1 { @is_working(day) }
 }
