@@ -15,6 +15,9 @@ const days_of_notice = 3
 const parent_warning =
   "These markers fit a parent too. If the parents are still in, empty the vial and keep none today."
 
+const mated_warning =
+  "Females that emerged on a day off may have mated. Clear them out, and keep only newer ones."
+
 type Day { scheme: read Scheme, lab: read Lab, date: Date, plan: Plan }
 
 // A vial to collect from, and the kept classes to look for in it.
@@ -176,6 +179,10 @@ fn Day.describe_class(self, vial: Vial, index: Size) -> List<Text> {
     result.last() is some(line) and line == "    {parent_warning}"
   }
 
+  // Virgins come with one, straight after their count, just when a day off's females may be there.
+  claim (result.get(2) is some(line) and line == "    {mated_warning}")
+    == (@scheme.keeps[index].is_virgins() and was_left_on_a_day_off(@scheme, vial, @date))
+
   keep = @scheme.keeps[index]
   needed = @plan.needs.filter(need => need.keep == index).sum(need => need.flies)
   purpose = if needed == 0 { "as spares for a restart" } else { "{needed} needed" }
@@ -185,6 +192,8 @@ fn Day.describe_class(self, vial: Vial, index: Size) -> List<Text> {
     "    {@in_hand(index)} in hand, {purpose}. This vial has given {given}.",
   ]
 
+  if keep.is_virgins() and @may_hold_mated_females(vial) { lines.push("    {mated_warning}") }
+
   // Taking the parents out isn't logged, so a collection is the only sign that they're gone.
   if @scheme.crosses[keep.cross].has_parent_like(keep)
       and not vial.lots.any(lot => lot.date <= @date) {
@@ -192,6 +201,28 @@ fn Day.describe_class(self, vial: Vial, index: Size) -> List<Text> {
   }
 
   lines
+}
+
+fn Day.may_hold_mated_females(self, vial: Vial) -> Bool {
+  claim result == was_left_on_a_day_off(@scheme, vial, @date)
+
+  for age in vial.start.temperature.earliest_day..vial.age(@date) {
+    if not @scheme.calendar.is_working(vial.day_at(age))
+        and not vial.lots.any(lot => age <= vial.age(lot.date) <= vial.age(@date)) {
+      return true
+    }
+  }
+
+  false
+}
+
+// Says that flies could emerge in a vial on an earlier day off, and that it hasn't been collected
+// from on that day or since.
+spec fn was_left_on_a_day_off(scheme: Scheme, vial: Vial, date: Date) -> Bool {
+  any day in vial.start.date.day_number() + vial.start.temperature.earliest_day..date.day_number() {
+    not scheme.calendar.is_working(day)
+      and every lot in vial.lots { not (day <= lot.date.day_number() <= date.day_number()) }
+  }
 }
 
 spec fn would_keep_a_parent(scheme: Scheme, keep: Keep) -> Bool {

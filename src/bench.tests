@@ -210,6 +210,37 @@ test "a stock's virgins are listed from the third working day before, if they'll
   }
 }
 
+test "virgins come with a warning after a day off, until the vial is collected from" {
+  (logged, warned) = each((11, "13 14 15 16 17"), (12, "14 15 16 17"), (13, ""), (15, "13 14"))
+
+  var bench = Bench("off Sat Sun\n{both_crosses()}")
+  bench.start(0, "balance")
+  bench.collect(logged, 1, each("mothers", "fathers"), each(0, 2))
+  expect bench.days_with("may have mated").map(on => "{on}").join(" ") == warned
+}
+
+test "a day off before flies can emerge brings no warning" {
+  (off, warned) = each((8, false), (9, true))
+  var bench = Bench("off {day(off)}\n{both_crosses()}")
+  bench.start(0, "balance")
+  expect bench.on(10).contains("may have mated") == warned
+}
+
+test "only virgins get the warning, and it comes before the one about parents" {
+  var bench = Bench("off Wed\n{both_crosses()}")
+  bench.start(0, "balance")
+  expect bench.on(10).split_text("\n\n").get(1) == """
+    Collect
+      Vial 1 (balance, day 10), until Thu 2026-01-22
+        mothers (virgins only): females that are Curly
+          0 in hand, 5 needed. This vial has given 0.
+          Females that emerged on a day off may have mated. Clear them out, and keep only newer ones.
+          These markers fit a parent too. If the parents are still in, empty the vial and keep none today.
+        fathers: males that are Curly
+          0 in hand, 3 needed. This vial has given 0.
+    """
+}
+
 test "a day off's list says that it's one" {
   bench = Bench("off Sat")
   expect bench.on(11) == "Bench list for Fri 2026-01-16\n\nNothing to do today."
