@@ -507,6 +507,23 @@ test "a year that's mistyped in the journal doesn't just drop an entry from the 
   })
 }
 
+test "anything can be logged on a day off, and counts as usual" with scenarios {
+  with_example(() => {
+    write_file("crosses.txt", "off Sat Sun\n{example_text()}")
+    collect_both_parents()
+    expect on(20, "today").stdout.starts_with("Bench list for Sun 2026-01-25 (day off)\n")
+    log_all([(20, "lose driver-males 1"), (20, "start combine"), (20, "discard 1")])
+  })
+}
+
+test "a week with too few working days is a mistake in the file" with scenarios {
+  with_example(() => {
+    write_file("crosses.txt", "off Sat Sun\n\noff Mon Tue Fri\n{example_text()}")
+    expect on(0, "today")
+      == refused("crosses.txt:3: that leaves fewer than 3 working days in the week")
+  })
+}
+
 test "two commands at once act as if one ran after the other" with scenarios {
   with_example(() => {
     collect_both_parents()
