@@ -4,15 +4,22 @@ import random
 import time { Date }
 import ./bench
 import ./model_flies { fits, in_full, sorted_out }
-import ./model_scheme { Design, Sketch }
+import ./model_scheme { DaysOff, Design, Sketch }
 import ./sample_bench { Bench }
 import ./samples { day }
 
-// Nothing says that the parents are out until the vial has been collected from.
-data Tube { cross: Int, started: Int, may_hold_parents: Bool = true }
+// Nothing tells the program that the parents are out until the vial has been collected from.
+data Tube {
+  cross: Int,
+  started: Int,
+  may_hold_parents: Bool = true,
+  has_parents: Bool = true,
+  may_hold_mated: Bool = false,
+}
 
 data FlyRoom {
   design: Design,
+  days_off: DaysOff,
   tool: Bench,
   tubes: List<Tube> = [],
 
@@ -23,7 +30,9 @@ data FlyRoom {
   carried: Map<Text, Int> = Map(),
 }
 
-fn FlyRoom.new(design: Design) -> FlyRoom { FlyRoom { design, tool: Bench(design.text()) } }
+fn FlyRoom.new(design: Design, days_off: DaysOff = DaysOff {}) -> FlyRoom {
+  FlyRoom { design, days_off, tool: Bench(days_off.text() + design.text()) }
+}
 
 fn FlyRoom.read(self, today: Int) -> Text { bench.list(@tool.scheme, @tool.lab, day(today)) }
 
@@ -66,11 +75,34 @@ fn FlyRoom.emerged(edit self, name: Str, age: Int) -> Int {
   parts / whole
 }
 
+// Today's flies, and unless they have to be virgins, those from the days off just before.
+fn FlyRoom.waiting(edit self, name: Str, started: Int, today: Int) -> Int {
+  var count = @emerged(name, today - started), earlier = today - 1
+  jar = @design.jars[name]
+  if jar.goal is none and jar.class.traits[0] == "female" { return count }
+
+  while @days_off.has(earlier) {
+    count += @emerged(name, earlier - started)
+    earlier -= 1
+  }
+
+  count
+}
+
+fn FlyRoom.stay_home(edit self, today: Int) {
+  list = @read(today)
+  expect list.lines()[0].ends_with(" (day off)") and section(list, "Start").is_empty()
+  for edit tube in @tubes {
+    if today - tube.started >= @design.crosses[tube.cross].room.first { tube.may_hold_mated = true }
+  }
+}
+
 // `luck` turns a vial's number, and what it should give, into what it does give.
 fn FlyRoom.collect(edit self, today: Int, luck: fn(Int, Int) -> Int) {
   list = @read(today)
   var vial = 0, name = "", found = List<(Int, Text)>()
   var risky = List<(Int, Text)>(), warned = List<(Int, Text)>()
+  var mated = List<(Int, Text)>(), cleared = List<(Int, Text)>()
   for line in section(list, "Collect").filter(each => not each.starts_with("Stock")) {
     if line.starts_with("Vial") {
       vial = number(word(line, 1))
@@ -89,7 +121,14 @@ fn FlyRoom.collect(edit self, today: Int, luck: fn(Int, Int) -> Int) {
       if @tubes[vial - 1].may_hold_parents
           and @design.crosses[jar.cross].sides.any(parent => fits(parent.fly, markers)) {
         risky.push((vial, name))
+        expect not @tubes[vial - 1].has_parents
       }
+
+      if @tubes[vial - 1].may_hold_mated and label.contains("virgins only") {
+        mated.push((vial, name))
+      }
+    } else if line.starts_with("Females that emerged on a day off") {
+      cleared.push((vial, name))
     } else if line.starts_with("These markers fit a parent too.") {
       warned.push((vial, name))
     } else {
@@ -97,12 +136,19 @@ fn FlyRoom.collect(edit self, today: Int, luck: fn(Int, Int) -> Int) {
     }
   }
 
-  expect warned == risky
+  expect warned == risky and cleared == mated
   for (source, jar) in found {
     @tubes[source - 1].may_hold_parents = false
-    count = luck(source, @emerged(jar, today - @tubes[source - 1].started))
+    @tubes[source - 1].may_hold_mated = false
+    count = luck(source, @waiting(jar, @tubes[source - 1].started, today))
     @tool.collect(today, source, jar, count)
     @flies.get_or_insert(jar, []).grow_by(count, today)
+  }
+
+  for line in section(list, "Tidy").filter(each => each.contains("take the parents out")) {
+    edit tube = @tubes[number(word(line, 1)) - 1]
+    expect 3 <= today - tube.started < @design.crosses[tube.cross].room.first
+    tube.has_parents = false
   }
 
   for line in section(list, "Tidy").filter(each => each.contains("discard it")) {
@@ -157,15 +203,22 @@ fn FlyRoom.has_met(self, name: Str) -> Bool {
 fn FlyRoom.has_met_goals(self) -> Bool { @design.jars.all((name, _) => @has_met(name)) }
 
 // This holds even where several crosses and goals share one cross's flies.
-test "the first day's list, carried out as printed, meets each goal by its date" (sketch: Sketch) {
-  set_time_limit(120s)
-  var room = FlyRoom(Design(sketch, is_whole: true))
+fn keeps_its_first_dates(sketch: Sketch, days_off: DaysOff) {
+  var room = FlyRoom(Design(sketch, is_whole: true), days_off)
   first = room.read(0)
   promises = section(first, "Goals").map(line => ("{line.cut(':').0}", offset(word(line, 7))))
   expect promises.size == room.design.jars.count((_, jar) => jar.goal is not none)
 
-  room.start_as_listed(0)
-  for today in 1..=(promises.map(promise => promise.1).max() else 0) {
+  expect promises.all(promise => not days_off.has(promise.1))
+  expect section(first, "Coming up").all(line => not days_off.has(offset(word(line, 1))))
+
+  for today in 0..=(promises.map(promise => promise.1).max() else 0) {
+    if days_off.has(today) {
+      room.stay_home(today)
+      continue
+    }
+
+    if today == 0 { room.start_as_listed(0) }
     room.collect(today, (_, due) => due)
     for line in section(first, "Coming up").filter(each => offset(word(each, 1)) == today) {
       (vials, cross) = batch(line.cut_text("start ").1 else "")
@@ -175,6 +228,42 @@ test "the first day's list, carried out as printed, meets each goal by its date"
     for (name, promised) in promises {
       if today == promised { expect room.has_met(name) }
     }
+  }
+}
+
+test "the first day's list, carried out as printed, meets each goal by its date" (sketch: Sketch) {
+  set_time_limit(120s)
+  keeps_its_first_dates(sketch, DaysOff {})
+}
+
+test "the first day's list keeps its dates on working days alone" (
+  sketch: Sketch,
+  days_off: DaysOff,
+) {
+  set_time_limit(120s)
+  keeps_its_first_dates(sketch, days_off)
+}
+
+// After the holidays, there's time for the vials to run out, and then for each cross to begin
+// again.
+test "each working day's list can be followed, and meets the goals around days off" (
+  sketch: Sketch,
+  days_off: DaysOff,
+  seed: u8,
+) {
+  set_time_limit(120s)
+  var room = FlyRoom(Design(sketch, is_whole: false), days_off), rng = random.new(u64(seed))
+  var today = 0
+  while not room.has_met_goals() {
+    expect today <= 70 + 34 * (room.design.crosses.size + 1)
+    if days_off.has(today) {
+      room.stay_home(today)
+    } else {
+      room.collect(today, (_, due) => if today < 40 { rng.below(2 * due + 1) } else { due })
+      room.start_as_listed(today)
+    }
+
+    today += 1
   }
 }
 

@@ -1,5 +1,6 @@
 // Generated schemes with markers, lethals and uneven yields, as the fly room's tests know them.
 import ./model_flies { Sibling, brood, declarations, in_full }
+import ./samples { day }
 
 // The table in README.md.
 pub table Room | degrees: Int | first: Int | usual: Int | last: Int {
@@ -21,6 +22,37 @@ data Step { room: Room, mother: Source, father: Source, quarters: Quarters, goal
 
 type Steps = List<Step> where 1 <= it.size <= 4
 pub data Sketch { steps: Steps, hold: Hold, many_goals: Bool }
+
+table Weekday | spelling: Str {
+  monday      | "Mon"
+  tuesday     | "Tue"
+  wednesday   | "Wed"
+  thursday    | "Thu"
+  friday      | "Fri"
+  saturday    | "Sat"
+  sunday      | "Sun"
+}
+
+type Weekdays = List<Weekday> where it.size <= 4
+type HolidayStart = Int where 0 <= it <= 50
+type HolidayLength = Int where 1 <= it <= 20
+data Holiday { first: HolidayStart, days: HolidayLength }
+type Holidays = List<Holiday> where it.size <= 3
+
+// The holidays are over by day 70.
+pub data DaysOff { weekdays: Weekdays = [], holidays: Holidays = [] }
+
+pub fn DaysOff.has(self, today: Int) -> Bool {
+  @weekdays.any(weekday => Int(weekday) == today % 7)
+    or @holidays.any(holiday => holiday.first <= today < holiday.first + holiday.days)
+}
+
+pub fn DaysOff.text(self) -> Text {
+  lines = @weekdays.map(weekday => "off {weekday.spelling}\n") + @holidays.map(
+    holiday => "off {day(holiday.first)} to {day(holiday.first + holiday.days - 1)}\n"
+  )
+  lines.join("")
+}
 
 // `jar` is none for a stock.
 pub data Side { fly: Text, count: Int, jar: Text? }
