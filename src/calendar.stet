@@ -18,6 +18,8 @@ pub fn Calendar.add_dates_off(edit self, first: Date, last: Date) {
   for day in first.day_number()..=last.day_number() { @dates_off.add(day) }
 }
 
+pub fn Calendar.without_holidays(self) -> Calendar { Calendar { is_weekday_off: @is_weekday_off } }
+
 pub fn Calendar.working_weekdays(self) -> Int { @is_weekday_off.count(is_off => not is_off) }
 
 pub fn Calendar.has_days_off(self) -> Bool { @working_weekdays() < 7 or not @dates_off.is_empty() }

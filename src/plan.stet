@@ -515,7 +515,9 @@ fn Draft.start_as_parents_come(edit self, batch: Batch, edit shortfall: Shortfal
 
     if not shortfall.wants_vials() { break }
     possible = @vials_with_parents(cross, day)
-    if possible == 0 or not @scheme.can_start(cross, @today + day) or shortfall.is_too_early(day) {
+    if possible == 0
+        or not @scheme.can_start(@scheme.calendar, cross, @today + day)
+        or shortfall.is_too_early(day) {
       continue
     }
 

@@ -231,3 +231,31 @@ test "parents can stay in if no kept class looks like one" {
   expect Bench(text).starts(0) == ["1 a on 0"]
   expect Bench("{text}\nkeep 1 brothers: +/Y; +/CyO").starts(0) == ["1 a on 17"]
 }
+
+// With no start possible before today, two vials of `a` were once hurried to save a day.
+test "a holiday that's just over doesn't change the plan" {
+  text = """
+    hold 3
+    cross a at=29 yield=12
+      virgins 8 stock +
+      males 6 stock +/Y
+      keep her: +
+    cross b at=29 yield=24
+      virgins 2 from her
+      males 6 stock +/Y
+      keep him: +/Y
+    cross c yield=32
+      virgins 1 from her
+      males 1 from him
+      keep 28 product: +
+    """
+  expect Bench("off {day(-35)} to {day(-1)}\n{text}").starts(0) == Bench(text).starts(0)
+}
+
+test "a holiday is waited out to save a vial, unless both vials are started anyway" {
+  var bench = sons("off {day(14)} to {day(60)}", 40)
+  expect bench.starts(0) == ["1 a on 61"]
+  bench.start(0, "a")
+  bench.start(0, "a")
+  expect bench.starts(0) == []
+}

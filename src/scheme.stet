@@ -137,11 +137,11 @@ pub fn Cross.has_parent_like(self, keep: Keep) -> Bool {
 
 // Says whether the plan may start a vial of a cross on a day, which is given by its number. If a
 // parent could be taken for a kept class, there has to be a working day for taking the parents out.
-pub fn Scheme.can_start(self, cross: Cross, day: Int) -> Bool {
-  if not @calendar.is_working(day) { return false }
+pub fn Scheme.can_start(self, calendar: Calendar, cross: Cross, day: Int) -> Bool {
+  if not calendar.is_working(day) { return false }
 
   first_flies = day + cross.temperature.earliest_day
-  @calendar.first_working(day + laying_days, first_flies - 1) is not none
+  calendar.first_working(day + laying_days, first_flies - 1) is not none
     or not cross.keeps.any(keep => cross.has_parent_like(@keeps[keep]))
 }
 

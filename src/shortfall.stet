@@ -106,12 +106,14 @@ pub fn Shortfall.is_too_early(self, start: Int) -> Bool {
     or @scheme.calendar.first_working(first, @today + @due - hold_days - 1) is not none
 }
 
-// The fewest vials that any start could do it with, even one in the past.
+// The fewest vials that any start could do it with, even one in the past or in a holiday, since
+// those only rule it out for now.
 fn Shortfall.fewest_vials(self) -> Int? {
+  usual_week = @scheme.calendar.without_holidays()
   var fewest: Int? = none
   for age in @cross.temperature.usual_day..=@oldest_age() {
     start = @due - age
-    if not @scheme.can_start(@cross, @today + start) { continue }
+    if not @scheme.can_start(usual_week, @cross, @today + start) { continue }
     vials = @vials_for(gap => gap.wanted, gap => @gives(gap, start, @due)) else continue
     if vials == 1 { return vials }
     fewest = min(fewest else vials, vials)
@@ -127,7 +129,9 @@ fn Shortfall.fewest_vials(self) -> Int? {
 // time, unless no other start could do better for this day. That exception is why there's always a
 // plan, since days off can keep a vial's best day from ever being the one that's needed.
 pub fn Shortfall.best_start(self) -> Start? {
-  claim if result is some(start) { @scheme.can_start(@cross, @today + start.day) }
+  claim if result is some(start) {
+    @scheme.can_start(@scheme.calendar, @cross, @today + start.day)
+  }
 
   if @due < @cross.temperature.usual_day { return none }
 
@@ -135,7 +139,7 @@ pub fn Shortfall.best_start(self) -> Start? {
   var best: Start? = none
   for age in @cross.temperature.usual_day..=min(@oldest_age(), @due) {
     day = @due - age
-    if not @scheme.can_start(@cross, @today + day) { continue }
+    if not @scheme.can_start(@scheme.calendar, @cross, @today + day) { continue }
     vials = @vials_for(gap => gap.missing, gap => @gives(gap, day, @due)) else continue
     if vials == fewest { return Start { day, vials } }
     if not (best is some(later) and later.vials <= vials) and @unhurried_vials(day) == vials {
