@@ -5,7 +5,7 @@ import ./forecast
 import ./holding
 import ./lab { Lab }
 import ./plan { Batch, Plan }
-import ./scheme { Cross, Keep, Parent, Scheme, laying_days }
+import ./scheme { Cross, Parent, Scheme, laying_days }
 import ./vial { Vial, has_only_offspring, is_last_day, own_markers_sort_it }
 
 // How many working days ahead to mention work that takes more than a day, or can be done on any of
@@ -174,7 +174,7 @@ fn Day.describe_class(self, vial: Vial, index: Size) -> List<Text> {
     and vial.can_be_sorted_for(@scheme, @scheme.keeps[index])
 
   // Markers that would pick out a parent come with a warning, until the vial is collected from.
-  claim if would_keep_a_parent(@scheme, @scheme.keeps[index])
+  claim if @scheme.would_keep_a_parent(@scheme.keeps[index])
       and every lot in vial.lots { lot.date > @date } {
     result.last() is some(line) and line == "    {parent_warning}"
   }
@@ -220,15 +220,9 @@ fn Day.may_hold_mated_females(self, vial: Vial) -> Bool {
 // from on that day or since.
 spec fn was_left_on_a_day_off(scheme: Scheme, vial: Vial, date: Date) -> Bool {
   any day in vial.start.date.day_number() + vial.start.temperature.earliest_day..date.day_number() {
-    not scheme.calendar.is_working(day)
+    not scheme.calendar.works_on(day)
       and every lot in vial.lots { not (day <= lot.date.day_number() <= date.day_number()) }
   }
-}
-
-spec fn would_keep_a_parent(scheme: Scheme, keep: Keep) -> Bool {
-  cross = scheme.crosses.get(keep.cross) else return false
-  guide = keep.selection.guide
-  guide.keeps(cross.virgins.genotype) or guide.keeps(cross.males.genotype)
 }
 
 fn Day.starting(self) -> List<Text> {

@@ -77,7 +77,7 @@ pub spec fn is_collected_for(
   opaque
   is_mother = keep.goal is none and keep.genotype().sex() == :female
   any day in emerged..last + 1 {
-    scheme.calendar.is_working(today + day)
+    scheme.calendar.works_on(today + day)
       and not scheme.calendar.works_between(today + emerged, today + day - 1)
       and (day == emerged or not is_mother)
       and lasts_into(scheme.max_age(keep), day, span.first, span.last)

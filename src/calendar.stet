@@ -24,7 +24,13 @@ pub fn Calendar.working_weekdays(self) -> Int { @is_weekday_off.count(is_off => 
 
 pub fn Calendar.has_days_off(self) -> Bool { @working_weekdays() < 7 or not @dates_off.is_empty() }
 
+pub spec fn Calendar.works_on(self, day: Int) -> Bool {
+  not (@is_weekday_off[day.floor_mod(7)] or @dates_off.has(day))
+}
+
 pub fn Calendar.is_working(self, day: Int) -> Bool {
+  claim result == @works_on(day)
+
   not @is_weekday_off[day.floor_mod(7)] and not @dates_off.has(day)
 }
 
@@ -39,14 +45,14 @@ pub fn Calendar.working_days(self, first: Int, last: Int) -> Int {
 }
 
 pub spec fn Calendar.works_between(self, first: Int, last: Int) -> Bool {
-  any day in first..last + 1 { @is_working(day) }
+  any day in first..last + 1 { @works_on(day) }
 }
 
 // The earliest working day from `first` through `last`.
 pub fn Calendar.first_working(self, first: Int, last: Int) -> Int? {
   claim (result is not none) == @works_between(first, last)
   claim if result is some(day) {
-    first <= day <= last and @is_working(day) and not @works_between(first, day - 1)
+    first <= day <= last and @works_on(day) and not @works_between(first, day - 1)
   }
 
   for day in first..=last {

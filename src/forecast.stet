@@ -88,7 +88,7 @@ fn still_to_come(
   today: Date,
 ) -> List<(Int, Int)> {
   claim every coming in result {
-    may_give(vial, today, coming.0) and calendar.is_working(today.day_number() + coming.0)
+    may_give(vial, today, coming.0) and calendar.works_on(today.day_number() + coming.0)
   }
 
   // No working day gets a day off's virgins on top of its own.
@@ -104,6 +104,10 @@ fn still_to_come(
   last = vial.day_at(vial.start.temperature.last_day())
   var amounts = List<(Int, Int)>()
   for emerged in vial.day_at(next_age)..last + 1 {
+    invariant if keep.is_virgins() {
+      every coming in amounts { today.day_number() + coming.0 < emerged }
+    }
+
     collected = collection_day(calendar, keep.is_virgins(), emerged, last) else continue
     if collected >= today.day_number() { amounts.push((collected - today.day_number(), rate)) }
   }
@@ -161,7 +165,7 @@ pub fn supply_of(scheme: Scheme, lab: Lab, keep: Keep, today: Date) -> Supply {
   claim every day: Int {
     result.collected_on(day)
         == fly * held_from(holding.in_hand(scheme, lab, keep, today), today, day)
-      or scheme.calendar.is_working(today.day_number() + day)
+      or scheme.calendar.works_on(today.day_number() + day)
   }
 
   var supply = Supply(scheme.max_age(keep))
@@ -179,7 +183,7 @@ pub fn supply_of(scheme: Scheme, lab: Lab, keep: Keep, today: Date) -> Supply {
   for vial in vials {
     invariant every day: Int {
       supply.collected_on(day) == fly * held_from(in_hand, today, day)
-        or (scheme.calendar.is_working(today.day_number() + day)
+        or (scheme.calendar.works_on(today.day_number() + day)
           and any each in vials { may_give(each, today, day) })
     }
 

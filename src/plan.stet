@@ -61,8 +61,16 @@ pub spec fn Plan.has_parents(self, scheme: Scheme) -> Bool {
     and every span: Span { taken(scheme, @batches, span) <= needed(@needs, span) }
 }
 
+// Says that no vial has to be started or cleared of its parents on a day off, and that no fly is
+// needed on one, as a parent or for a goal.
+pub spec fn Plan.spares_days_off(self, scheme: Scheme, today: Int) -> Bool {
+  (every batch in @batches { scheme.is_workable(batch.cross, today + batch.day) })
+    and are_on_working_days(scheme, today, @needs)
+}
+
 pub fn make(scheme: Scheme, lab: Lab, today: Date) -> Plan {
   claim if succeeds { result.has_parents(scheme) }
+  claim if succeeds { result.spares_days_off(scheme, today.day_number()) }
 
   // Each goal that the flies in hand don't meet is among the needs too.
   claim if succeeds {
@@ -92,6 +100,7 @@ pub fn make(scheme: Scheme, lab: Lab, today: Date) -> Plan {
   var plan = Plan {}
   for index in 0..scheme.crosses.size {
     invariant are_for(scheme, supplies) and plan.has_parents(scheme)
+    invariant plan.spares_days_off(scheme, today.day_number())
     invariant plan.leaves(scheme, today.day_number(), forecasts, supplies)
     invariant every at, keep in scheme.keeps {
       if keep.cross < index
@@ -143,7 +152,10 @@ fn Draft.put_back(self, edit supplies: List<Supply>) {
 
 // Puts batches in order of day, with one for each cross on each day.
 fn merged(batches: [Batch]) -> List<Batch> {
-  claim every batch in result { batches.any(each => each.day == batch.day) }
+  claim every batch in result {
+    batches.any(each => each.day == batch.day and each.cross == batch.cross)
+  }
+
   claim every scheme: Scheme {
     every span: Span {
       taken(scheme, result, span) == taken(scheme, batches, span) and every today: Int {
@@ -155,7 +167,10 @@ fn merged(batches: [Batch]) -> List<Batch> {
   ordered = batches.sorted_by(batch => (batch.day, batch.cross))
   var found = List<Batch>()
   for at, batch in ordered {
-    invariant every each in found { batches.any(other => other.day == each.day) }
+    invariant every each in found {
+      batches.any(other => other.day == each.day and other.cross == each.cross)
+    }
+
     invariant every scheme: Scheme {
       every span: Span {
         taken(scheme, found, span) == taken(scheme, ordered[..at], span)
@@ -328,12 +343,15 @@ fn draft_for(
 // Each cross is reached after all those that use its offspring, so its needs are complete by then.
 fn Draft.work_back(edit self, lineage: [Size], may_wait: Bool) -> Bool {
   proved require @scheme.is_lineage(lineage) and are_from(@scheme, @unmet, lineage)
+  proved require @spares_days_off()
+  claim if succeeds and result { @spares_days_off() }
   claim if succeeds and result { @follows(old self) and @unmet.is_empty() }
   claim if succeeds and result {
     every span: Span { @owed(span) == (old self).owed(span) }
   }
 
   for at, cross in lineage {
+    invariant @spares_days_off()
     invariant @follows(old self) and are_from(@scheme, @unmet, lineage[at..])
     invariant every span: Span { @owed(span) == (old self).owed(span) }
 
@@ -357,6 +375,8 @@ fn Draft.work_back(edit self, lineage: [Size], may_wait: Bool) -> Bool {
 }
 
 fn Draft.provide_all(edit self, cross: Size, all: [Need], may_wait: Bool) -> Bool {
+  proved require @spares_days_off() and are_on_working_days(@scheme, @today, all)
+  claim if succeeds and result { @spares_days_off() }
   claim if succeeds and result { @has_provided(old self, cross, all) }
 
   var days = all.map(need => need.day).sorted()
@@ -366,6 +386,7 @@ fn Draft.provide_all(edit self, cross: Size, all: [Need], may_wait: Bool) -> Boo
   // Only the first day may wait for flies. A later one could wait forever on this draft's own
   // vials, which move along with the finishing day.
   for at, day in days {
+    invariant @spares_days_off()
     invariant @has_provided(old self, cross, all.filter(need => days[..at].has(need.day)))
 
     prove every span: Span {
@@ -383,6 +404,7 @@ fn Draft.provide_all(edit self, cross: Size, all: [Need], may_wait: Bool) -> Boo
 // Returns one need for each class that's needed on the day.
 fn total_on(day: Int, needs: [Need]) -> List<Need> {
   claim are_apart(result)
+  claim every need in result { need.day == day }
   claim every span: Span {
     needed(result, span) == needed(needs.filter(need => need.day == day), span)
   }
@@ -408,6 +430,8 @@ fn total_on(day: Int, needs: [Need]) -> List<Need> {
 // With `may_wait`, it makes do with the offspring and the parents that are already on their way.
 fn Draft.provide(edit self, cross: Size, needs: [Need], may_wait: Bool) -> Bool {
   proved require are_apart(needs)
+  proved require @spares_days_off() and are_on_working_days(@scheme, @today, needs)
+  claim if succeeds and result { @spares_days_off() }
   claim if succeeds and result { @has_provided(old self, cross, needs) }
 
   batch = needs.map(need => @batch_for(cross, need, may_wait)).max_by(each => each.vials)
@@ -447,6 +471,7 @@ fn Draft.check_size(self, cross: Size, vials: Int) {
 fn Draft.reserve(edit self, needs: [Need]) {
   proved require are_apart(needs) and every need in needs { can_meet(@supplies, need) }
   claim @follows(old self)
+  claim @plan.batches == old @plan.batches and @unmet == old @unmet
   claim @plan.needs == old @plan.needs + needs
 
   for at, need in needs {
@@ -503,7 +528,11 @@ fn Draft.new_vial_gives(self, keep: Size) -> Int {
 // Starts what it can of a batch with parents that are in hand or on their way, rather than let them
 // grow old waiting for the rest. Returns how many vials that is.
 fn Draft.start_as_parents_come(edit self, batch: Batch, edit shortfall: Shortfall) -> Int {
-  claim @has_provided(old self, batch.cross, [])
+  proved require @spares_days_off()
+  claim @has_provided(old self, batch.cross, []) and @spares_days_off()
+  claim identical(shortfall.scheme, old shortfall.scheme)
+    and shortfall.cross == old shortfall.cross
+    and shortfall.today == old shortfall.today
 
   cross = @scheme.crosses[batch.cross]
   if cross.virgins.keep is none and cross.males.keep is none { return 0 }
@@ -511,12 +540,12 @@ fn Draft.start_as_parents_come(edit self, batch: Batch, edit shortfall: Shortfal
   together = shortfall.best_start()
   var started = 0
   for day in shortfall.first_start()..=batch.need.day - cross.temperature.usual_day {
-    invariant @has_provided(old self, batch.cross, [])
+    invariant @has_provided(old self, batch.cross, []) and @spares_days_off()
 
     if not shortfall.wants_vials() { break }
     possible = @vials_with_parents(cross, day)
     if possible == 0
-        or not @scheme.can_start(@scheme.calendar, cross, @today + day)
+        or not @scheme.can_start(@scheme.calendar, batch.cross, @today + day)
         or shortfall.is_too_early(day) {
       continue
     }
@@ -557,7 +586,9 @@ fn Draft.vials_with(self, parent: Parent, day: Int) -> Int? {
 
 // Leaves a batch's parents for their own crosses to provide.
 fn Draft.start_just_in_time(edit self, batch: Batch) {
-  claim if batch.day >= 0 { @has_provided(old self, batch.cross, []) }
+  proved require batch.day >= 0 and @scheme.is_workable(batch.cross, @today + batch.day)
+  proved require @spares_days_off()
+  claim @has_provided(old self, batch.cross, []) and @spares_days_off()
 
   @unmet.extend(parents_of(@scheme, batch))
   @add(batch)
@@ -636,7 +667,9 @@ fn parents_of(scheme: Scheme, batch: Batch) -> List<Need> {
     needed(result, span) == batch.vials * one_vial_takes(scheme, batch.cross, batch.day, span)
   }
 
-  claim every need in result { scheme.has_parent(batch.cross, need.keep) }
+  claim every need in result {
+    scheme.has_parent(batch.cross, need.keep) and need.day == batch.day
+  }
 
   cross = scheme.crosses[batch.cross]
   var needs = List<Need>()

@@ -22,6 +22,14 @@ spec fn are_apart(needs: [Need]) -> Bool {
   }
 }
 
+spec fn are_on_working_days(scheme: Scheme, today: Int, needs: [Need]) -> Bool {
+  every need in needs { scheme.calendar.works_on(today + need.day) }
+}
+
+spec fn Draft.spares_days_off(self) -> Bool {
+  @plan.spares_days_off(@scheme, @today) and are_on_working_days(@scheme, @today, @unmet)
+}
+
 spec fn can_meet(supplies: Map<Int, Supply>, need: Need) -> Bool {
   supplies.get(need.keep) is some(supply)
     and fly * need.flies <= supply.usable_within(need.day, need.day)
@@ -79,6 +87,7 @@ spec fn Draft.is_complete(
   identical(@scheme, scheme)
     and @today == today
     and @plan.has_parents(scheme)
+    and @plan.spares_days_off(scheme, today)
     and (every goal in goals { needed(@plan.needs, all_days(goal.keep)) >= goal.flies })
     and every span: Span {
       if span.keep < supplies.size {

@@ -135,11 +135,30 @@ pub fn Cross.has_parent_like(self, keep: Keep) -> Bool {
   guide.fits(@virgins.genotype.look()) or guide.fits(@males.genotype.look())
 }
 
+pub spec fn Scheme.would_keep_a_parent(self, keep: Keep) -> Bool {
+  cross = @crosses.get(keep.cross) else return false
+  guide = keep.selection.guide
+  guide.keeps(cross.virgins.genotype) or guide.keeps(cross.males.genotype)
+}
+
+// Says that a vial can be started on a day without coming in on a day off, either then or to take
+// out parents that a kept class's markers would fit.
+pub spec fn Scheme.is_workable(self, index: Int, day: Int) -> Bool {
+  opaque
+  cross = @crosses.get(index) else return false
+  @calendar.works_on(day)
+    and (@calendar.works_between(day + 3, day + cross.temperature.earliest_day - 1)
+      or every keep in @keeps { keep.cross != index or not @would_keep_a_parent(keep) })
+}
+
 // Says whether the plan may start a vial of a cross on a day, which is given by its number. If a
 // parent could be taken for a kept class, there has to be a working day for taking the parents out.
-pub fn Scheme.can_start(self, calendar: Calendar, cross: Cross, day: Int) -> Bool {
+pub fn Scheme.can_start(self, calendar: Calendar, index: Size, day: Int) -> Bool {
+  claim if result and identical(calendar, @calendar) { @is_workable(index, day) }
+
   if not calendar.is_working(day) { return false }
 
+  cross = @crosses[index]
   first_flies = day + cross.temperature.earliest_day
   calendar.first_working(day + laying_days, first_flies - 1) is not none
     or not cross.keeps.any(keep => cross.has_parent_like(@keeps[keep]))

@@ -1,27 +1,32 @@
 // How many new vials a cross takes to make up what's missing on a day. With days off, that depends
 // on when they start. Days count from today, which is 0, and amounts are in a Supply's units.
 import ./forecast
-import ./scheme { Cross, Scheme }
+import ./scheme { Scheme }
 import ./supply { is_usable }
+import ./temperature { Temperature }
 
 // `missing` is what a class lacks on the day. `wanted` is less if flies that are on their way are
 // to be waited for.
 data Gap { is_virgins: Bool, hold_days: Int?, rate: Int, missing: Int, wanted: Int }
 
 pub type Shortfall {
-  scheme: read Scheme,
-  cross: read Cross,
-  today: Int,
+  pub readonly scheme: read Scheme,
+  pub readonly cross: Size,
+  pub readonly today: Int,
+  temperature: Temperature,
   due: Int,
   gaps: List<Gap> = [],
 }
+  claim every method {
+    identical(@scheme, old @scheme) and @cross == old @cross and @today == old @today
+  }
 
 pub data Start { day: Size, vials: Size }
 
 pub fn Shortfall.new(scheme: Scheme, cross: Size, today: Int, due: Int) -> Shortfall {
   from scheme
 
-  Shortfall { scheme, cross: scheme.crosses[cross], today, due }
+  Shortfall { scheme, cross, today, temperature: scheme.crosses[cross].temperature, due }
 }
 
 pub fn Shortfall.add(edit self, index: Size, missing: Int, wanted: Int) {
@@ -29,7 +34,7 @@ pub fn Shortfall.add(edit self, index: Size, missing: Int, wanted: Int) {
   @gaps.push(Gap {
     is_virgins: keep.is_virgins(),
     hold_days: @scheme.max_age(keep),
-    rate: forecast.planned_rate(@cross, keep, @cross.temperature),
+    rate: forecast.planned_rate(@scheme.crosses[@cross], keep, @temperature),
     missing,
     wanted,
   })
@@ -46,9 +51,9 @@ pub fn Shortfall.count_on(edit self, start: Start) {
 
 // How much of a class from one new vial is usable on a day.
 fn Shortfall.gives(self, gap: Gap, start: Int, used: Int) -> Int {
-  last = @today + start + @cross.temperature.last_day()
+  last = @today + start + @temperature.last_day()
   var amount = 0
-  for emerged in @today + start + @cross.temperature.usual_day..=min(last, @today + used) {
+  for emerged in @today + start + @temperature.usual_day..=min(last, @today + used) {
     collected =
       forecast.collection_day(@scheme.calendar, gap.is_virgins, emerged, last) else continue
     if is_usable(gap.hold_days, collected, @today + used) { amount += gap.rate }
@@ -60,7 +65,7 @@ fn Shortfall.gives(self, gap: Gap, start: Int, used: Int) -> Int {
 // The most of a class from one new vial that's ever usable at once.
 fn Shortfall.peak(self, gap: Gap, start: Int) -> Int {
   var peak = 0
-  for age in @cross.temperature.usual_day..=@cross.temperature.last_day() {
+  for age in @temperature.usual_day..=@temperature.last_day() {
     peak = max(peak, @gives(gap, start, start + age))
   }
 
@@ -89,7 +94,7 @@ pub fn Shortfall.unhurried_vials(self, start: Int) -> Int? {
 fn Shortfall.hold_days(self) -> Int? { @gaps[0].hold_days }
 
 // A vial that's past its last day can still have left parents that are fit.
-fn Shortfall.oldest_age(self) -> Int { @cross.temperature.last_day() + (@hold_days() else 0) }
+fn Shortfall.oldest_age(self) -> Int { @temperature.last_day() + (@hold_days() else 0) }
 
 // The first day that's worth trying as a start. A goal's flies can come as early as they like.
 pub fn Shortfall.first_start(self) -> Int {
@@ -100,8 +105,8 @@ pub fn Shortfall.first_start(self) -> Int {
 // on an earlier working day, and the first flies that are collected from it aren't too old.
 pub fn Shortfall.is_too_early(self, start: Int) -> Bool {
   hold_days = @hold_days() else return false
-  first = @today + start + @cross.temperature.usual_day
-  last = @today + start + @cross.temperature.last_day()
+  first = @today + start + @temperature.usual_day
+  last = @today + start + @temperature.last_day()
   @scheme.calendar.first_working(last, @today + @due - 1) is not none
     or @scheme.calendar.first_working(first, @today + @due - hold_days - 1) is not none
 }
@@ -111,7 +116,7 @@ pub fn Shortfall.is_too_early(self, start: Int) -> Bool {
 fn Shortfall.fewest_vials(self) -> Int? {
   usual_week = @scheme.calendar.without_holidays()
   var fewest: Int? = none
-  for age in @cross.temperature.usual_day..=@oldest_age() {
+  for age in @temperature.usual_day..=@oldest_age() {
     start = @due - age
     if not @scheme.can_start(usual_week, @cross, @today + start) { continue }
     vials = @vials_for(gap => gap.wanted, gap => @gives(gap, start, @due)) else continue
@@ -129,15 +134,13 @@ fn Shortfall.fewest_vials(self) -> Int? {
 // time, unless no other start could do better for this day. That exception is why there's always a
 // plan, since days off can keep a vial's best day from ever being the one that's needed.
 pub fn Shortfall.best_start(self) -> Start? {
-  claim if result is some(start) {
-    @scheme.can_start(@scheme.calendar, @cross, @today + start.day)
-  }
+  claim if result is some(start) { @scheme.is_workable(@cross, @today + start.day) }
 
-  if @due < @cross.temperature.usual_day { return none }
+  if @due < @temperature.usual_day { return none }
 
   fewest = try @fewest_vials()
   var best: Start? = none
-  for age in @cross.temperature.usual_day..=min(@oldest_age(), @due) {
+  for age in @temperature.usual_day..=min(@oldest_age(), @due) {
     day = @due - age
     if not @scheme.can_start(@scheme.calendar, @cross, @today + day) { continue }
     vials = @vials_for(gap => gap.missing, gap => @gives(gap, day, @due)) else continue
