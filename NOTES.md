@@ -46,6 +46,8 @@
 - The reminder to take the parents out runs from the third working day before a vial's first flies,
   but not before its day 3. Only the bench list warns of markers that fit a parent, since `classes`
   isn't about any vial.
+- A vial that I've started is forecast as usual, even if no working day is left for taking its parents
+  out.
 - "check vial" is dated the first working day on which the vial can be collected from, and is left out
   if there's none. It's only listed until flies can emerge, even if that's on a day off.
 - The warning that females may have mated goes by the latest day off before the list's own day. Any

@@ -119,6 +119,33 @@ The list reminds you to take the parents out before a vial's first day, and you 
 class's markers also fit one of the parents, the list warns you under its count, until you've logged
 any collection from that vial, even of 0.
 
+## Days off
+Put these in crosses.txt, on any number of lines, anywhere. They add up, and may overlap.
+
+    off Sat Sun
+    off 2026-04-03
+    off 2026-07-20 to 2026-07-31
+
+A line has weekdays, spelled as the list spells them, or one date, or a range that includes both
+ends. A range has at most 366 days, and at least three of the week's days have to be left. All other
+days are working days. Flies and vials age on days off too.
+
+The plan puts every start and expected date on a working day. That may delay a goal or cost vials.
+- **Virgins** that emerge on a day off are lost. Afterward the list tells you to clear out the females
+  that may have mated, until you log a collection from that vial.
+- **Males, and a goal's flies,** wait in the vial for the next working day. They're lost if that's
+  past the vial's last day.
+- **A working day that you miss** is written off, with all that was expected on it. The flies that
+  days off cost a vial don't make it behind, and don't turn the next vial into a backup.
+- **If a kept class's markers fit a parent,** its cross is only started when there's a working day for
+  taking the parents out, from the vial's day 3 and before its first flies.
+- **A later date may save a vial,** and the plan then takes it, even if that's after a holiday.
+
+The reminders to take parents out and to collect a stock's virgins begin three working days ahead,
+but the first not before the vial's day 3, and the second no further ahead than `hold` days, or three
+if that's more. A day off's list starts nothing and expects nothing that day, but shows what to collect
+and tidy in case you come in. Anything can be logged on a day off, and counts as usual.
+
 ## What's proved and what's tested
 The proofs are about the scheme and the log once they've been read. They take the times in the table
 above, and the markers that you declare, to be true of your flies. They also take it that a vial's
@@ -153,6 +180,14 @@ Proved:
   fly and rounded up, so a real vial can still fall short. How much a vial that's already started is
   expected to give is only tested. So is that a plan is found at all, that it's quick and starts few
   vials, and that the list prints it as it is.
+- **Days off.** In every plan, each start and each goal's date is on a working day. If a kept class's
+  markers fit a parent, each planned vial of its cross has a working day for taking the parents out.
+  The plan's new vials are enough without any virgin that emerges on a day off, and with other flies
+  counted only from the next working day, if that's by the vial's last. A vial that's already started
+  is expected to give nothing on a day off. A class's lines have the warning about mated females just
+  when they're for virgins, and the vial hasn't been collected from on or since an earlier day off
+  when it could have flies. Which days the `off` lines name, how much a started vial gives on each
+  working day, which vials are called backups, and the days of the reminders are only tested.
 - **The log.** Logging adds one entry and changes no other, `undo` removes just the last, and nothing
   else writes a file. After logging, no collection is outside its vial's window, and no more of
   one has been used than was collected. That the file holds those entries is only tested.
@@ -166,9 +201,9 @@ Only tested, besides what's named above:
   accepted, and all else that's printed. The classes and their markers are compared with a
   hand-written model of the genetics.
 - That following the list day after day meets the goals. Generated schemes, with markers and uneven
-  yields, are followed from the printed list alone, through failing vials and days off. The first
-  day's list, carried out as it stands, keeps its dates if the vials give what they should. But the
-  plan is made afresh each day. So a date can move to save a vial, and where crosses share parents,
-  it can move by a generation or vials be added.
+  yields, are followed from the printed list alone, through failing vials, missed days and days off.
+  The first day's list, carried out as it stands on working days alone, keeps its dates if the vials
+  give what they should. But the plan is made afresh each day. So a date can move to save a vial, and
+  where crosses share parents, it can move by a generation or vials be added.
 - Saving, with two commands at once, kills, power cuts, a failing disk, and backdated entries in any
   order.

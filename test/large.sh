@@ -52,3 +52,9 @@ flies lose driver1-males 25 --collected 2026-01-18
 grep -q 'You have 175 in hand' out
 flies discard 200
 flies undo
+
+# The same, with the shortest week, a year away, and parents that keep as long as they can.
+printf 'off Thu Fri Sat Sun\noff 2026-02-10 to 2027-02-10\nhold 100\n' >> crosses.txt
+flies today
+grep -q '^Bench list for Sun 2026-01-18 (day off)$' out
+test "$(grep -cE 'expected by (Mon|Tue|Wed)' out)" = 201
