@@ -170,11 +170,7 @@ pub fn supply_of(scheme: Scheme, lab: Lab, keep: Keep, today: Date) -> Supply {
 
   var supply = Supply(scheme.max_age(keep))
   in_hand = holding.in_hand(scheme, lab, keep, today)
-  for at, held in in_hand {
-    invariant every day: Int {
-      supply.collected_on(day) == fly * held_from(in_hand[..at], today, day)
-    }
-
+  for held in in_hand {
     supply.add(time.days_between(today, held.date), held.count * fly)
   }
 

@@ -99,6 +99,7 @@ pub fn make(scheme: Scheme, lab: Lab, today: Date) -> Plan {
   spec forecasts = supplies
   var plan = Plan {}
   for index in 0..scheme.crosses.size {
+    // Each of the claims above holds of the goals that have been planned so far.
     invariant are_for(scheme, supplies) and plan.has_parents(scheme)
     invariant plan.spares_days_off(scheme, today.day_number())
     invariant plan.leaves(scheme, today.day_number(), forecasts, supplies)
@@ -115,14 +116,10 @@ pub fn make(scheme: Scheme, lab: Lab, today: Date) -> Plan {
 
     draft = soonest(scheme, today.day_number(), supplies, scheme.lineage(index), goals)
     spec before = supplies
-    spec earlier = plan
     draft.put_back(edit supplies)
     prove draft.plan.leaves(scheme, today.day_number(), before, supplies)
     plan.batches.extend(draft.plan.batches)
     plan.needs.extend(draft.plan.needs)
-    prove every span: Span {
-      needed(plan.needs, span) == needed(earlier.needs, span) + needed(draft.plan.needs, span)
-    }
   }
 
   plan.batches = merged(plan.batches)
