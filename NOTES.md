@@ -1,9 +1,10 @@
 # Notes
 
 ## Open questions about the spec
-- Is a vial worth saving if that means waiting out a holiday? The plan "chooses as now", so it starts
-  no extra vial just to be quicker. If one vial after a holiday does what would take two before it,
-  the goal can be put off by the whole holiday. Starting the two anyway brings the date back.
+- Do you ever flip a vial once its own offspring can have emerged (from day 9 at 25°C)? The ticket
+  gives no last day, but that flip is refused. Offspring could be tipped in with the parents, and
+  theirs would emerge in the fresh vial from its first day of collecting, which breaks rule 3. If you
+  pick the parents out by hand, that would need a way to say so.
 
 ## Rules that must always hold
 1. The fractions of a cross's offspring are exact, and add up to one before the classes that die are
@@ -12,7 +13,8 @@
    I'm given fit my class and no other.
 3. I'm never told to collect from a vial, and can't log flies from it, once the following generation
    could have emerged.
-4. No fly is counted as a parent twice, or after it has grown too old.
+4. No fly is counted as a parent twice, or after it has grown too old. Flipping parents that have
+   already mated isn't a second use, and `hold` doesn't limit it.
 5. If I follow the bench list, both parents of each cross are ready together, and a cross that falls
    short is restarted.
 6. What I've logged is never lost or half written, even if two commands run at once.
@@ -22,6 +24,8 @@
 10. The plan never needs me on a day off, and never counts on a virgin that emerges on one.
 11. If I carry out a list's plan as it stands, on working days alone, and the vials give what they
     should, I meet its dates.
+12. A vial's parents move on to one fresh vial at most.
+13. A flip never changes the flies in hand.
 
 ## Other rules
 - An unwanted class is any other that lives, even one that's kept under another name.
@@ -45,7 +49,9 @@
   days, or three if that's more.
 - The reminder to take the parents out runs from the third working day before a vial's first flies,
   but not before its day 3. Only the bench list warns of markers that fit a parent, since `classes`
-  isn't about any vial.
+  isn't about any vial. A flip ends both the reminder and the warning for the old vial, from its day.
+- A vial can be flipped from its day 3 through the day before its first flies can emerge, by its own
+  temperature. It can be discarded on the day of its flip, but not for an earlier day.
 - A vial that I've started is forecast as usual, even if no working day is left for taking its parents
   out.
 - "check vial" is dated the first working day on which the vial can be collected from, and is left out
@@ -63,6 +69,8 @@
   can. Collected parents are used as soon as there are enough for a vial, unless its offspring would
   come too early, days off would make that start cost more vials, or starting the vials together
   would finish sooner.
+- The plan may wait out a holiday to save a vial, since I can start more myself. It never asks for a
+  flip.
 - If days off cost a plan vials, it tries the next 14 days on which it could finish, and takes a later
   one only if that saves a vial. From there it looks ahead again.
 - Goals are planned in the order of the file, so an earlier one has first call on shared flies, and a
