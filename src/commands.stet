@@ -289,6 +289,7 @@ pub fn undo(edit journal: Journal) -> Text {
   entry = journal.entries.pop() else fail Refusal { message: "nothing has been logged" }
   what = match entry {
     :started(started) => "the start of vial {started.vial}"
+    :flipped(flipped) => "the flip of vial {flipped.vial}"
     :collected(flies) => "the collection of {flies.count} from vial {flies.vial}"
     :discarded(discarded) => "the discarding of vial {discarded.vial}"
     :lost(loss) => "the loss of {loss.flies.sum(flies => Int(flies.count))}"

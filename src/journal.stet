@@ -13,7 +13,7 @@ pub type BenchDate = Date where 1900 <= it.year <= 2999, "must be between 1900 a
 
 pub data Journal { entries: List<Entry> = [] }
 
-pub type Entry = started(Start) | collected(Flies) | discarded(Discard) | lost(Loss)
+pub type Entry = started(Start) | flipped(Flip) | collected(Flies) | discarded(Discard) | lost(Loss)
 
 // The parents' genotypes are saved so that a later edit to the scheme can't relabel the vial.
 // `parents` lists the collected flies that went into it, and leaves out those from stocks.
@@ -25,6 +25,14 @@ pub data Start {
   mother: Text,
   father: Text,
   parents: List<Flies>,
+}
+
+// The parents of `vial` were tipped into a new one, whose number is `fresh`.
+pub data Flip { vial: Int, date: BenchDate, fresh: Int, temperature: Temperature }
+
+// How the fresh vial starts, given how the old one did. It takes no flies from those in hand.
+pub fn Flip.fresh_start(self, source: Start) -> Start {
+  Start { ..source, vial: @fresh, date: @date, temperature: @temperature, parents: [] }
 }
 
 // Some flies of one class, which were collected from a vial on a date. Females that were kept for a
@@ -41,6 +49,7 @@ pub Entry is Json { tag = :member("event") }
 pub fn Entry.date(self) -> Date {
   match self {
     :started(start) => start.date
+    :flipped(flip) => flip.date
     :collected(flies) => flies.date
     :discarded(discard) => discard.date
     :lost(loss) => loss.date
@@ -65,7 +74,7 @@ pub spec fn Entry.adds_to(self, lot: LotId) -> Int {
   match self {
     :started(start) => -number_from(start.parents, lot)
     :collected(flies) => if flies.lot() == lot { Int(flies.count) } else { 0 }
-    :discarded(_) => 0
+    :flipped(_) | :discarded(_) => 0
     :lost(loss) => -number_from(loss.flies, lot)
   }
 }

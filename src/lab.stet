@@ -75,12 +75,14 @@ pub fn Lab.apply(edit self, entry: Entry) {
 
   match entry {
     :started(start) => {
-      if start.vial < 1 or @vials.has(start.vial) {
-        fail Refusal { message: "{start.vial} can't be a new vial's number" }
-      }
-
+      @check_new_number(start.vial)
       @use_up(start.parents, start.date)
       @vials[start.vial] = Vial(start)
+    }
+    :flipped(flip) => {
+      @check_new_number(flip.fresh)
+      @vial(flip.vial).flip(flip)
+      @vials[flip.fresh] = Vial(flip.fresh_start(@vial(flip.vial).start))
     }
     :collected(flies) => @vial(flies.vial).collect(flies)
     :discarded(discard) => @vial(discard.vial).discard(discard.date)
@@ -88,6 +90,12 @@ pub fn Lab.apply(edit self, entry: Entry) {
   }
 
   @entries.push(entry)
+}
+
+fn Lab.check_new_number(self, number: Int) {
+  if number < 1 or @vials.has(number) {
+    fail Refusal { message: "{number} can't be a new vial's number" }
+  }
 }
 
 fn Lab.use_up(edit self, all: [Flies], date: Date) {

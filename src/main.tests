@@ -465,7 +465,7 @@ fn parents_in_hand(entries: [Entry], vial: Int, offset: Int) -> Int {
       :collected(flies) => (1, List.filled(1, flies))
       :started(start) => (-1, start.parents)
       :lost(loss) => (-1, loss.flies)
-      :discarded(_) => continue
+      :flipped(_) | :discarded(_) => continue
     }
 
     for flies in moved {

@@ -1,8 +1,8 @@
 // One vial: when flies may be collected from it, and what has become of them.
 import time { Date }
-import ./journal { Flies, LotId, Start }
+import ./journal { Flies, Flip, LotId, Start }
 import ./refusal { Refusal }
-import ./scheme { Cross, Keep, Scheme }
+import ./scheme { Cross, Keep, Scheme, laying_days }
 import ./selection
 
 // The flies of one class that a vial gave on one day. `gone` of them have been used or lost.
@@ -20,6 +20,7 @@ pub spec fn Lot.left_of(self, id: LotId) -> Int {
 pub type Vial {
   pub readonly start: Start,
   pub readonly lots: List<Lot> = [],
+  pub readonly flipped: Flip? = none,
   pub readonly discarded: Date? = none,
 }
   // Each fly on record came when the offspring could emerge, and the following generation couldn't.
@@ -143,6 +144,8 @@ pub fn Vial.stage(self, date: Date) -> Stage {
 
 pub fn Vial.is_discarded_by(self, date: Date) -> Bool { @discarded is some(day) and day <= date }
 
+pub fn Vial.is_flipped_by(self, date: Date) -> Bool { @flipped is some(flip) and flip.date <= date }
+
 fn Vial.refusal(self, reason: Str) -> Refusal { Refusal { message: "vial {@start.vial} {reason}" } }
 
 pub fn Vial.collect(edit self, flies: Flies) {
@@ -206,11 +209,27 @@ pub fn Vial.use_up(edit self, flies: Flies, date: Date) {
   fail @refusal("hadn't given those flies by {date}")
 }
 
+// Records that the parents were moved on. The vial keeps its eggs, and so its dates.
+pub fn Vial.flip(edit self, flip: Flip) {
+  if @flipped is some(first) {
+    fail @refusal("was already flipped into vial {first.fresh} on {first.date}")
+  }
+
+  if @is_discarded_by(flip.date) { fail @refusal("has been discarded") }
+  if @age(flip.date) < laying_days {
+    fail @refusal("can't be flipped before {@date_at(laying_days)}")
+  }
+
+  @flipped = flip
+}
+
 pub fn Vial.discard(edit self, date: Date) {
   claim @lots == old @lots
 
   if @discarded is not none { fail @refusal("has been discarded") }
-  if date < @start.date or @lots.any(lot => lot.date > date) {
+  if date < @start.date
+      or @lots.any(lot => lot.date > date)
+      or (@flipped is some(flip) and flip.date > date) {
     fail @refusal("has later entries than {date}")
   }
 
