@@ -120,3 +120,23 @@ test "a flip is from a vial that's there, into one that isn't" {
   expect outcome([first, flipped(2, 5, 2)]) == "there's no vial 2"
   expect outcome([first, flipped(1, 5, 1)]) == "1 can't be a new vial's number"
 }
+
+test "a vial isn't flipped once its own offspring could be among the adults" {
+  (temperature, first) = each(
+    (Temperature.cool, 17),
+    (Temperature.room, 12),
+    (Temperature.standard, 9),
+    (Temperature.warm, 7),
+  )
+
+  fresh = each(Temperature.all)
+  for age in 3..40 {
+    expected = if age < first {
+      "ok"
+    } else {
+      "vial 1 can't be flipped from {day(first)} on, since its offspring could go in too"
+    }
+
+    expect outcome([started(1, 0, temperature), flipped(1, age, 2, fresh)]) == expected
+  }
+}

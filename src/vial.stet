@@ -220,6 +220,12 @@ pub fn Vial.flip(edit self, flip: Flip) {
     fail @refusal("can't be flipped before {@date_at(laying_days)}")
   }
 
+  // Offspring would go along with the parents, and breed the following generation in the fresh
+  // vial.
+  if flip.date >= @first_date() {
+    fail @refusal("can't be flipped from {@first_date()} on, since its offspring could go in too")
+  }
+
   @flipped = flip
 }
 
