@@ -2,7 +2,7 @@
 import time { Date }
 import ./class_report
 import ./holding { is_fit, is_from_day }
-import ./journal { Discard, Entry, Flies, Journal, Loss, LotId, Start, Tally, number_from }
+import ./journal { Discard, Entry, Flies, Flip, Journal, Loss, LotId, Start, Tally, number_from }
 import ./lab { Lab }
 import ./refusal { Refusal }
 import ./scheme { Count, Keep, Scheme }
@@ -99,12 +99,25 @@ pub fn start(scheme: Scheme, lab: Lab, date: Date, name: Str, overrides: Overrid
   }
 
   prove started.parents[..mothers.size] == mothers and started.parents[mothers.size..] == fathers
-  vial = Vial(started)
-  label = "vial {started.vial}: {cross.name}, started {date} at {started.temperature}°C"
-  Logged {
-    entry: :started(started),
-    message: "Label {label}.\nCollect from {vial.first_date()} through {vial.last_date()}.\n",
+  Logged { entry: :started(started), message: label_for(started) }
+}
+
+pub fn flip(scheme: Scheme, lab: Lab, date: Date, number: Int, at: Temperature?) -> Logged {
+  source = lab.vial(number)
+  if not scheme.crosses.any(cross => source.is_of(cross)) {
+    reason = "the scheme no longer has its cross with its parents"
+    fail Refusal { message: "vial {number} can't be flipped, since {reason}" }
   }
+
+  temperature = at else source.start.temperature
+  flipped = Flip { vial: number, date, fresh: lab.next_number(), temperature }
+  Logged { entry: :flipped(flipped), message: label_for(flipped.fresh_start(source.start)) }
+}
+
+fn label_for(started: Start) -> Text {
+  vial = Vial(started)
+  label = "vial {started.vial}: {started.cross}, started {started.date} at {started.temperature}°C"
+  "Label {label}.\nCollect from {vial.first_date()} through {vial.last_date()}.\n"
 }
 
 // Says that these are the oldest `count` flies of a kept class that are fit on the date, and

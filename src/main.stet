@@ -31,6 +31,7 @@ type Command =
   | today  // print the bench list, which is what happens with no command
   | classes(cross: Text?)  // show the offspring of every cross, or of one
   | start(cross: Text, StartOptions)  // log a new vial of a cross
+  | flip(vial: Int, FlipOptions)  // log tipping a vial's parents into a fresh one
   | collect(vial: Int, name: Text, count: Tally)  // log the flies that you kept, even if 0
   | lose(name: Text, count: Count, LoseOptions)  // log collected flies that died or escaped
   | discard(vial: Int)  // log a vial that's been thrown out
@@ -43,12 +44,17 @@ data StartOptions {
   males: Count?,     // the same for males
 }
 
+data FlipOptions {
+  at: Temperature?,  // the fresh vial's temperature, if it isn't the old one's
+}
+
 data LoseOptions {
   collected: BenchDate?,  // the day that they were collected, if they aren't the oldest
 }
 
 Options is cli.Cli { date as "--date YYYY-MM-DD", command as "COMMAND" }
 StartOptions is cli.Cli { at as "--at DEGREES" }
+FlipOptions is cli.Cli { at as "--at DEGREES" }
 LoseOptions is cli.Cli { collected as "--collected YYYY-MM-DD" }
 
 fn today() -> Date {
@@ -151,6 +157,8 @@ fn run(options: Options) -> Text {
       overrides = Overrides { temperature: given.at, virgins: given.virgins, males: given.males }
       log(options.date, (scheme, lab, date) => commands.start(scheme, lab, date, cross, overrides))
     }
+    :flip(vial, given) =>
+      log(options.date, (scheme, lab, date) => { commands.flip(scheme, lab, date, vial, given.at) })
     :collect(vial, name, count) => log(options.date, (scheme, lab, date) => {
       commands.collect(scheme, lab, date, vial, name, count)
     })

@@ -163,6 +163,59 @@ test "a vial with other numbers of parents uses up those numbers" with scenarios
   })
 }
 
+test "a flip labels a fresh vial, at the old one's temperature unless it's given another"
+    with scenarios {
+  with_example(() => {
+    log_all([(0, "start driver --at 18")])
+    expect on(12, "flip 1") == printed("""
+      Label vial 2: driver, started 2026-01-17 at 18°C.
+      Collect from 2026-02-03 through 2026-02-19.
+      """)
+    expect on(15, "flip 2 --at 29") == printed("""
+      Label vial 3: driver, started 2026-01-20 at 29°C.
+      Collect from 2026-01-27 through 2026-02-02.
+      """)
+    log_all([(22, "collect 1 driver-males 1"), (22, "collect 3 driver-males 2")])
+    expect on(22, "vials") == printed("""
+      vial  cross   started     at    day  state                       yield
+         1  driver  2026-01-05  18°C   22  collect through 2026-02-07  1 driver-males
+         2  driver  2026-01-17  18°C   10  collect from 2026-02-03     0 driver-males
+         3  driver  2026-01-20  29°C    7  collect through 2026-02-02  2 driver-males
+      """)
+  })
+}
+
+test "a flip that's refused says why, and logs nothing" with scenarios {
+  with_example(() => {
+    log_all([(0, "start driver"), (0, "start driver"), (0, "start driver"), (0, "start reporter")])
+    log_all([(5, "flip 2"), (5, "discard 3")])
+    write_file("crosses.txt", example_text().replace("cross reporter", "cross renamed"))
+    saved = scenarios.read_file("vials.json")
+    expect on(5, "flip 6") == refused("there's no vial 6")
+    expect on(2, "flip 1") == refused("vial 1 can't be flipped before 2026-01-08")
+    expect on(9, "flip 1")
+      == refused("vial 1 can't be flipped from 2026-01-14 on, since its offspring could go in too")
+    expect on(4, "flip 2") == refused("vial 2 was already flipped into vial 5 on 2026-01-10")
+    expect on(5, "flip 3") == refused("vial 3 has been discarded")
+    expect on(5, "flip 4") == refused(
+      "vial 4 can't be flipped, since the scheme no longer has its cross with its parents"
+    )
+    expect on(101, "flip 1") == refused("2026-04-16 hasn't come yet, so it can't be logged")
+    expect on(5, "flip 1 --at 30").exit_code == 2
+    expect scenarios.read_file("vials.json") == saved
+  })
+}
+
+test "a flip takes no flies in hand, and its parents may be past their hold" with scenarios {
+  with_example(() => {
+    collect_both_parents()
+    log_all([(20, "start combine"), (28, "flip 3")])
+    expect on(28, "collect 1 reporter-virgins 0").stdout.ends_with("You have 1 in hand.\n")
+    expect on(28, "lose driver-males 1").stdout.ends_with("You have 0 in hand.\n")
+    expect on(36, "flip 4").stdout.starts_with("Label vial 5: combine, started 2026-02-10")
+  })
+}
+
 test "a vial isn't relabeled when its cross is given other parents" with scenarios {
   with_example(() => {
     log_all([(0, "start driver")])
@@ -402,6 +455,17 @@ test "undo takes back the last entry, and only that" with scenarios {
   })
 }
 
+test "a flip that's taken back can be logged again" with scenarios {
+  with_example(() => {
+    log_all([(0, "start driver")])
+    saved = scenarios.read_file("vials.json")
+    log_all([(4, "flip 1")])
+    expect run_command("undo") == printed("Took back the flip of vial 1 on 2026-01-09.")
+    expect scenarios.read_file("vials.json") == saved
+    expect on(5, "flip 1").stdout.starts_with("Label vial 2: driver, started 2026-01-10")
+  })
+}
+
 test "a journal reads back as it was saved" (saved: Journal) {
   expect decode_journal(encode_journal(saved)) == saved
 }
@@ -529,6 +593,14 @@ test "two commands at once act as if one ran after the other" with scenarios {
     collect_both_parents()
     other = each("start combine", "collect 2 driver-males 1", "undo", "vials")
     scenarios.check_concurrent("--date {day(20)} start combine", "--date {day(20)} {other}")
+  })
+}
+
+test "a vial that's flipped by two commands at once gets one fresh vial" with scenarios {
+  with_example(() => {
+    log_all([(0, "start driver")])
+    other = each("flip 1", "discard 1", "start driver")
+    scenarios.check_concurrent("--date {day(5)} flip 1", "--date {day(4)} {other}")
   })
 }
 
