@@ -173,8 +173,10 @@ fn Day.describe_class(self, vial: Vial, index: Size) -> List<Text> {
   proved require index < @scheme.keeps.size
     and vial.can_be_sorted_for(@scheme, @scheme.keeps[index])
 
-  // Markers that would pick out a parent come with a warning, until the vial is collected from.
+  // Markers that would pick out a parent come with a warning, until the vial is flipped or
+  // collected from.
   claim if @scheme.would_keep_a_parent(@scheme.keeps[index])
+      and not (vial.flipped is some(flip) and flip.date <= @date)
       and every lot in vial.lots { lot.date > @date } {
     result.last() is some(line) and line == "    {parent_warning}"
   }
@@ -194,8 +196,9 @@ fn Day.describe_class(self, vial: Vial, index: Size) -> List<Text> {
 
   if keep.is_virgins() and @may_hold_mated_females(vial) { lines.push("    {mated_warning}") }
 
-  // Taking the parents out isn't logged, so a collection is the only sign that they're gone.
+  // Taking the parents out isn't logged, so only a flip or a collection shows that they're gone.
   if @scheme.crosses[keep.cross].has_parent_like(keep)
+      and not vial.is_flipped_by(@date)
       and not vial.lots.any(lot => lot.date <= @date) {
     lines.push("    {parent_warning}")
   }
@@ -282,6 +285,8 @@ fn Day.chore(self, vial: Vial) -> Text? {
   if not @scheme.crosses.any(cross => vial.is_of(cross)) {
     return "not followed, since the scheme no longer has this cross with these parents."
   }
+
+  if vial.is_flipped_by(@date) { return none }
 
   age = vial.age(@date)
   if age < laying_days or not @is_soon(vial.start.temperature.earliest_day - age) { return none }

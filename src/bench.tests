@@ -246,3 +246,43 @@ test "a day off's list says that it's one" {
   expect bench.on(11) == "Bench list for Fri 2026-01-16\n\nNothing to do today."
   expect bench.on(12) == "Bench list for Sat 2026-01-17 (day off)\n\nNothing to do today."
 }
+
+test "from the day of a flip, the parents are taken out of the fresh vial and not the old one" {
+  var bench = driver_started("")
+  bench.flip(7, 1)
+  expect bench.days_with("take the parents out, since offspring can emerge on Wed 2026-01-14")
+    == [6]
+  expect bench.days_with("take the parents out, since offspring can emerge on Wed 2026-01-21")
+    == [13, 14, 15]
+  expect bench.days_with("Wed 2026-01-14  check vial 1") == [0, 1, 2, 3, 4, 5, 6, 7, 8]
+  expect bench.days_with("until Thu 2026-01-22") == [9, 10, 11, 12, 13, 14, 15, 16, 17]
+  expect bench.days_with("discard it") == [18, 19, 20, 21, 22, 23, 24]
+}
+
+test "the warning about parents moves with them, and the one about days off stays" {
+  var bench = Bench("off {day(11)}\n{both_crosses()}")
+  bench.start(0, "balance")
+  bench.flip(3, 1)
+  expect bench.on(12).split_text("\n\n").get(1) == """
+    Collect
+      Vial 1 (balance, day 12), until Thu 2026-01-22
+        mothers (virgins only): females that are Curly
+          0 in hand, 5 needed. This vial has given 0.
+          Females that emerged on a day off may have mated. Clear them out, and keep only newer ones.
+        fathers: males that are Curly
+          0 in hand, 3 needed. This vial has given 0.
+      Vial 2 (balance, day 9), until Sun 2026-01-25
+        mothers (virgins only): females that are Curly
+          0 in hand, 5 needed. This vial has given 0.
+          These markers fit a parent too. If the parents are still in, empty the vial and keep none today.
+        fathers: males that are Curly
+          0 in hand, 3 needed. This vial has given 0.
+    """
+}
+
+test "a flip is listed like a second start, apart from the old vial's reminder" {
+  var flipped = driver_started("off Sat Sun"), started = driver_started("off Sat Sun")
+  flipped.flip(4, 1)
+  started.start(4, "driver")
+  for today in 9..30 { expect flipped.on(today) == started.on(today) }
+}

@@ -4,6 +4,7 @@ import ./journal { Tally }
 import ./lab { Lab }
 import ./samples { day, scheme_of }
 import ./scheme { Scheme }
+import ./temperature { Temperature }
 
 pub data Bench { scheme: Scheme, lab: Lab }
 
@@ -13,6 +14,10 @@ fn Bench.log(edit self, logged: Logged) { @lab.apply(logged.entry) }
 
 pub fn Bench.start(edit self, on: Int, cross: Str) {
   @log(commands.start(@scheme, @lab, day(on), cross, Overrides {}))
+}
+
+pub fn Bench.flip(edit self, on: Int, vial: Int, at: Temperature? = none) {
+  @log(commands.flip(@scheme, @lab, day(on), vial, at))
 }
 
 pub fn Bench.collect(edit self, on: Int, vial: Int, name: Str, count: Tally) {
