@@ -185,6 +185,92 @@ test "a flip labels a fresh vial, at the old one's temperature unless it's given
   })
 }
 
+const mothers_and_sons = """
+  hold 2
+
+  cross a yield=32
+    virgins 5 stock +
+    males   3 stock +/Y
+    keep mothers: +
+
+  cross b yield=80
+    virgins 4 from mothers
+    males   3 stock +/Y
+    keep 50 sons: +/Y
+  """
+
+// This was saved before there were flips.
+const mothers_used = `
+  {"entries": [
+  {"event": "started", "vial": 1, "date": "2026-01-05", "cross": "a", "temperature": "25",
+    "mother": "+/+; +/+; +/+; +/+", "father": "+/Y; +/+; +/+; +/+", "parents": []},
+  {"event": "collected", "vial": 1, "date": "2026-01-15", "genotype": "+/+; +/+; +/+; +/+",
+    "count": 4},
+  {"event": "started", "vial": 2, "date": "2026-01-15", "cross": "b", "temperature": "25",
+    "mother": "+/+; +/+; +/+; +/+", "father": "+/Y; +/+; +/+; +/+", "parents":
+    [{"vial": 1, "date": "2026-01-15", "genotype": "+/+; +/+; +/+; +/+", "count": 4}]},
+  {"event": "discarded", "vial": 1, "date": "2026-01-15"}
+  ]}
+  `
+
+test "a second brood meets the goal without new virgins" with scenarios {
+  with_example(() => {
+    write_file("crosses.txt", mothers_and_sons)
+    write_file("vials.json", mothers_used)
+    expect on(17, "flip 2") == printed("""
+      Label vial 3: b, started 2026-01-22 at 25°C.
+      Collect from 2026-01-31 through 2026-02-08.
+      """)
+    expect on(17, "today") == printed("""
+      Bench list for Thu 2026-01-22
+
+      Nothing to do today.
+
+      Coming up
+        Sat 2026-01-24  check vial 2 (b) for its first flies
+        Sat 2026-01-31  check vial 3 (b) for its first flies
+
+      Goals
+        sons: 0 of 50, expected by Mon 2026-02-02
+      """)
+    expect on(15, "flip 2") == refused("vial 2 was already flipped into vial 3 on 2026-01-22")
+    expect on(19, "flip 3") == refused("vial 3 can't be flipped before 2026-01-25")
+    expect on(20, "flip 3 --at 18") == printed("""
+      Label vial 4: b, started 2026-01-25 at 18°C.
+      Collect from 2026-02-11 through 2026-02-27.
+      """)
+    expect on(20, "undo") == printed("Took back the flip of vial 3 on 2026-01-25.")
+    expect on(23, "today") == printed("""
+      Bench list for Wed 2026-01-28
+
+      Collect
+        Vial 2 (b, day 13), until Sun 2026-02-01
+          sons: all males
+            0 in hand, 50 needed. This vial has given 0.
+
+      Tidy
+        Vial 3 (b, day 6): take the parents out, since offspring can emerge on Sat 2026-01-31.
+
+      Coming up
+        Sat 2026-01-31  check vial 3 (b) for its first flies
+
+      Goals
+        sons: 0 of 50, expected by Thu 2026-02-05
+      """)
+  })
+}
+
+test "a vial that's cooler than its scheme says can be flipped later" with scenarios {
+  with_example(() => {
+    write_file("crosses.txt", mothers_and_sons)
+    log_all([(0, "start a --at 18")])
+    expect on(12, "flip 1") == printed("""
+      Label vial 2: a, started 2026-01-17 at 18°C.
+      Collect from 2026-02-03 through 2026-02-19.
+      """)
+  })
+}
+
 test "a flip that's refused says why, and logs nothing" with scenarios {
   with_example(() => {
     log_all([(0, "start driver"), (0, "start driver"), (0, "start driver"), (0, "start reporter")])
