@@ -8,7 +8,7 @@ import ./model_scheme { DaysOff, Design, Sketch }
 import ./sample_bench { Bench }
 import ./samples { day }
 
-// Nothing tells the program that the parents are out until the vial has been collected from.
+// Nothing tells the program that the parents are out until the vial is flipped or collected from.
 data Tube {
   cross: Int,
   started: Int,
@@ -148,6 +148,7 @@ fn FlyRoom.collect(edit self, today: Int, luck: fn(Int, Int) -> Int) {
   for line in section(list, "Tidy").filter(each => each.contains("take the parents out")) {
     edit tube = @tubes[number(word(line, 1)) - 1]
     expect 3 <= today - tube.started < @design.crosses[tube.cross].room.first
+    expect tube.may_hold_parents
     tube.has_parents = false
   }
 
@@ -171,6 +172,20 @@ fn FlyRoom.start(edit self, today: Int, vials: Int, cross: Int) {
 
     @tool.start(today, "c{cross}")
     @tubes.push(Tube { cross, started: today })
+  }
+}
+
+// The list never asks for this. It tips on the parents of some vials that have only eggs and
+// larvae.
+fn FlyRoom.flip_some(edit self, today: Int, edit rng: random.Rng) {
+  for at, tube in copy @tubes {
+    is_ready = 3 <= today - tube.started < @design.crosses[tube.cross].room.first
+    if not (tube.has_parents and is_ready and rng.below(4) == 0) { continue }
+
+    @tool.flip(today, at + 1)
+    @tubes[at].has_parents = false
+    @tubes[at].may_hold_parents = false
+    @tubes.push(Tube { cross: tube.cross, started: today })
   }
 }
 
@@ -259,6 +274,28 @@ test "each working day's list can be followed, and meets the goals around days o
     if days_off.has(today) {
       room.stay_home(today)
     } else {
+      room.collect(today, (_, due) => if today < 40 { rng.below(2 * due + 1) } else { due })
+      room.start_as_listed(today)
+    }
+
+    today += 1
+  }
+}
+
+test "each working day's list can be followed, and meets the goals, when vials are flipped" (
+  sketch: Sketch,
+  days_off: DaysOff,
+  seed: u8,
+) {
+  set_time_limit(120s)
+  var room = FlyRoom(Design(sketch, is_whole: false), days_off), rng = random.new(u64(seed))
+  var today = 0
+  while not room.has_met_goals() {
+    expect today <= 70 + 34 * (room.design.crosses.size + 1)
+    if days_off.has(today) {
+      room.stay_home(today)
+    } else {
+      if today < 40 { room.flip_some(today, edit rng) }
       room.collect(today, (_, due) => if today < 40 { rng.below(2 * due + 1) } else { due })
       room.start_as_listed(today)
     }

@@ -559,6 +559,8 @@ test "a journal reads back as it was saved" (saved: Journal) {
 table Errand      | command: Str {
   start_stock     | "start driver"
   start_cross     | "start combine --virgins 2 --males 1"
+  flip_third      | "flip 3"
+  flip_fourth     | "flip 4 --at 29"
   collect_virgins | "collect 1 reporter-virgins 2"
   collect_males   | "collect 2 driver-males 1"
   collect_goal    | "collect 3 labeled 2"
@@ -602,6 +604,65 @@ test "entries for earlier days, in any order, lose nothing and give each day's o
     }
 
     for (offset, _) in errands { expect on(offset, "today").stderr == "" }
+  })
+}
+
+// What the ticket's rules need to know of a vial. Its flies can emerge when it's `first` days old.
+data Label { started: Int, first: Int, flipped: Int? = none, discarded: Int? = none }
+
+type EarlyVial = Int where 1 <= it <= 4
+type Age = Int where -1 <= it <= 10
+type Handling = flip | flip_to_warm | discard
+type Handlings = List<(Handling, EarlyVial, Age)> where it.size <= 12
+
+test "flips and discards, in any order, are accepted just when a model allows them" (
+  handlings: Handlings,
+) with scenarios {
+  set_time_limit(120s)
+  with_example(() => {
+    log_all([(0, "start driver"), (0, "start reporter")])
+    var labels: List<Label> = [Label { started: 0, first: 9 }, Label { started: 0, first: 17 }]
+    for (handling, pick, age) in handlings {
+      at = (pick - 1) % labels.size
+      label = labels[at]
+      today = label.started + age
+      if handling == :discard {
+        is_allowed = label.discarded is none and today >= (label.flipped else label.started)
+        expect on(today, "discard {at + 1}").exit_code == if is_allowed { 0 } else { 1 }
+        if is_allowed { labels[at].discarded = today }
+        continue
+      }
+
+      ran = on(today, "flip {at + 1}{if handling == :flip_to_warm { " --at 29" } else { "" }}")
+      is_gone = label.discarded is some(last) and last <= today
+      if label.flipped is not none or is_gone or age < 3 or age >= label.first {
+        expect ran.exit_code == 1
+        expect ran.stderr.contains("already flipped") == (label.flipped is not none)
+        continue
+      }
+
+      first = if handling == :flip_to_warm { 7 } else { label.first }
+      labels[at].flipped = today
+      labels.push(Label { started: today, first })
+      expect ran.stdout.starts_with("Label vial {labels.size}: ")
+      expect ran.stdout.contains("Collect from {day(today + first)} ")
+    }
+
+    for label in labels {
+      expect on(label.started, "vials").stdout.lines().size
+        == 1 + labels.count(each => each.started <= label.started)
+    }
+  })
+}
+
+test "a journal that was edited to flip a vial twice is refused" with scenarios {
+  with_example(() => {
+    log_all([(0, "start driver"), (0, "start driver"), (4, "flip 1"), (5, "flip 2")])
+    var edited = entries_in(scenarios.read_file("vials.json"))
+    if edit edited[3] is :flipped(flip) { flip.vial = 1 }
+    write_file("vials.json", encode_journal(Journal { entries: edited }))
+    expect on(0, "today")
+      == refused("vials.json is damaged: vial 1 was already flipped into vial 3 on 2026-01-09")
   })
 }
 
