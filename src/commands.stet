@@ -66,16 +66,7 @@ pub fn start(scheme: Scheme, lab: Lab, date: Date, name: Str, overrides: Overrid
     }
   }
 
-  // The label's dates are the first and the last on which the vial can be collected from.
-  claim if succeeds and result.entry is :started(start) {
-    any first: Date {
-      any last: Date {
-        is_first_day(start, first)
-          and is_last_day(start, last)
-          and result.message.ends_with("Collect from {first} through {last}.\n")
-      }
-    }
-  }
+  claim if succeeds and result.entry is :started(start) { gives_window(result.message, start) }
 
   cross = scheme.crosses[cross_named(scheme, name)]
   virgins = pick(scheme, lab, date, cross.virgins.keep, overrides.virgins else cross.virgins.count)
@@ -103,6 +94,18 @@ pub fn start(scheme: Scheme, lab: Lab, date: Date, name: Str, overrides: Overrid
 }
 
 pub fn flip(scheme: Scheme, lab: Lab, date: Date, number: Int, at: Temperature?) -> Logged {
+  claim succeeds
+    == (lab.vials.get(number) is some(vial) and any cross in scheme.crosses { vial.is_of(cross) })
+
+  claim if succeeds {
+    result.entry is :flipped(flip)
+      and flip.vial == number
+      and flip.date == date
+      and lab.vials.get(number) is some(vial)
+      and flip.temperature == (at else vial.start.temperature)
+      and gives_window(result.message, flip.fresh_start(vial.start))
+  }
+
   source = lab.vial(number)
   if not scheme.crosses.any(cross => source.is_of(cross)) {
     reason = "the scheme no longer has its cross with its parents"
@@ -114,7 +117,20 @@ pub fn flip(scheme: Scheme, lab: Lab, date: Date, number: Int, at: Temperature?)
   Logged { entry: :flipped(flipped), message: label_for(flipped.fresh_start(source.start)) }
 }
 
+// Says that a label's dates are the first and the last on which its vial can be collected from.
+spec fn gives_window(label: Text, start: Start) -> Bool {
+  any first: Date {
+    any last: Date {
+      is_first_day(start, first)
+        and is_last_day(start, last)
+        and label.ends_with("Collect from {first} through {last}.\n")
+    }
+  }
+}
+
 fn label_for(started: Start) -> Text {
+  claim gives_window(result, started)
+
   vial = Vial(started)
   label = "vial {started.vial}: {started.cross}, started {started.date} at {started.temperature}°C"
   "Label {label}.\nCollect from {vial.first_date()} through {vial.last_date()}.\n"

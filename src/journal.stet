@@ -3,7 +3,7 @@ import json { Json }
 import time { Date }
 import ./scheme { max_flies }
 import ./temperature { Temperature }
-import ./vial { has_only_offspring }
+import ./vial { has_only_offspring, is_in_window }
 
 // Unlike a count in the scheme, this may be 0, which says that a vial was searched in vain.
 pub type Tally = Int where 0 <= it <= max_flies
@@ -56,6 +56,16 @@ pub fn Entry.date(self) -> Date {
   }
 }
 
+// Says that an entry began a vial, with this number, date and temperature.
+pub spec fn Entry.begins(self, start: Start) -> Bool {
+  match self {
+    :started(started) => started == start
+    :flipped(flip) =>
+      flip.fresh == start.vial and flip.date == start.date and flip.temperature == start.temperature
+    else => false
+  }
+}
+
 // Names the flies of one class that one vial gave on one day, with virgins apart from other
 // females.
 pub data LotId { vial: Int, date: Date, genotype: Text, may_have_mated: Bool }
@@ -79,17 +89,30 @@ pub spec fn Entry.adds_to(self, lot: LotId) -> Int {
   }
 }
 
-// Says that each collection is from a vial that could then hold nothing but its parents' own
-// offspring, and that no more of a lot has been used or lost than was collected.
+// Says that an entry began a vial, which on a date could hold nothing but its parents' own
+// offspring.
+pub spec fn Entry.allows_collecting(self, vial: Int, date: Date) -> Bool {
+  match self {
+    :started(start) => start.vial == vial and has_only_offspring(start, date)
+    :flipped(flip) =>
+      flip.fresh == vial and is_in_window(flip.date, flip.temperature, date.day_number())
+    else => false
+  }
+}
+
+// Says that each collection is in its vial's window, that no more of a lot has been used or lost
+// than was collected, and that a vial's parents have moved on to one fresh vial at most.
 pub spec fn keeps_the_rules(entries: [Entry]) -> Bool {
   opaque
   (every entry in entries {
     if entry is :collected(flies) {
-      any other in entries {
-        other is :started(start)
-          and start.vial == flies.vial
-          and has_only_offspring(start, flies.date)
+      any other in entries { other.allows_collecting(flies.vial, flies.date) }
+    }
+  })
+    and (every lot: LotId { entries.sum(entry => entry.adds_to(lot)) >= 0 })
+    and every entry in entries {
+      every other in entries {
+        if entry is :flipped(one) and other is :flipped(two) and one.vial == two.vial { one == two }
       }
     }
-  }) and every lot: LotId { entries.sum(entry => entry.adds_to(lot)) >= 0 }
 }

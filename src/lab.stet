@@ -1,7 +1,7 @@
 // All the vials, as they're rebuilt from the journal. New entries and saved ones go through the
 // same checks, so a journal that was edited by hand can't break a vial's rules either.
 import time { Date }
-import ./journal { Entry, Flies, LotId }
+import ./journal { Entry, Flies, Flip, LotId }
 import ./refusal { Refusal }
 import ./scheme { Cross }
 import ./vial { Vial, has_only_offspring }
@@ -17,15 +17,28 @@ pub spec fn Lab.left(self, lot: LotId) -> Int {
   vial.left(lot)
 }
 
+spec fn Lab.flip_of(self, number: Int) -> Flip? { (try @vials.get(number)).flipped }
+
 // Says that these are the vials that some entries started, and that what's left of each lot is what
 // they collected, less what they used or lost.
 pub spec fn Lab.is_from(self, entries: [Entry]) -> Bool {
   journal.keeps_the_rules(entries)
-    and (every _, vial in @vials { entries.has(:started(vial.start)) })
+    and (every _, vial in @vials {
+      any entry in entries { entry.begins(vial.start) }
+    })
     and (every entry in entries {
       if entry is :started(start) { @vials.get(start.vial) is some(vial) and vial.start == start }
     })
+    and (every entry in entries {
+      if entry is :flipped(flip) { @has_flip(flip) }
+    })
     and every lot: LotId { @left(lot) == entries.sum(entry => entry.adds_to(lot)) }
+}
+
+// Says that a vial's one flip is this, and that the fresh vial has its cross and its parents.
+spec fn Lab.has_flip(self, flip: Flip) -> Bool {
+  source = @vials.get(flip.vial) else return false
+  source.flipped == flip and @vials.get(flip.fresh)?.start == flip.fresh_start(source.start)
 }
 
 pub fn Lab.new(entries: [Entry]) -> Lab {
@@ -59,10 +72,34 @@ pub fn Lab.apply(edit self, entry: Entry) {
     every number: Int {
       if entry is :started(start) and start.vial == number {
         not (old @vials).has(number) and @vials.get(number)?.start == start
+      } else if entry is :flipped(flip) and flip.fresh == number {
+        not (old @vials).has(number) and @has_flip(flip)
       } else {
         @vials.get(number)?.start == (old @vials).get(number)?.start
       }
     }
+  }
+
+  // A flip is never forgotten, and none is made up.
+  claim if succeeds {
+    every number: Int {
+      if not (entry is :flipped(flip) and flip.vial == number) {
+        @flip_of(number) == (old self).flip_of(number)
+      }
+    }
+  }
+
+  claim if entry is :flipped(flip) {
+    succeeds
+      == (flip.fresh >= 1
+        and not (old @vials).has(flip.fresh)
+        and (old @vials).get(flip.vial) is some(vial)
+        and vial.can_be_flipped(flip.date))
+  }
+
+  // A flip changes no lot, so it never changes the flies in hand.
+  claim if succeeds and entry is :flipped(_) {
+    every lot: LotId { @left(lot) == (old self).left(lot) }
   }
 
   // A collection is accepted just when its vial can hold nothing but its parents' own offspring.
@@ -100,6 +137,7 @@ fn Lab.check_new_number(self, number: Int) {
 
 fn Lab.use_up(edit self, all: [Flies], date: Date) {
   claim every number: Int { @vials.get(number)?.start == (old @vials).get(number)?.start }
+  claim every number: Int { @flip_of(number) == (old self).flip_of(number) }
   claim if succeeds {
     every lot: LotId {
       @left(lot) == (old self).left(lot) - journal.number_from(all, lot)
@@ -108,6 +146,7 @@ fn Lab.use_up(edit self, all: [Flies], date: Date) {
 
   for at, flies in all {
     invariant every number: Int { @vials.get(number)?.start == (old @vials).get(number)?.start }
+    invariant every number: Int { @flip_of(number) == (old self).flip_of(number) }
     invariant every lot: LotId {
       @left(lot) == (old self).left(lot) - journal.number_from(all[..at], lot)
     }

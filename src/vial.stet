@@ -4,6 +4,7 @@ import ./journal { Flies, Flip, LotId, Start }
 import ./refusal { Refusal }
 import ./scheme { Cross, Keep, Scheme, laying_days }
 import ./selection
+import ./temperature { Temperature }
 
 // The flies of one class that a vial gave on one day. `gone` of them have been used or lost.
 pub data Lot { date: Date, genotype: Text, may_have_mated: Bool, collected: Size, gone: Size = 0 }
@@ -38,6 +39,16 @@ pub type Vial {
     }
   }
 
+  // A flip can't have carried offspring into the fresh vial, to breed the following generation.
+  claim if @flipped is some(flip) {
+    every date: Date {
+      if has_only_offspring(@start, date) { flip.date.day_number() < date.day_number() }
+    }
+  }
+
+  // Its parents move on once at most.
+  claim every method { (old @flipped) is none or @flipped == old @flipped }
+
   // A vial never changes its parents or its age.
   claim every method { @start == old @start }
 
@@ -55,9 +66,13 @@ pub spec fn has_only_offspring(start: Start, date: Date) -> Bool {
 }
 
 pub spec fn has_only_offspring_after(start: Start, date: Date, days: Int) -> Bool {
-  first_child = Int(start.date.day_number()) + start.temperature.earliest_day
-  first_grandchild = first_child + start.temperature.earliest_day
-  first_child <= date.day_number() + days < first_grandchild
+  is_in_window(start.date, start.temperature, date.day_number() + days)
+}
+
+pub spec fn is_in_window(started: Date, temperature: Temperature, day: Int) -> Bool {
+  first_child = Int(started.day_number()) + temperature.earliest_day
+  first_grandchild = first_child + temperature.earliest_day
+  first_child <= day < first_grandchild
 }
 
 pub spec fn is_first_day(start: Start, date: Date) -> Bool {
@@ -209,8 +224,17 @@ pub fn Vial.use_up(edit self, flies: Flies, date: Date) {
   fail @refusal("hadn't given those flies by {date}")
 }
 
+pub spec fn Vial.can_be_flipped(self, date: Date) -> Bool {
+  age = date.day_number() - @start.date.day_number()
+  @flipped is none and not @is_discarded_by(date) and 3 <= age < @start.temperature.earliest_day
+}
+
 // Records that the parents were moved on. The vial keeps its eggs, and so its dates.
 pub fn Vial.flip(edit self, flip: Flip) {
+  claim succeeds == (old self).can_be_flipped(flip.date)
+  claim if succeeds { @flipped == flip }
+  claim @lots == old @lots and @discarded == old @discarded
+
   if @flipped is some(first) {
     fail @refusal("was already flipped into vial {first.fresh} on {first.date}")
   }
