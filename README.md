@@ -55,6 +55,7 @@ The last of those prints:
 | `flies` or `flies today` | Prints the bench list. |
 | `flies classes [CROSS]` | Shows the offspring classes, their fractions, and which can be selected. |
 | `flies start CROSS` | Logs one new vial. `--at`, `--virgins` and `--males` say how it differs from the scheme. |
+| `flies flip VIAL` | Logs tipping a vial's parents into a fresh one. `--at` gives its temperature, if that isn't the old vial's. |
 | `flies collect VIAL NAME COUNT` | Logs the flies that you kept. Log 0 too, since that shows a vial is failing. |
 | `flies lose NAME COUNT` | Logs collected flies that died or escaped. It takes the oldest in hand, or with `--collected YYYY-MM-DD`, only those collected on that day. |
 | `flies discard VIAL` | Logs a vial that's been thrown out. |
@@ -117,7 +118,25 @@ stops in time.
 
 The list reminds you to take the parents out before a vial's first day, and you don't log that. If a
 class's markers also fit one of the parents, the list warns you under its count, until you've logged
-any collection from that vial, even of 0.
+a flip of that vial, or any collection from it, even of 0.
+
+## Flipping a vial
+Once a vial has eggs, you can tip its parents into a fresh one, and get a second brood without new
+virgins. Log that with `flies flip VIAL`, which prints a label as `start` does. The plan never asks for
+a flip, but counts on the fresh vial once it's logged.
+- **The fresh vial** gets the next number, and the same cross and parents. It starts that day, at the
+  old vial's temperature unless you give `--at`. It's forecast and listed like any other, and can be
+  flipped in its turn.
+- **The old vial** keeps its dates and its forecast. From the flip's day, the list no longer tells you
+  to take its parents out, or warns that markers fit one of them.
+- **No flies are taken from those in hand,** and `hold` doesn't limit a flip.
+- **Flip from the vial's day 3, and before its first day of collecting.** That's through day 16 at
+  18°C, 11 at 22°C, 8 at 25°C and 6 at 29°C. A later flip is refused, since offspring could go in with
+  the parents, and the fresh vial would then give the following generation.
+- **A vial is flipped only once,** and not if it was discarded by that day, or the scheme no longer has
+  its cross with its parents. `undo` takes a flip back.
+
+Older versions of `flies` can't open a log that has a flip in it.
 
 ## Days off
 Put these in crosses.txt, on any number of lines, anywhere. They add up, and may overlap.
@@ -149,7 +168,7 @@ and tidy in case you come in. Anything can be logged on a day off, and counts as
 ## What's proved and what's tested
 The proofs are about the scheme and the log once they've been read. They take the times in the table
 above, and the markers that you declare, to be true of your flies. They also take it that a vial's
-parents are out once you've logged a collection from it.
+parents are out once you've logged a flip of it, or a collection from it.
 
 Proved:
 - **Fractions.** Before any class is removed, a cross's fractions add up to one. Each is exactly the
@@ -161,9 +180,9 @@ Proved:
   markers fit it and no other living fly that the vial's logged parents can give. The wording of the
   markers, the table that `classes` prints, and that a genotype's name in the log fits no other are
   only tested.
-- **Parents.** If a class's markers fit a parent of a vial that hasn't been collected from, its lines
-  for the bench list end with the warning. That the list prints those lines as they are, and warns at
-  no other time, is only tested.
+- **Parents.** If a class's markers fit a parent of a vial that hasn't been flipped or collected from,
+  its lines for the bench list end with the warning. That the list prints those lines as they are, and
+  warns at no other time, is only tested.
 - **Dates.** Each vial that the bench list sends you to is past the earliest emergence and short of
   twice that time, when the following generation could emerge. A collection enters the log only when
   its vial is in that window and hasn't been discarded. The dates in "Collect from … through …", in
@@ -174,6 +193,12 @@ Proved:
   parents that are past their `hold`, and mothers that were logged toward a goal. `start` and `lose`
   take just the number asked for, all of them fit and unused, and the oldest first, or with
   `--collected`, only that day's. That the printed counts are these is only tested.
+- **Flips.** A vial's parents move on to one fresh vial at most, which has the old one's cross and
+  parents, and the flip's day and temperature. A flip changes no flies in hand, and no other vial's
+  dates. It only enters the log from the vial's day 3 and before its offspring can emerge, for a vial
+  that the scheme follows and that wasn't discarded by then. That the fresh vial gets the next number,
+  that the old one's forecast stays and its reminder goes, and that a discard can't then be logged for
+  an earlier day are only tested.
 - **The plan.** In every plan, each vial to start has both of its parents, fit, on its day, and that
   day isn't past. The flies in hand, the forecast and the new vials are enough for those parents and
   for every open goal, and no fly is given to two uses. "Enough" is by expected yields, in parts of a
@@ -189,11 +214,12 @@ Proved:
   when it could have flies. Which days the `off` lines name, how much a started vial gives on each
   working day, which vials are called backups, and the days of the reminders are only tested.
 - **The log.** Logging adds one entry and changes no other, `undo` removes just the last, and nothing
-  else writes a file. After logging, no collection is outside its vial's window, and no more of
-  one has been used than was collected. That the file holds those entries is only tested.
+  else writes a file. After logging, no collection is outside its vial's window, no more of
+  one has been used than was collected, and no vial has been flipped into two. That the file holds
+  those entries is only tested.
 
 Checked at run time: every run that plans from the log or adds to it first replays it, and refuses one
-that was edited to break those last two rules. The age of parents is only checked when their vial is
+that was edited to break those last three rules. The age of parents is only checked when their vial is
 started, since `hold` may change later.
 
 Only tested, besides what's named above:
@@ -201,9 +227,9 @@ Only tested, besides what's named above:
   accepted, and all else that's printed. The classes and their markers are compared with a
   hand-written model of the genetics.
 - That following the list day after day meets the goals. Generated schemes, with markers and uneven
-  yields, are followed from the printed list alone, through failing vials, missed days and days off.
-  The first day's list, carried out as it stands on working days alone, keeps its dates if the vials
-  give what they should. But the plan is made afresh each day. So a date can move to save a vial, and
-  where crosses share parents, it can move by a generation or vials be added.
+  yields, are followed from the printed list alone, through failing vials, missed days, days off and
+  flips. The first day's list, carried out as it stands on working days alone, keeps its dates if the
+  vials give what they should. But the plan is made afresh each day. So a date can move to save a vial,
+  and where crosses share parents, it can move by a generation or vials be added.
 - Saving, with two commands at once, kills, power cuts, a failing disk, and backdated entries in any
   order.

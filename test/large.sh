@@ -52,9 +52,24 @@ flies lose driver1-males 25 --collected 2026-01-18
 grep -q 'You have 175 in hand' out
 flies discard 200
 flies undo
+timeout 60 "$PROGRAM" --date 2026-01-05 flip 5000 > out
+grep -q 'Label vial 5002' out
 
 # The same, with the shortest week, a year away, and parents that keep as long as they can.
 printf 'off Thu Fri Sat Sun\noff 2026-02-10 to 2027-02-10\nhold 100\n' >> crosses.txt
 flies today
 grep -q '^Bench list for Sun 2026-01-18 (day off)$' out
 test "$(grep -cE 'expected by (Mon|Tue|Wed)' out)" = 201
+
+# The same, once every vial has been flipped.
+sed '$d' vials.json | sed '$d' > flipped
+awk 'BEGIN {
+  for (vial = 1; vial < 5000; vial++) {
+    printf ",{\"event\":\"flipped\",\"vial\":%d,\"date\":\"2026-01-05\",", vial
+    printf "\"fresh\":%d,\"temperature\":\"25\"}\n", vial + 5002
+  }
+  print "]}"
+}' >> flipped
+mv flipped vials.json
+flies today
+test "$(grep -c '^  Vial .*, day 13), until' out)" = 5000
