@@ -32,6 +32,11 @@ pub data Flip { vial: Int, date: BenchDate, fresh: Int, temperature: Temperature
 
 // How the fresh vial starts, given how the old one did. It takes no flies from those in hand.
 pub fn Flip.fresh_start(self, source: Start) -> Start {
+  claim result.cross == source.cross
+    and result.mother == source.mother
+    and result.father == source.father
+  claim result.vial == @fresh and result.date == @date and result.temperature == @temperature
+
   Start { ..source, vial: @fresh, date: @date, temperature: @temperature, parents: [] }
 }
 
