@@ -101,7 +101,7 @@ pub fn make(scheme: Scheme, lab: Lab, today: Date) -> Plan {
   for index in 0..scheme.crosses.size {
     // Each of the claims above holds of the goals that have been planned so far.
     invariant are_for(scheme, supplies) and plan.has_parents(scheme)
-    invariant plan.spares_days_off(scheme, today.day_number())
+    invariant plan.spares_days_off(scheme, today.day_number())  // So does the one on days off.
     invariant plan.leaves(scheme, today.day_number(), forecasts, supplies)
     invariant every at, keep in scheme.keeps {
       if keep.cross < index
