@@ -52,8 +52,8 @@
   isn't about any vial. A flip ends both the reminder and the warning for the old vial, from its day.
 - A vial can be flipped from its day 3 through the day before its first flies can emerge, by its own
   temperature. It can be discarded on the day of its flip, but not for an earlier day.
-- A vial that I've started is forecast as usual, even if no working day is left for taking its parents
-  out.
+- A vial that I've started, or flipped into, is forecast as usual, even if no working day is left for
+  taking its parents out.
 - "check vial" is dated the first working day on which the vial can be collected from, and is left out
   if there's none. It's only listed until flies can emerge, even if that's on a day off.
 - The warning that females may have mated goes by the latest day off before the list's own day. Any

@@ -286,3 +286,13 @@ test "a flip is listed like a second start, apart from the old vial's reminder" 
   started.start(4, "driver")
   for today in 9..30 { expect flipped.on(today) == started.on(today) }
 }
+
+test "a flip just before a holiday brings the warning, since its parents are still in" {
+  var bench =
+    Bench("off {day(4)} to {day(19)}\n{both_crosses().replace("balance", "balance at=18")}")
+  bench.start(0, "balance")
+  bench.flip(3, 1)
+  (old_vial, fresh_vial) = bench.on(20).cut_text("Vial 2 (balance, day 17)")
+  expect not old_vial.contains("fit a parent too")
+  expect fresh_vial?.count("fit a parent too") == 1
+}

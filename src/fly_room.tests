@@ -15,6 +15,9 @@ data Tube {
   may_hold_parents: Bool = true,
   has_parents: Bool = true,
   may_hold_mated: Bool = false,
+
+  // The plan leaves a working day for taking the parents out, but a flip may not.
+  is_stranded: Bool = false,
 }
 
 data FlyRoom {
@@ -121,7 +124,7 @@ fn FlyRoom.collect(edit self, today: Int, luck: fn(Int, Int) -> Int) {
       if @tubes[vial - 1].may_hold_parents
           and @design.crosses[jar.cross].sides.any(parent => fits(parent.fly, markers)) {
         risky.push((vial, name))
-        expect not @tubes[vial - 1].has_parents
+        expect @tubes[vial - 1].has_parents == @tubes[vial - 1].is_stranded
       }
 
       if @tubes[vial - 1].may_hold_mated and label.contains("virgins only") {
@@ -140,7 +143,9 @@ fn FlyRoom.collect(edit self, today: Int, luck: fn(Int, Int) -> Int) {
   for (source, jar) in found {
     @tubes[source - 1].may_hold_parents = false
     @tubes[source - 1].may_hold_mated = false
-    count = luck(source, @waiting(jar, @tubes[source - 1].started, today))
+    given = luck(source, @waiting(jar, @tubes[source - 1].started, today))
+    is_emptied = @tubes[source - 1].is_stranded and warned.any(each => each.0 == source)
+    count = if is_emptied { 0 } else { given }
     @tool.collect(today, source, jar, count)
     @flies.get_or_insert(jar, []).grow_by(count, today)
   }
@@ -179,13 +184,16 @@ fn FlyRoom.start(edit self, today: Int, vials: Int, cross: Int) {
 // larvae.
 fn FlyRoom.flip_some(edit self, today: Int, edit rng: random.Rng) {
   for at, tube in copy @tubes {
-    is_ready = 3 <= today - tube.started < @design.crosses[tube.cross].room.first
-    if not (tube.has_parents and is_ready and rng.below(4) == 0) { continue }
+    first = @design.crosses[tube.cross].room.first
+    if not (tube.has_parents and 3 <= today - tube.started < first and rng.below(4) == 0) {
+      continue
+    }
 
     @tool.flip(today, at + 1)
     @tubes[at].has_parents = false
     @tubes[at].may_hold_parents = false
-    @tubes.push(Tube { cross: tube.cross, started: today })
+    is_stranded = List.filled_by(first - 3, days => today + 3 + days).all(on => @days_off.has(on))
+    @tubes.push(Tube { cross: tube.cross, started: today, is_stranded })
   }
 }
 
