@@ -171,65 +171,65 @@ above, and the markers that you declare, to be true of your flies. They also tak
 parents are out once you've logged a flip of it, or a collection from it.
 
 Proved:
-- **Fractions.** Before any class is removed, a cross's fractions add up to one. Each is exactly the
-  product of its four Punnett squares, no class is missing or listed twice, and reducing a fraction
-  doesn't round it. Printing them is only tested.
+- **Fractions.** Before any class is removed, a cross's fractions add up to one. Each is exactly what
+  the Punnett squares give, with no rounding, and no class is missing or listed twice.
 - **Markers.** A fly shows the markers, and dies of the lethals, that its chromosomes call for. A living
-  class is selectable just when no other living class of its cross has the same sex and markers. In
-  each vial that the bench list sends you to, or that `collect` accepts a class from, that class's
-  markers fit it and no other living fly that the vial's logged parents can give. The wording of the
-  markers, the table that `classes` prints, and that a genotype's name in the log fits no other are
-  only tested.
-- **Parents.** If a class's markers fit a parent of a vial that hasn't been flipped or collected from,
-  its lines for the bench list end with the warning. That the list prints those lines as they are, and
-  warns at no other time, is only tested.
-- **Dates.** Each vial that the bench list sends you to is past the earliest emergence and short of
-  twice that time, when the following generation could emerge. A collection enters the log only when
-  its vial is in that window and hasn't been discarded. The dates in "Collect from … through …", in
-  "until" and in the state column of `vials` are that window's ends. Neither the forecast nor the plan
-  counts on a fly from outside it. That the list leaves out no vial that you need, the dates under
-  Tidy and Coming up, and how a date is spelled are only tested.
-- **Flies in hand.** They're exactly what was collected, less what was used or lost, leaving out
-  parents that are past their `hold`, and mothers that were logged toward a goal. `start` and `lose`
-  take just the number asked for, all of them fit and unused, and the oldest first, or with
-  `--collected`, only that day's. That the printed counts are these is only tested.
-- **Flips.** A vial's parents move on to one fresh vial at most, which has the old one's cross and
+  class is selectable just when no other living class of its cross has the same sex and markers. When
+  the list sends you to a vial for a class, or `collect` accepts it, its markers fit that class and no
+  other living offspring of the vial's parents.
+- **Parents.** If a class's markers also fit a parent, they come with a warning until the vial is
+  flipped or collected from.
+- **Dates.** A vial's window opens when its first flies can emerge, and closes before the following
+  generation could. Outside it, the list never sends you to the vial, no collection is accepted, and
+  the plan counts on no fly from it. The dates in "Collect from … through …", in "until" and in the
+  state column of `vials` are that window's ends.
+- **Flies in hand.** They're exactly what was collected, less what was used or lost. That leaves out
+  parents past their `hold`, mothers that were logged toward a goal, and flies from vials that the
+  scheme no longer follows. `start` and `lose` take just the number asked for from those in hand, oldest
+  first. With `--collected`, a loss takes only that day's.
+- **Flips.** A vial's parents move on to one fresh vial at most. That vial has the old one's cross and
   parents, and the flip's day and temperature. A flip changes no flies in hand, and no other vial's
-  dates. It only enters the log from the vial's day 3 and before its offspring can emerge, for a vial
-  that the scheme follows and that wasn't discarded by then. That the fresh vial gets the next number,
-  that the old one's forecast stays and its reminder goes, and that a discard can't then be logged for
-  an earlier day are only tested.
-- **The plan.** In every plan, each vial to start has both of its parents, fit, on its day, and that
-  day isn't past. The flies in hand, the forecast and the new vials are enough for those parents and
-  for every open goal, and no fly is given to two uses. "Enough" is by expected yields, in parts of a
-  fly and rounded up, so a real vial can still fall short. How much a vial that's already started is
-  expected to give is only tested. So is that a plan is found at all, that it's quick and starts few
-  vials, and that the list prints it as it is.
-- **Days off.** In every plan, each start and each goal's date is on a working day. If a kept class's
-  markers fit a parent, each planned vial of its cross has a working day for taking the parents out.
-  The plan's new vials are enough without any virgin that emerges on a day off, and with other flies
-  counted only from the next working day, if that's by the vial's last. A vial that's already started
-  is expected to give nothing on a day off. A class's lines have the warning about mated females just
-  when they're for virgins, and the vial hasn't been collected from on or since an earlier day off
-  when it could have flies. Which days the `off` lines name, how much a started vial gives on each
-  working day, which vials are called backups, and the days of the reminders are only tested.
+  dates. It's only accepted from the vial's day 3, and before its offspring can emerge.
+- **The plan.** No vial is to be started in the past. The flies in hand, the forecast and the new vials
+  are enough to give each start both of its parents, fit, on its day, and to meet every goal. No fly is
+  given to two uses. "Enough" is by expected yields, in parts of a fly and rounded up, so a real vial
+  can still fall short.
+- **Days off.** Each planned start and each goal's date is on a working day, and no vial is expected to
+  give flies on a day off. A planned vial's virgins aren't counted if they emerge on a day off. Its
+  other flies are counted from the next working day, if its window is still open.
+- **Taking parents out.** If a kept class's markers fit a parent, each planned vial of its cross has a
+  working day for taking the parents out. A vial that you've already started, or flipped into, may
+  have none, and the plan still counts on it.
+- **Mated females.** Once a vial could have had flies on a day off, its virgins come with a warning on
+  the days after. That lasts until you log a collection of any class, on that day off or since. There's
+  no such warning at other times, even after a working day that you missed.
 - **The log.** Logging adds one entry and changes no other, `undo` removes just the last, and nothing
   else writes a file. After logging, no collection is outside its vial's window, no more of
-  one has been used than was collected, and no vial has been flipped into two. That the file holds
-  those entries is only tested.
+  one has been used than was collected, and no vial has been flipped into two.
 
 Checked at run time: every run that plans from the log or adds to it first replays it, and refuses one
 that was edited to break those last three rules. The age of parents is only checked when their vial is
 started, since `hold` may change later.
 
-Only tested, besides what's named above:
-- Reading the scheme and the command line, going back to a day in the log, that a valid command is
-  accepted, and all else that's printed. The classes and their markers are compared with a
+Only tested:
+- **Reading** crosses.txt, with its days off, and the command line, and that a valid command is accepted.
+- **Printing.** That the fractions, markers, counts, warnings, dates and plan are printed as they were
+  worked out, and all else that's printed. The classes and their markers are compared with a
   hand-written model of the genetics.
-- That following the list day after day meets the goals. Generated schemes, with markers and uneven
-  yields, are followed from the printed list alone, through failing vials, missed days, days off and
-  flips. The first day's list, carried out as it stands on working days alone, keeps its dates if the
-  vials give what they should. But the plan is made afresh each day. So a date can move to save a vial,
-  and where crosses share parents, it can move by a generation or vials be added.
-- Saving, with two commands at once, kills, power cuts, a failing disk, and backdated entries in any
-  order.
+- **The rest of the list.** That it leaves out no vial that you need, and warns of parents at no other
+  time. Its reminders and their days, and which vials it calls backups.
+- **Discards.** That a discard takes effect, so that the vial can't then be collected from or flipped,
+  and isn't counted on. Also that one can't be logged for a day before the vial's flip.
+- **Which vial is which.** How vials are numbered, which ones the scheme still follows, and that a
+  genotype's name in the log fits no other.
+- **The forecast.** How much a vial that's already started is expected to give on each working day,
+  and that a flip doesn't change that.
+- **That a plan is found,** and that it's quick and starts few vials. They aren't always the fewest:
+  with days off, it sometimes starts extra ones just to finish a few days sooner (see REVIEWS.md).
+- **That following the list meets the goals.** Generated schemes are followed from the printed list
+  alone, through uneven yields, failing vials, missed days, days off and flips. The first day's list,
+  carried out as it stands on working days alone, keeps its dates if the vials give what they should.
+  But the plan is made afresh for each list, so its dates and vials can change. Where crosses share
+  parents, a date can move by a generation.
+- **Saving.** That vials.json holds what you logged, through two commands at once, kills, power cuts, a
+  failing disk, and backdated entries in any order. Also showing the log as it was on an earlier day.
