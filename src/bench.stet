@@ -15,8 +15,10 @@ const days_of_notice = 3
 const parent_warning =
   "These markers fit a parent too. If the parents are still in, empty the vial and keep none today."
 
-const mated_warning =
+const day_off_warning =
   "Females that emerged on a day off may have mated. Clear them out, and keep only newer ones."
+
+const missed_day_warning = "Nothing was logged yesterday, so females may have mated. Clear them out, and keep only newer ones."
 
 type Day { scheme: read Scheme, lab: read Lab, date: Date, plan: Plan }
 
@@ -182,8 +184,14 @@ fn Day.describe_class(self, vial: Vial, index: Size) -> List<Text> {
   }
 
   // Virgins come with one, straight after their count, just when a day off's females may be there.
-  claim (result.get(2) is some(line) and line == "    {mated_warning}")
+  claim (result.get(2) is some(line) and line == "    {day_off_warning}")
     == (@scheme.keeps[index].is_virgins() and was_left_on_a_day_off(@scheme, vial, @date))
+
+  // Whatever kept the researcher away, virgins never go without one if yesterday's may be there.
+  claim if @scheme.keeps[index].is_virgins() and was_left_yesterday(vial, @date) {
+    result.get(2) is some(line)
+      and (line == "    {day_off_warning}" or line == "    {missed_day_warning}")
+  }
 
   keep = @scheme.keeps[index]
   needed = @plan.needs.filter(need => need.keep == index).sum(need => need.flies)
@@ -194,7 +202,7 @@ fn Day.describe_class(self, vial: Vial, index: Size) -> List<Text> {
     "    {@in_hand(index)} in hand, {purpose}. This vial has given {given}.",
   ]
 
-  if keep.is_virgins() and @may_hold_mated_females(vial) { lines.push("    {mated_warning}") }
+  if keep.is_virgins() and @may_hold_mated_females(vial) { lines.push("    {day_off_warning}") }
 
   // Taking the parents out isn't logged, so only a flip or a collection shows that they're gone.
   if @scheme.crosses[keep.cross].has_parent_like(keep)
@@ -226,6 +234,15 @@ spec fn was_left_on_a_day_off(scheme: Scheme, vial: Vial, date: Date) -> Bool {
     not scheme.calendar.works_on(day)
       and every lot in vial.lots { not (day <= lot.date.day_number() <= date.day_number()) }
   }
+}
+
+// Says that a vial could have had flies yesterday, and hasn't been collected from then or today.
+spec fn was_left_yesterday(vial: Vial, date: Date) -> Bool {
+  yesterday = date.day_number() - 1
+  vial.start.date.day_number() + vial.start.temperature.earliest_day <= yesterday
+    and every lot in vial.lots {
+      lot.date.day_number() != yesterday and lot.date.day_number() != date.day_number()
+    }
 }
 
 fn Day.starting(self) -> List<Text> {

@@ -15,6 +15,7 @@ data Tube {
   may_hold_parents: Bool = true,
   has_parents: Bool = true,
   may_hold_mated: Bool = false,
+  last_emptied: Int? = none,
 
   // The plan leaves a working day for taking the parents out, but a flip may not.
   is_stranded: Bool = false,
@@ -106,6 +107,7 @@ fn FlyRoom.collect(edit self, today: Int, luck: fn(Int, Int) -> Int) {
   var vial = 0, name = "", found = List<(Int, Text)>()
   var risky = List<(Int, Text)>(), warned = List<(Int, Text)>()
   var mated = List<(Int, Text)>(), cleared = List<(Int, Text)>()
+  var missed = List<(Int, Text)>(), reminded = List<(Int, Text)>()
   for line in section(list, "Collect").filter(each => not each.starts_with("Stock")) {
     if line.starts_with("Vial") {
       vial = number(word(line, 1))
@@ -127,9 +129,18 @@ fn FlyRoom.collect(edit self, today: Int, luck: fn(Int, Int) -> Int) {
         expect @tubes[vial - 1].has_parents == @tubes[vial - 1].is_stranded
       }
 
-      if @tubes[vial - 1].may_hold_mated and label.contains("virgins only") {
-        mated.push((vial, name))
+      if label.contains("virgins only") {
+        tube = @tubes[vial - 1]
+        oldest = tube.last_emptied.map(on => on + 1)
+          else (tube.started + @design.crosses[tube.cross].room.first)
+        if tube.may_hold_mated {
+          mated.push((vial, name))
+        } else if oldest < today {
+          missed.push((vial, name))
+        }
       }
+    } else if line.starts_with("Nothing was logged yesterday") {
+      reminded.push((vial, name))
     } else if line.starts_with("Females that emerged on a day off") {
       cleared.push((vial, name))
     } else if line.starts_with("These markers fit a parent too.") {
@@ -139,10 +150,11 @@ fn FlyRoom.collect(edit self, today: Int, luck: fn(Int, Int) -> Int) {
     }
   }
 
-  expect warned == risky and cleared == mated
+  expect warned == risky and cleared == mated and reminded == missed
   for (source, jar) in found {
     @tubes[source - 1].may_hold_parents = false
     @tubes[source - 1].may_hold_mated = false
+    @tubes[source - 1].last_emptied = today
     given = luck(source, @waiting(jar, @tubes[source - 1].started, today))
     is_emptied = @tubes[source - 1].is_stranded and warned.any(each => each.0 == source)
     count = if is_emptied { 0 } else { given }
