@@ -26,6 +26,8 @@
     should, I meet its dates.
 12. A vial's parents move on to one fresh vial at most.
 13. A flip never changes the flies in hand.
+14. I'm never sent for virgins, without a warning, to a vial that could have had flies yesterday and
+    hasn't been collected from yesterday or today.
 
 ## Other rules
 - An unwanted class is any other that lives, even one that's kept under another name.
@@ -56,8 +58,8 @@
   taking its parents out.
 - "check vial" is dated the first working day on which the vial can be collected from, and is left out
   if there's none. It's only listed until flies can emerge, even if that's on a day off.
-- The warning that females may have mated goes by the latest day off before the list's own day. Any
-  collection from the vial on that day or since ends it.
+- The warning that a day off's females may have mated goes by the latest day off before the list's own
+  day. Any collection from the vial on that day or since ends it.
 - A vial's flies are expected evenly from its usual first day through its last. Once a class is logged
   from it, its own pace takes over, with the scheme's yield weighing as much as two days. Flies that
   come before the usual day don't change the pace. A working day that was missed is written off, with

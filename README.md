@@ -30,6 +30,7 @@ The last of those prints:
       Vial 1 (reporter, day 25), until Sat 2026-02-07
         reporter-virgins (virgins only): females that are Curly, Stubble, not Humeral, not Sternopleural
           5 in hand, 8 needed. This vial has given 5.
+          Nothing was logged yesterday, so females may have mated. Clear them out, and keep only newer ones.
       Vial 3 (driver, day 15), until Sun 2026-02-01
         driver-males: males that are Humeral, Sternopleural, not Curly, not Stubble
           3 in hand, 6 needed. This vial has given 3.
@@ -120,6 +121,11 @@ The list reminds you to take the parents out before a vial's first day, and you 
 class's markers also fit one of the parents, the list warns you under its count, until you've logged
 a flip of that vial, or any collection from it, even of 0.
 
+**"Nothing was logged yesterday, so females may have mated"** stands under a virgin class's count if
+the vial could already be collected from yesterday, and no collection from it is logged for yesterday
+or today. Any class ends it, even a count of 0. After a day off, you get the warning about days off in
+its place.
+
 ## Flipping a vial
 Once a vial has eggs, you can tip its parents into a fresh one, and get a second brood without new
 virgins. Log that with `flies flip VIAL`, which prints a label as `start` does. The plan never asks for
@@ -201,8 +207,9 @@ Proved:
   working day for taking the parents out. A vial that you've already started, or flipped into, may
   have none, and the plan still counts on it.
 - **Mated females.** Once a vial could have had flies on a day off, its virgins come with a warning on
-  the days after. That lasts until you log a collection of any class, on that day off or since. There's
-  no such warning at other times, even after a working day that you missed.
+  the days after. That lasts until you log a collection of any class, on that day off or since. They
+  also come with one whenever the vial could have had flies yesterday, and has no collection logged for
+  yesterday or today.
 - **The log.** Logging adds one entry and changes no other, `undo` removes just the last, and nothing
   else writes a file. After logging, no collection is outside its vial's window, no more of
   one has been used than was collected, and no vial has been flipped into two.
@@ -216,8 +223,8 @@ Only tested:
 - **Printing.** That the fractions, markers, counts, warnings, dates and plan are printed as they were
   worked out, and all else that's printed. The classes and their markers are compared with a
   hand-written model of the genetics.
-- **The rest of the list.** That it leaves out no vial that you need, and warns of parents at no other
-  time. Its reminders and their days, and which vials it calls backups.
+- **The rest of the list.** That it leaves out no vial that you need, and warns of parents or of a missed
+  day at no other time. Its reminders and their days, and which vials it calls backups.
 - **Discards.** That a discard takes effect, so that the vial can't then be collected from or flipped,
   and isn't counted on. Also that one can't be logged for a day before the vial's flip.
 - **Which vial is which.** How vials are numbered, which ones the scheme still follows, and that a

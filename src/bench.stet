@@ -202,7 +202,13 @@ fn Day.describe_class(self, vial: Vial, index: Size) -> List<Text> {
     "    {@in_hand(index)} in hand, {purpose}. This vial has given {given}.",
   ]
 
-  if keep.is_virgins() and @may_hold_mated_females(vial) { lines.push("    {day_off_warning}") }
+  if keep.is_virgins() {
+    if @sat_through_a_day_off(vial) {
+      lines.push("    {day_off_warning}")
+    } else if @was_missed_yesterday(vial) {
+      lines.push("    {missed_day_warning}")
+    }
+  }
 
   // Taking the parents out isn't logged, so only a flip or a collection shows that they're gone.
   if @scheme.crosses[keep.cross].has_parent_like(keep)
@@ -214,7 +220,7 @@ fn Day.describe_class(self, vial: Vial, index: Size) -> List<Text> {
   lines
 }
 
-fn Day.may_hold_mated_females(self, vial: Vial) -> Bool {
+fn Day.sat_through_a_day_off(self, vial: Vial) -> Bool {
   claim result == was_left_on_a_day_off(@scheme, vial, @date)
 
   for age in vial.start.temperature.earliest_day..vial.age(@date) {
@@ -234,6 +240,14 @@ spec fn was_left_on_a_day_off(scheme: Scheme, vial: Vial, date: Date) -> Bool {
     not scheme.calendar.works_on(day)
       and every lot in vial.lots { not (day <= lot.date.day_number() <= date.day_number()) }
   }
+}
+
+fn Day.was_missed_yesterday(self, vial: Vial) -> Bool {
+  claim result == was_left_yesterday(vial, @date)
+
+  age = vial.age(@date)
+  age > vial.start.temperature.earliest_day
+    and not vial.lots.any(lot => age - 1 <= vial.age(lot.date) <= age)
 }
 
 // Says that a vial could have had flies yesterday, and hasn't been collected from then or today.

@@ -42,6 +42,7 @@ test "a side that falls short gets a backup, and the list says why" {
       Vial 1 (reporter, day 25), until Sat 2026-02-07
         reporter-virgins (virgins only): females that are Curly, Stubble, not Humeral, not Sternopleural
           5 in hand, 8 needed. This vial has given 5.
+          Nothing was logged yesterday, so females may have mated. Clear them out, and keep only newer ones.
       Vial 3 (driver, day 15), until Sun 2026-02-01
         driver-males: males that are Humeral, Sternopleural, not Curly, not Stubble
           3 in hand, 6 needed. This vial has given 3.
@@ -216,14 +217,14 @@ test "virgins come with a warning after a day off, until the vial is collected f
   var bench = Bench("off Sat Sun\n{both_crosses()}")
   bench.start(0, "balance")
   bench.collect(logged, 1, each("mothers", "fathers"), each(0, 2))
-  expect bench.days_with("may have mated").map(on => "{on}").join(" ") == warned
+  expect bench.days_with("day off may have mated").map(on => "{on}").join(" ") == warned
 }
 
 test "a day off before flies can emerge brings no warning" {
   (off, warned) = each((8, false), (9, true))
   var bench = Bench("off {day(off)}\n{both_crosses()}")
   bench.start(0, "balance")
-  expect bench.on(10).contains("may have mated") == warned
+  expect bench.on(10).contains("day off may have mated") == warned
 }
 
 test "only virgins get the warning, and it comes before the one about parents" {
@@ -235,6 +236,35 @@ test "only virgins get the warning, and it comes before the one about parents" {
         mothers (virgins only): females that are Curly
           0 in hand, 5 needed. This vial has given 0.
           Females that emerged on a day off may have mated. Clear them out, and keep only newer ones.
+          These markers fit a parent too. If the parents are still in, empty the vial and keep none today.
+        fathers: males that are Curly
+          0 in hand, 3 needed. This vial has given 0.
+    """
+}
+
+test "virgins come with a warning if yesterday's flies were left, and it's never a second one" {
+  (days_off, logged, warned) = each(
+    ("", 9, "11 12 13 14 15 16 17"),
+    ("", 13, "10 11 12 15 16 17"),
+    ("off Sat Sun", 11, "10"),
+    ("off Sat Sun", 14, "10 11 12 16 17"),
+  )
+
+  var bench = Bench("{days_off}\n{both_crosses()}")
+  bench.start(0, "balance")
+  bench.collect(logged, 1, each("mothers", "fathers"), each(0, 2))
+  expect bench.days_with("Nothing was logged yesterday").map(on => "{on}").join(" ") == warned
+}
+
+test "only virgins get the warning about yesterday, and it comes before the one about parents" {
+  var bench = Bench(both_crosses())
+  bench.start(0, "balance")
+  expect bench.on(10).split_text("\n\n").get(1) == """
+    Collect
+      Vial 1 (balance, day 10), until Thu 2026-01-22
+        mothers (virgins only): females that are Curly
+          0 in hand, 5 needed. This vial has given 0.
+          Nothing was logged yesterday, so females may have mated. Clear them out, and keep only newer ones.
           These markers fit a parent too. If the parents are still in, empty the vial and keep none today.
         fathers: males that are Curly
           0 in hand, 3 needed. This vial has given 0.
