@@ -68,6 +68,30 @@ fn FlyRoom.count(edit self, name: Str, today: Int) -> Int {
   flies.size
 }
 
+// Gives each of a list's starts, by date, the oldest flies in a jar that are fit on its day, and
+// returns what the jar's count should end with.
+fn FlyRoom.caution(self, list: Str, name: Str, today: Int) -> Text {
+  titles = section(list, "Start").filter(line => line.contains(" of c") and line.contains("°C"))
+  var starts = titles.map(line => (today, batch(line)))
+  for line in section(list, "Coming up") {
+    if line.cut_text("start ").1 is some(rest) { starts.push((offset(word(line, 1)), batch(rest))) }
+  }
+
+  var jar = copy @flies[name], needed = 0, lacking = 0
+  for (on, (vials, cross)) in starts {
+    for side in @design.crosses[cross].sides.filter(each => each.jar == name) {
+      jar.retain(collected => on - collected <= @design.hold)
+      given = min(jar.size, vials * side.count)
+      jar.remove_range(0, given)
+      needed += vials * side.count
+      lacking += vials * side.count - given
+    }
+  }
+
+  if lacking == 0 or lacking <= needed - @flies[name].size { return "" }
+  " Some will be too old, so collect {lacking} more."
+}
+
 fn FlyRoom.emerged(edit self, name: Str, age: Int) -> Int {
   jar = @design.jars[name]
   cross = @design.crosses[jar.cross]
@@ -147,6 +171,7 @@ fn FlyRoom.collect(edit self, today: Int, luck: fn(Int, Int) -> Int) {
       warned.push((vial, name))
     } else {
       expect number(word(line, 0)) == @count(name, today)
+      expect line.cut_text("has given ").1?.cut('.').1 == @caution(list, name, today)
     }
   }
 
