@@ -28,6 +28,7 @@
 13. A flip never changes the flies in hand.
 14. I'm never sent for virgins, without a warning, to a vial that could have had flies yesterday and
     hasn't been collected from yesterday or today.
+15. A class's count never looks like enough when the parents in hand will be too old for their starts.
 
 ## Other rules
 - An unwanted class is any other that lives, even one that's kept under another name.

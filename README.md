@@ -29,7 +29,7 @@ The last of those prints:
     Collect
       Vial 1 (reporter, day 25), until Sat 2026-02-07
         reporter-virgins (virgins only): females that are Curly, Stubble, not Humeral, not Sternopleural
-          5 in hand, 8 needed. This vial has given 5.
+          5 in hand, 8 needed. This vial has given 5. Some will be too old, so collect 4 more.
           Nothing was logged yesterday, so females may have mated. Clear them out, and keep only newer ones.
       Vial 3 (driver, day 15), until Sun 2026-02-01
         driver-males: males that are Humeral, Sternopleural, not Curly, not Stubble
@@ -126,6 +126,12 @@ the vial could already be collected from yesterday, and no collection from it is
 or today. Any class ends it, even a count of 0. After a day off, you get the warning about days off in
 its place.
 
+**"Some will be too old, so collect 2 more"** ends a parent's count if "in hand" looks better than it
+is. The planned starts are taken by date, and each is given the oldest flies now in hand that are still
+within their `hold` that day. The number is all that they then lack. It's left out if that's no more
+than needed less in hand, and goals and spares never get it. Flies that you collect today age too, so
+for a start that's more than `hold` days off, it stays until younger ones come.
+
 ## Flipping a vial
 Once a vial has eggs, you can tip its parents into a fresh one, and get a second brood without new
 virgins. Log that with `flies flip VIAL`, which prints a label as `start` does. The plan never asks for
@@ -210,6 +216,9 @@ Proved:
   the days after. That lasts until you log a collection of any class, on that day off or since. They
   also come with one whenever the vial could have had flies yesterday, and has no collection logged for
   yesterday or today.
+- **Parents that will be too old.** Given a class's flies in hand and its planned starts, the number
+  in "collect 2 more" is just what those starts lack in fit flies. Where there's no number, they lack
+  no more than needed less in hand.
 - **The log.** Logging adds one entry and changes no other, `undo` removes just the last, and nothing
   else writes a file. After logging, no collection is outside its vial's window, no more of
   one has been used than was collected, and no vial has been flipped into two.

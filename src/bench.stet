@@ -2,9 +2,9 @@
 import time { Date }
 import zone
 import ./forecast
-import ./holding
+import ./holding { Held }
 import ./lab { Lab }
-import ./plan { Batch, Plan }
+import ./plan { Batch, Need, Plan }
 import ./scheme { Cross, Parent, Scheme, laying_days }
 import ./vial { Vial, has_only_offspring, is_last_day, own_markers_sort_it }
 
@@ -194,12 +194,9 @@ fn Day.describe_class(self, vial: Vial, index: Size) -> List<Text> {
   }
 
   keep = @scheme.keeps[index]
-  needed = @plan.needs.filter(need => need.keep == index).sum(need => need.flies)
-  purpose = if needed == 0 { "as spares for a restart" } else { "{needed} needed" }
-  given = vial.yield_of(keep.genotype().key())
   var lines: List<Text> = [
     "  {keep.name}{if keep.is_virgins() { " (virgins only)" } else { "" }}: {keep.selection.guide}",
-    "    {@in_hand(index)} in hand, {purpose}. This vial has given {given}.",
+    "    {@count(vial, index)}",
   ]
 
   if keep.is_virgins() {
@@ -218,6 +215,64 @@ fn Day.describe_class(self, vial: Vial, index: Size) -> List<Text> {
   }
 
   lines
+}
+
+fn Day.count(self, vial: Vial, index: Size) -> Text {
+  keep = @scheme.keeps[index]
+  held = holding.in_hand(@scheme, @lab, keep, @date)
+  needs = @plan.needs.filter(need => need.keep == index)
+  needed = needs.sum(need => need.flies)
+  purpose = if needed == 0 { "as spares for a restart" } else { "{needed} needed" }
+  given = vial.yield_of(keep.genotype().key())
+  line = "{holding.total(held)} in hand, {purpose}. This vial has given {given}."
+  if keep.goal is not none { return line }
+  more = hidden_lack(held, needs, @scheme.hold_days, @date) else return line
+  "{line} Some will be too old, so collect {more} more."
+}
+
+// Returns how many parents the starts would lack if each, by date, took the oldest that are still
+// fit. It's none unless that's more than the count already shows.
+//
+// A fly that's fit for a start is fit for all earlier ones. So the lack is the most by which the
+// starts from any one day on outnumber the flies that last until that day.
+fn hidden_lack(held: [Held], needs: [Need], hold_days: Int, today: Date) -> Int? {
+  // Collecting what the count asks for leaves no start with parents that are too old.
+  claim every need in needs {
+    lack_from(held, needs, hold_days, today, need.day)
+      <= (result else max(needs.sum(each => each.flies) - held.sum(each => each.count), 0))
+  }
+
+  // It never asks for more than that takes.
+  claim if result is some(more) {
+    more > 0 and any need in needs { lack_from(held, needs, hold_days, today, need.day) == more }
+  }
+
+  shown = max(needs.sum(need => need.flies) - holding.total(held), 0)
+  var lack = shown
+  for at, first in needs {
+    invariant every need in needs[..at] {
+      lack_from(held, needs, hold_days, today, need.day) <= lack
+    }
+
+    invariant lack == shown
+      or any need in needs { lack_from(held, needs, hold_days, today, need.day) == lack }
+
+    later = needs.sum(need => if need.day >= first.day { Int(need.flies) } else { 0 })
+    oldest = Int(today.day_number()) + first.day - hold_days
+    fit = held.sum(lot => if lot.date.day_number() >= oldest { Int(lot.count) } else { 0 })
+    prove later - fit == lack_from(held, needs, hold_days, today, first.day)
+    lack = max(lack, later - fit)
+  }
+
+  if lack > shown { lack } else { none }
+}
+
+// The flies that are needed from a day on, less those that won't be past their hold on that day.
+spec fn lack_from(held: [Held], needs: [Need], hold_days: Int, today: Date, day: Int) -> Int {
+  opaque
+  oldest = today.day_number() + day - hold_days
+  needs.sum(need => if need.day >= day { Int(need.flies) } else { 0 })
+    - held.sum(lot => if lot.date.day_number() >= oldest { Int(lot.count) } else { 0 })
 }
 
 fn Day.sat_through_a_day_off(self, vial: Vial) -> Bool {

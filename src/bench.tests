@@ -41,7 +41,7 @@ test "a side that falls short gets a backup, and the list says why" {
     Collect
       Vial 1 (reporter, day 25), until Sat 2026-02-07
         reporter-virgins (virgins only): females that are Curly, Stubble, not Humeral, not Sternopleural
-          5 in hand, 8 needed. This vial has given 5.
+          5 in hand, 8 needed. This vial has given 5. Some will be too old, so collect 4 more.
           Nothing was logged yesterday, so females may have mated. Clear them out, and keep only newer ones.
       Vial 3 (driver, day 15), until Sun 2026-02-01
         driver-males: males that are Humeral, Sternopleural, not Curly, not Stubble
