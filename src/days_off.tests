@@ -1,5 +1,6 @@
 // Whole bench lists around days off, as the owner gave them. Day 0 is Monday, 5 January 2026.
 import ./bench
+import ./plan
 import ./sample_bench { Bench }
 import ./samples { day }
 
@@ -163,4 +164,66 @@ test "a vial can be left over a holiday if its last day is the first day back" {
     Goals
       curly: 0 of 30, expected by Mon 2026-02-02
     """
+}
+
+test "a finish that's a day later is taken if it saves a vial" {
+  lab = Bench("""
+    hold 3
+    off Sat Sun
+    cross a
+      virgins 5 stock +
+      males   3 stock +/Y
+      keep fa: +
+    cross b yield=10
+      virgins 5 stock +
+      males   3 stock +/Y
+      keep mb: +/Y
+    cross c at=22
+      virgins 5 from fa
+      males   3 from mb
+      keep 5 sons: +/Y
+    """)
+  expect lab.on(2) == """
+    Bench list for Wed 2026-01-07
+
+    Collect
+      Stock +; +; +: 5 virgins for a by Fri 2026-01-09
+
+    Start
+      1 vial of b at 25°C, with
+        5 virgins from stock +; +; +
+        3 males from stock +/Y; +; +
+
+    Coming up
+      Fri 2026-01-09  start 1 vial of a at 25°C
+      Wed 2026-01-21  start 1 vial of c at 22°C
+
+    Goals
+      sons: 0 of 5, expected by Wed 2026-02-04
+    """
+}
+
+test "a flip doesn't bring on more vials to finish before the weekend" {
+  var lab = Bench("""
+    hold 3
+    off Sat Sun
+    cross a yield=40
+      virgins 5 stock +
+      males   3 stock +/Y
+      keep fa: +
+      keep ma: +/Y
+    cross b yield=20
+      virgins 8 from fa
+      males   3 from ma
+      keep fb: +
+      keep mb: +/Y
+    cross c yield=30
+      virgins 5 from fb
+      males   3 from mb
+      keep 50 sons: +/Y
+    """)
+  for _ in 0..4 { lab.start(4, "a") }
+  expect plan.make(lab.scheme, lab.lab, day(7)).vials() == 8
+  lab.flip(7, 1)
+  expect plan.make(lab.scheme, lab.lab, day(7)).vials() <= 8
 }
