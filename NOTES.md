@@ -74,8 +74,10 @@
   would finish sooner.
 - The plan may wait out a holiday to save a vial, since I can start more myself. It never asks for a
   flip.
-- If days off cost a plan vials, it tries the next 14 days on which it could finish, and takes a later
-  one only if that saves a vial. From there it looks ahead again.
+- If a day off falls between today and a goal's date, the plan tries the 14 days after that date, and
+  takes a later one only if that saves a vial, for whatever reason. From there it looks ahead again. If
+  days off make a batch larger, it also tries the next 14 days on which it could finish, which may be
+  after a holiday.
 - Goals are planned in the order of the file, so an earlier one has first call on shared flies, and a
   later one's date may move.
 - A vial to start is called a backup if an earlier one of its cross is finished or behind. The flies

@@ -170,7 +170,8 @@ The plan puts every start and expected date on a working day. That may delay a g
   days off cost a vial don't make it behind, and don't turn the next vial into a backup.
 - **If a kept class's markers fit a parent,** its cross is only started when there's a working day for
   taking the parents out, from the vial's day 3 and before its first flies.
-- **A later date may save a vial,** and the plan then takes it, even if that's after a holiday.
+- **A finish up to 14 days later is taken if it saves a vial.** If days off make a batch larger, the
+  plan may even wait until after a holiday.
 
 The reminders to take parents out and to collect a stock's virgins begin three working days ahead,
 but the first not before the vial's day 3, and the second no further ahead than `hold` days, or three
@@ -240,8 +241,8 @@ Only tested:
   genotype's name in the log fits no other.
 - **The forecast.** How much a vial that's already started is expected to give on each working day,
   and that a flip doesn't change that.
-- **That a plan is found,** and that it's quick and starts few vials. They aren't always the fewest:
-  with days off, it sometimes starts extra ones just to finish a few days sooner (see REVIEWS.md).
+- **That a plan is found,** and that it's quick and starts few vials. They aren't always the fewest.
+  With weekends off, it's compared with the plans that you'd get by beginning on a later day.
 - **That following the list meets the goals.** Generated schemes are followed from the printed list
   alone, through uneven yields, failing vials, missed days, days off and flips. The first day's list,
   carried out as it stands on working days alone, keeps its dates if the vials give what they should.

@@ -22,7 +22,7 @@ import ./supply { Supply, fly, is_usable }
 // With few offspring to each parent, the vials multiply with every generation back.
 const max_vials = 100_000
 
-// How many more finishing days are tried for one that saves a vial, when days off have cost some.
+// How many more finishing days are tried for one that saves a vial, when there are days off.
 // That covers a week's pattern of days off, and the time that a slow vial takes to give its flies.
 const days_to_compare = 14
 
@@ -114,7 +114,7 @@ pub fn make(scheme: Scheme, lab: Lab, today: Date) -> Plan {
     goals = open_goals(scheme, lab, today, index)
     if goals.is_empty() { continue }
 
-    draft = soonest(scheme, today.day_number(), supplies, scheme.lineage(index), goals)
+    draft = thriftiest(scheme, today.day_number(), supplies, scheme.lineage(index), goals)
     spec before = supplies
     draft.put_back(edit supplies)
     prove draft.plan.leaves(scheme, today.day_number(), before, supplies)
@@ -211,6 +211,42 @@ fn open_goals(scheme: Scheme, lab: Lab, today: Date, cross: Size) -> List<Need> 
     if holding.total(holding.in_hand(scheme, lab, keep, today)) >= goal { return none }
     Need { keep: index, day: 0, flies: goal }
   })
+}
+
+// With days off, how many vials a goal takes depends on where they fall among all of its crosses,
+// even if each batch is as small as it can be. So a later day wins if it saves a vial.
+fn thriftiest(
+  scheme: Scheme,
+  today: Int,
+  supplies: [Supply],
+  lineage: [Size],
+  goals: [Need],
+) -> Draft {
+  from scheme
+  proved require are_for(scheme, supplies)
+    and scheme.is_lineage(lineage)
+    and are_from(scheme, goals, lineage)
+  claim if succeeds { result.is_complete(scheme, today, supplies, goals) }
+
+  var best = soonest(scheme, today, supplies, lineage, goals)
+  var day = best.finishing_day
+  reaches_a_day_off = scheme.calendar.working_days(today, today + day) <= day
+  if not reaches_a_day_off { return best }
+
+  while day < best.finishing_day + days_to_compare {
+    invariant best.is_complete(scheme, today, supplies, goals)
+
+    day += 1
+    for may_wait in [true, false] {
+      invariant best.is_complete(scheme, today, supplies, goals)
+
+      // A day that's refused for its number of vials saves none.
+      found = draft_for(scheme, today, supplies, lineage, goals, day, may_wait) catch _ { none }
+      if found is some(later) and later.plan.vials() < best.plan.vials() { best = later }
+    }
+  }
+
+  best
 }
 
 // Waiting for flies that are on their way is meant to save vials, but it doesn't when they trickle
