@@ -2,6 +2,7 @@
 // by starting a vial unasked. The schemes have a lab's usual numbers, and yields that don't come to
 // whole flies a day.
 import random
+import ./bench
 import ./plan { Plan }
 import ./sample_bench { Bench }
 import ./samples { day }
@@ -64,6 +65,65 @@ test "with weekends off, waiting to begin never saves a vial within 14 days of t
       if finish < lab.dates(plans[later], later)[0] <= finish + 14 {
         expect plans[later].vials() >= plans[today].vials()
       }
+    }
+  }
+}
+
+// Collects what the list says to. By each day, a vial has given what the scheme expects of it,
+// rounded to the nearest fly. Males wait over days off, and virgins don't.
+fn Bench.collect_as_listed(edit self, today: Int) {
+  for visit in bench.visits(@scheme, @lab, @plan(today), day(today)) {
+    temperature = visit.vial.start.temperature
+    age = visit.vial.age(day(today))
+    for index in visit.keeps {
+      keep = @scheme.keeps[index]
+      var before = age - 1
+      while not keep.is_virgins() and not @scheme.calendar.is_working(visit.vial.day_at(before)) {
+        before -= 1
+      }
+
+      days = temperature.yielding_days()
+      totals = [before, age].map(by => {
+        (max(by - temperature.usual_day + 1, 0) * @scheme.crosses[keep.cross].flies_per_vial + days)
+          / (2 * days)
+      })
+
+      @collect(today, visit.vial.start.vial, keep.name, totals[1] - totals[0])
+    }
+  }
+}
+
+// Logs each start that the flies in hand allow, of any number of vials, and compares the plans.
+fn Bench.expect_no_better_start(self, today: Int) {
+  listed = @plan(today)
+  dates = @dates(listed, today)
+  for cross in @scheme.crosses[1..] {
+    var unasked = copy self
+    for vials in 1..listed.vials() {
+      unasked.start(today, cross.name) catch _ { break }
+      rest = unasked.plan(today)
+      other_dates = unasked.dates(rest, today)
+      is_later = List.filled_by(dates.size, at => other_dates[at] > dates[at]).has(true)
+      expect is_later or vials + rest.vials() >= listed.vials()
+    }
+  }
+}
+
+test "no list plans a backup if a start from flies in hand would save a vial, and cost no time" {
+  set_time_limit(120s)
+  var rng = random.new(u64(each(0..200)))
+  days_off = if rng.below(2) == 0 { "off Sat Sun" } else { "" }
+  many_goals = rng.below(3) == 0
+  var lab = Bench("{days_off}\n{drawn_scheme(edit rng, many_goals)}")
+  for today in 0..70 {
+    if not lab.scheme.calendar.is_working(day(today).day_number()) { continue }
+    lab.collect_as_listed(today)
+    if bench.list(lab.scheme, lab.lab, day(today)).contains("backup") {
+      lab.expect_no_better_start(today)
+    }
+
+    for batch in lab.plan(today).batches.filter(each => each.day == 0) {
+      for _ in 0..batch.vials { lab.start(today, lab.scheme.crosses[batch.cross].name) }
     }
   }
 }
