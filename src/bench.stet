@@ -1,7 +1,6 @@
 // The daily bench list.
 import time { Date }
 import zone
-import ./forecast
 import ./holding { Held }
 import ./lab { Lab }
 import ./plan { Batch, Need, Plan }
@@ -321,7 +320,7 @@ fn Day.starting(self) -> List<Text> {
     lines.push("{@batch_title(batch)}, {if batch.vials > 1 { "each " } else { "" }}with")
     lines.push("  {cross.virgins.count.with_noun("virgin", "virgins")} {@source(cross.virgins)}")
     lines.push("  {cross.males.count.with_noun("male", "males")} {@source(cross.males)}")
-    if @is_backup(batch) {
+    if batch.is_backup(@scheme, @lab, @date) {
       need = batch.need
       outlook = "{need.flies} needed by {@name(need.day)}, and {batch.expected} expected"
       lines.push("  {@scheme.keeps[need.keep].name} is falling short: {outlook}.")
@@ -339,16 +338,9 @@ fn Day.source(self, parent: Parent) -> Text {
   "from {@scheme.keeps[keep].name} ({in_hand} in hand{caution})"
 }
 
-fn Day.is_backup(self, batch: Batch) -> Bool {
-  cross = @scheme.crosses[batch.cross]
-  keep = @scheme.keeps[batch.need.keep]
-  @lab.vials_of(cross)
-    .any(vial => forecast.is_spent_or_behind(@scheme.calendar, cross, keep, vial, @date))
-}
-
 fn Day.batch_title(self, batch: Batch) -> Text {
   cross = @scheme.crosses[batch.cross]
-  noun = if @is_backup(batch) { "backup vial" } else { "vial" }
+  noun = if batch.is_backup(@scheme, @lab, @date) { "backup vial" } else { "vial" }
   "{batch.vials.with_noun(noun, "{noun}s")} of {cross.name} at {cross.temperature}°C"
 }
 

@@ -41,6 +41,9 @@ pub data Plan {
 
 pub fn Plan.vials(self) -> Int { @batches.sum(batch => batch.vials) }
 
+// The open goals of one cross, which are planned together, and the crosses that they come from.
+data Aim { goals: List<Need>, lineage: List<Size> }
+
 // A plan in the making, and the flies of each kept class that it hasn't yet spoken for.
 type Draft {
   scheme: read Scheme,
@@ -95,29 +98,62 @@ pub fn make(scheme: Scheme, lab: Lab, today: Date) -> Plan {
     }
   }
 
-  var supplies = scheme.keeps.map(keep => forecast.supply_of(scheme, lab, keep, today))
-  spec forecasts = supplies
-  var plan = Plan {}
-  for index in 0..scheme.crosses.size {
-    // Each of the claims above holds of the goals that have been planned so far.
-    invariant are_for(scheme, supplies) and plan.has_parents(scheme)
-    invariant plan.spares_days_off(scheme, today.day_number())  // So does the one on days off.
-    invariant plan.leaves(scheme, today.day_number(), forecasts, supplies)
-    invariant every at, keep in scheme.keeps {
-      if keep.cross < index
+  supplies = scheme.keeps.map(keep => forecast.supply_of(scheme, lab, keep, today))
+  plan_for(scheme, today.day_number(), supplies, open_aims(scheme, lab, today))
+}
+
+// Says whether an earlier vial of a batch's cross is finished or behind.
+pub fn Batch.is_backup(self, scheme: Scheme, lab: Lab, today: Date) -> Bool {
+  cross = scheme.crosses[@cross]
+  keep = scheme.keeps[@need.keep]
+  lab.vials_of(cross)
+    .any(vial => forecast.is_spent_or_behind(scheme.calendar, cross, keep, vial, today))
+}
+
+fn open_aims(scheme: Scheme, lab: Lab, today: Date) -> List<Aim> {
+  claim are_sound(scheme, result)
+  claim every index, keep in scheme.keeps {
+    if keep.goal is some(goal) and holding.total(holding.in_hand(scheme, lab, keep, today)) < goal {
+      any aim in result { aim.goals.has(Need { keep: index, day: 0, flies: goal }) }
+    }
+  }
+
+  var aims = List<Aim>()
+  for cross in 0..scheme.crosses.size {
+    invariant are_sound(scheme, aims)
+    invariant every index, keep in scheme.keeps {
+      if keep.cross < cross
           and keep.goal is some(goal)
           and holding.total(holding.in_hand(scheme, lab, keep, today)) < goal {
-        needed(plan.needs, all_days(at)) >= goal
+        any aim in aims { aim.goals.has(Need { keep: index, day: 0, flies: goal }) }
       }
     }
 
-    goals = open_goals(scheme, lab, today, index)
-    if goals.is_empty() { continue }
+    goals = open_goals(scheme, lab, today, cross)
+    if not goals.is_empty() { aims.push(Aim { goals, lineage: scheme.lineage(cross) }) }
+  }
 
-    draft = thriftiest(scheme, today.day_number(), supplies, scheme.lineage(index), goals)
+  aims
+}
+
+// Plans one aim after another, each from the flies that the earlier ones have left.
+fn plan_for(scheme: Scheme, today: Int, forecasts: [Supply], aims: [Aim]) -> Plan {
+  proved require are_for(scheme, forecasts) and are_sound(scheme, aims)
+  claim if succeeds { result.is_complete(scheme, today, forecasts, aims) }
+
+  var supplies = copy forecasts
+  var plan = Plan {}
+  for at, aim in aims {
+    // Each of the plan's claims holds of the aims that have been planned so far.
+    invariant are_for(scheme, supplies) and plan.has_parents(scheme)
+    invariant plan.spares_days_off(scheme, today)  // So does the one on days off.
+    invariant plan.leaves(scheme, today, forecasts, supplies)
+    invariant plan.meets(aims[..at])
+
+    draft = thriftiest(scheme, today, supplies, aim.lineage, aim.goals)
     spec before = supplies
     draft.put_back(edit supplies)
-    prove draft.plan.leaves(scheme, today.day_number(), before, supplies)
+    prove draft.plan.leaves(scheme, today, before, supplies)
     plan.batches.extend(draft.plan.batches)
     plan.needs.extend(draft.plan.needs)
   }

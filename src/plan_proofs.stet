@@ -111,3 +111,33 @@ spec fn Plan.leaves(self, scheme: Scheme, today: Int, before: [Supply], after: [
     }
   }
 }
+
+// Says that each aim's lineage is whole, and gives all of its goals.
+spec fn are_sound(scheme: Scheme, aims: [Aim]) -> Bool {
+  every aim in aims {
+    scheme.is_lineage(aim.lineage) and are_from(scheme, aim.goals, aim.lineage)
+  }
+}
+
+spec fn Plan.meets(self, aims: [Aim]) -> Bool {
+  every aim in aims {
+    every goal in aim.goals { needed(@needs, all_days(goal.keep)) >= goal.flies }
+  }
+}
+
+// Says that a plan meets some aims from the supplies, on working days, and has all its parents.
+spec fn Plan.is_complete(
+  self,
+  scheme: Scheme,
+  today: Int,
+  supplies: [Supply],
+  aims: [Aim],
+) -> Bool {
+  @has_parents(scheme) and @spares_days_off(scheme, today) and @meets(aims) and every span: Span {
+    if span.keep < supplies.size {
+      fly * needed(@needs, span)
+        <= given(scheme, today, @batches, span)
+          + supplies[span.keep].usable_within(span.first, span.last)
+    }
+  }
+}
