@@ -29,6 +29,9 @@
 14. I'm never sent for virgins, without a warning, to a vial that could have had flies yesterday and
     hasn't been collected from yesterday or today.
 15. A class's count never looks like enough when the parents in hand will be too old for their starts.
+16. The list never plans a backup while passing over a start that I could make today from flies in
+    hand, if that start takes fewer vials in all and makes no goal later. Rule 10 comes first, so
+    that's only a start on a working day, with one for taking out parents that look like a kept class.
 
 ## Other rules
 - An unwanted class is any other that lives, even one that's kept under another name.
@@ -71,7 +74,8 @@
 - The plan starts no extra vial just to be quicker, and starts a cross of two stocks as late as it
   can. Collected parents are used as soon as there are enough for a vial, unless its offspring would
   come too early, days off would make that start cost more vials, or starting the vials together
-  would finish sooner.
+  would finish sooner. Rule 16 overrides those exceptions. It counts flies that are expected today as
+  in hand, as any start does, and any backup in the list brings it to bear on all of the file's schemes.
 - The plan may wait out a holiday to save a vial, since I can start more myself. It never asks for a
   flip.
 - If a day off falls between today and a goal's date, the plan tries the 14 days after that date, and

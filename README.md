@@ -178,6 +178,22 @@ but the first not before the vial's day 3, and the second no further ahead than 
 if that's more. A day off's list starts nothing and expects nothing that day, but shows what to collect
 and tidy in case you come in. Anything can be logged on a day off, and counts as usual.
 
+## What the plan does and doesn't do
+Before it settles for a backup, the list tries the vials that you could start today from parents in
+hand. It takes such a start if that means fewer vials in all, and makes no goal later. But the plan
+isn't always the best possible, and it has no margin but your `yield=`.
+- **A cross that's always short, even by one fly, is restarted until you lower `yield=`.** Each new vial
+  is expected to give the scheme's yield, whatever the earlier ones gave. Short means on the day that
+  the flies are needed, so a vial that gives its yield unevenly can be short too.
+- **Parents in hand can still be left to grow old,** if no backup is planned, or using them today would
+  save no vial or make a goal later. They may also wait for a day that saves a vial, and be too few then.
+  If you start a vial unasked, the plan counts on it.
+- **Goals are planned one after another,** so a plan that weighed them together might take fewer vials.
+- **The search for a start has a limit.** It tries every combination of crosses and numbers of vials, up
+  to about 1,000 for a scheme of four crosses over two months, and fewer for a larger one. Past that, it
+  takes one cross at a time, and adds a vial for as long as each improves the plan. With a hundred
+  linked crosses, such a list can take ten seconds.
+
 ## What's proved and what's tested
 The proofs are about the scheme and the log once they've been read. They take the times in the table
 above, and the markers that you declare, to be true of your flies. They also take it that a vial's
@@ -242,7 +258,8 @@ Only tested:
 - **The forecast.** How much a vial that's already started is expected to give on each working day,
   and that a flip doesn't change that.
 - **That a plan is found,** and that it's quick and starts few vials. They aren't always the fewest.
-  With weekends off, it's compared with the plans that you'd get by beginning on a later day.
+  With weekends off, it's compared with the plans that you'd get by beginning on a later day. A list
+  with a backup is compared with those that you'd get by starting vials unasked.
 - **That following the list meets the goals.** Generated schemes are followed from the printed list
   alone, through uneven yields, failing vials, missed days, days off and flips. The first day's list,
   carried out as it stands on working days alone, keeps its dates if the vials give what they should.

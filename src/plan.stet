@@ -4,8 +4,9 @@
 // day after another, and works backward from it: whatever the present vials won't give has to come
 // from new ones, whose parents are needed in turn. The first day that needs no vial to be started
 // in the past is the plan. So the slower side of a cross starts first, and a shortfall restarts as
-// many generations as it has to. shortfall.stet fits each batch around the days off.
-part plan_proofs
+// many generations as it has to. shortfall.stet fits each batch around the days off, and
+// head_start.stet looks for a start today that does better than a backup.
+part head_start, plan_proofs
 
 import time { Date }
 import ./budget {
@@ -98,8 +99,16 @@ pub fn make(scheme: Scheme, lab: Lab, today: Date) -> Plan {
     }
   }
 
+  day = Int(today.day_number())
   supplies = scheme.keeps.map(keep => forecast.supply_of(scheme, lab, keep, today))
-  plan_for(scheme, today.day_number(), supplies, open_aims(scheme, lab, today))
+  aims = open_aims(scheme, lab, today)
+  usual = plan_for(scheme, day, supplies, aims)
+  if not usual.batches.any(batch => batch.is_backup(scheme, lab, today)) { return usual }
+
+  var starts = List<Batch>()
+  for family in families(scheme, aims) { starts += best_starts(scheme, day, supplies, family) }
+  if starts.is_empty() { return usual }
+  plan_after(scheme, day, supplies, aims, starts) else panic("these starts have been tried")
 }
 
 // Says whether an earlier vial of a batch's cross is finished or behind.
