@@ -1,34 +1,38 @@
 // Lists that have to use the parents in hand, as the owner gave them. Day 0 is Monday, 5 January
 // 2026.
 import ./bench
-import ./plan
+import ./plan { Plan }
 import ./sample_bench { Bench }
 import ./samples { day }
 
 fn Bench.on(self, today: Int) -> Text { bench.list(@scheme, @lab, day(today)).trim_end() }
 
+fn Bench.plan(self, today: Int) -> Plan { plan.make(@scheme, @lab, day(today)) }
+
+const four_crosses = """
+  hold 3
+  off Sat Sun
+  cross a at=29 yield=16
+    virgins 5 stock +
+    males   1 stock +/Y
+    keep fa: +
+  cross b at=22 yield=30
+    virgins 5 from fa
+    males   3 stock +/Y
+    keep mb: +/Y
+  cross c yield=40
+    virgins 8 stock +
+    males   5 from mb
+    keep fc: +
+    keep mc: +/Y
+  cross d at=18 yield=40
+    virgins 3 from fc
+    males   1 from mc
+    keep 40 sons: +/Y
+  """
+
 test "with weekends off, 8 virgins go into the next cross, and the first isn't restarted" {
-  var lab = Bench("""
-    hold 3
-    off Sat Sun
-    cross a at=29 yield=16
-      virgins 5 stock +
-      males   1 stock +/Y
-      keep fa: +
-    cross b at=22 yield=30
-      virgins 5 from fa
-      males   3 stock +/Y
-      keep mb: +/Y
-    cross c yield=40
-      virgins 8 stock +
-      males   5 from mb
-      keep fc: +
-      keep mc: +/Y
-    cross d at=18 yield=40
-      virgins 3 from fc
-      males   1 from mc
-      keep 40 sons: +/Y
-    """)
+  var lab = Bench(four_crosses)
   lab.start(0, "a")
   lab.start(0, "a")
   for (on, count) in [(7, 0), (8, 1), (9, 1), (10, 2)] {
@@ -38,7 +42,37 @@ test "with weekends off, 8 virgins go into the next cross, and the first isn't r
   list = lab.on(10)
   expect list.contains("Start\n  1 vial of b at 22°C, with\n    5 virgins from fa (8 in hand)\n")
   expect list.ends_with("sons: 0 of 40, expected by Mon 2026-03-23")
-  expect plan.make(lab.scheme, lab.lab, day(10)).vials() == 4
+  expect lab.plan(10).vials() == 4
+}
+
+// The owner's counts from each vial of `a`, and a little more than their yield from the others.
+test "following the list from there meets the goal by that date, with no restart of the first cross" {
+  var lab = Bench(four_crosses)
+  for today in 0..=77 {
+    if today % 7 >= 5 { continue }
+    for visit in bench.visits(lab.scheme, lab.lab, lab.plan(today), day(today)) {
+      vial = visit.vial
+      is_yielding = vial.age(day(today)) >= vial.start.temperature.usual_day
+      count = if vial.start.cross == "a" {
+        [0, 1, 1, 2, 1][today % 7]
+      } else if is_yielding {
+        3
+      } else {
+        0
+      }
+
+      for keep in visit.keeps {
+        lab.collect(today, vial.start.vial, lab.scheme.keeps[keep].name, count)
+      }
+    }
+
+    for batch in lab.plan(today).batches.filter(each => each.day == 0) {
+      for _ in 0..batch.vials { lab.start(today, lab.scheme.crosses[batch.cross].name) }
+    }
+  }
+
+  expect lab.lab.vials_of(lab.scheme.crosses[0]).size == 2
+  expect lab.on(77).ends_with(", done")
 }
 
 const three_crosses = """
@@ -58,10 +92,7 @@ const three_crosses = """
   """
 
 test "virgins from a vial's last day are used, though their offspring won't all be ready at once" {
-  var lab = Bench(three_crosses)
-  lab.start(0, "a")
-  lab.collect(17, 1, "fa", 5)
-  expect lab.on(17) == """
+  expect with_five_virgins(three_crosses).on(17) == """
     Bench list for Thu 2026-01-22
 
     Collect
@@ -81,4 +112,60 @@ test "virgins from a vial's last day are used, though their offspring won't all 
     Goals
       sons: 0 of 40, expected by Fri 2026-02-20
     """
+}
+
+fn Bench.starts(self, today: Int) -> List<Text> {
+  @plan(today).batches.map(batch => {
+    "{batch.vials} {@scheme.crosses[batch.cross].name} on {today + batch.day}"
+  })
+}
+
+fn with_five_virgins(text: Str) -> Bench {
+  var lab = Bench(text)
+  lab.start(0, "a")
+  lab.collect(17, 1, "fa", 5)
+  lab
+}
+
+test "a start from parents in hand says what's falling short, if it's a backup itself" {
+  var lab = Bench(three_crosses)
+  lab.start(0, "a")
+  lab.collect(10, 1, "fa", 5)
+  lab.start(10, "b")
+  lab.discard(15, 2)
+  lab.collect(17, 1, "fa", 5)
+  expect lab.on(17).split_text("\n\n").get(2) == """
+    Start
+      1 backup vial of b at 25°C, with
+        5 virgins from fa (5 in hand)
+        3 males from stock +/Y; +; +
+        fb is falling short: 6 needed by Wed 2026-02-04, and 0 expected.
+    """
+}
+
+test "parents in hand aren't started on a day off, or if they couldn't be taken out again" {
+  days_off = each("off {day(17)}", "off {day(20)} to {day(25)}")
+  expect not with_five_virgins("{days_off}\n{three_crosses}").starts(17).has("1 b on 17")
+}
+
+test "once a start from parents in hand is logged, the rest of its plan stands" {
+  var lab = with_five_virgins(three_crosses)
+  expect lab.starts(17) == ["1 b on 17", "1 c on 30", "1 c on 33"]
+  lab.start(17, "b")
+  expect lab.starts(17) == ["1 c on 30", "1 c on 33"]
+}
+
+test "two goals that share parents don't both start from the same five" {
+  lab = with_five_virgins("""
+    {three_crosses}
+    cross d yield=30
+      virgins 5 from fa
+      males   3 stock +/Y
+      keep fd: +
+    cross e
+      virgins 6 from fd
+      males   3 stock +/Y
+      keep 40 nephews: +/Y
+    """)
+  expect lab.starts(17).filter(start => start.ends_with(" on 17")) == ["1 a on 17", "1 b on 17"]
 }

@@ -93,18 +93,18 @@ fn Bench.collect_as_listed(edit self, today: Int) {
   }
 }
 
-// Logs each start that the flies in hand allow, of any number of vials, and compares the plans.
-fn Bench.expect_no_better_start(self, today: Int) {
-  listed = @plan(today)
-  dates = @dates(listed, today)
-  for cross in @scheme.crosses[1..] {
+// Logs each combination of starts that the flies in hand allow, of the crosses from `first` on, and
+// expects none to take fewer than so many vials without missing one of the dates.
+fn Bench.expect_no_better_start(self, today: Int, first: Int, vials: Int, dates: [Int]) {
+  for cross in first..@scheme.crosses.size {
     var unasked = copy self
-    for vials in 1..listed.vials() {
-      unasked.start(today, cross.name) catch _ { break }
-      rest = unasked.plan(today)
-      other_dates = unasked.dates(rest, today)
-      is_later = List.filled_by(dates.size, at => other_dates[at] > dates[at]).has(true)
-      expect is_later or vials + rest.vials() >= listed.vials()
+    unasked.start(today, @scheme.crosses[cross].name) catch _ { continue }
+    rest = unasked.plan(today)
+    other_dates = unasked.dates(rest, today)
+    is_later = List.filled_by(dates.size, at => other_dates[at] > dates[at]).has(true)
+    expect is_later or 1 + rest.vials() >= vials
+    if vials > 2 {
+      unasked.expect_no_better_start(today, cross, vials - 1, dates)
     }
   }
 }
@@ -118,11 +118,12 @@ test "no list plans a backup if a start from flies in hand would save a vial, an
   for today in 0..70 {
     if not lab.scheme.calendar.is_working(day(today).day_number()) { continue }
     lab.collect_as_listed(today)
+    listed = lab.plan(today)
     if bench.list(lab.scheme, lab.lab, day(today)).contains("backup") {
-      lab.expect_no_better_start(today)
+      lab.expect_no_better_start(today, 1, listed.vials(), lab.dates(listed, today))
     }
 
-    for batch in lab.plan(today).batches.filter(each => each.day == 0) {
+    for batch in listed.batches.filter(each => each.day == 0) {
       for _ in 0..batch.vials { lab.start(today, lab.scheme.crosses[batch.cross].name) }
     }
   }

@@ -73,3 +73,30 @@ awk 'BEGIN {
 mv flipped vials.json
 flies today
 test "$(grep -c '^  Vial .*, day 13), until' out)" = 5000
+
+# 200 schemes side by side, each with parents in hand that do better than a backup, and one more
+# whose 100,000 virgins allow thousands of starts.
+awk 'BEGIN {
+  print "hold 5"
+  for (n = 0; n <= 200; n++) {
+    print "cross a" n "\nvirgins 5 stock +\nmales 3 stock +/Y\nkeep fa" n ": +"
+    print "cross b" n " yield=30\nvirgins 5 from fa" n "\nmales 3 stock +/Y\nkeep fb" n ": +"
+    print "cross c" n "\nvirgins 6 from fb" n "\nmales 3 stock +/Y"
+    print "keep " (n ? 40 : 100000) " sons" n ": +/Y"
+  }
+}' > crosses.txt
+
+awk -v female='+/+; +/+; +/+; +/+' -v male='+/Y; +/+; +/+; +/+' 'BEGIN {
+  printf "{\"entries\":["
+  for (n = 0; n <= 200; n++) {
+    printf "%s{\"event\":\"started\",\"vial\":%d,\"date\":\"2026-01-01\",", (n ? "," : ""), n + 1
+    printf "\"cross\":\"a%d\",\"temperature\":\"25\",", n
+    printf "\"mother\":\"%s\",\"father\":\"%s\",\"parents\":[]}\n", female, male
+    printf ",{\"event\":\"collected\",\"vial\":%d,\"date\":\"2026-01-18\",", n + 1
+    printf "\"genotype\":\"%s\",\"count\":%d}\n", female, (n ? 5 : 100000)
+  }
+  print "]}"
+}' > vials.json
+flies today
+test "$(grep -c '^  1 vial of b[1-9]' out)" = 200
+test "$(grep -c 'backup' out)" = 0
