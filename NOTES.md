@@ -1,10 +1,11 @@
 # Notes
 
 ## Open questions about the spec
-- Do you ever flip a vial once its own offspring can have emerged (from day 9 at 25°C)? The ticket
-  gives no last day, but that flip is refused. Offspring could be tipped in with the parents, and
-  theirs would emerge in the fresh vial from its first day of collecting, which breaks rule 3. If you
-  pick the parents out by hand, that would need a way to say so.
+- Is it all right that the search behind rule 16 has a limit? Combinations of starts multiply, so past
+  the number that README.md gives, it tries one cross at a time, and could miss a start that only pays
+  off with several vials at once. Without a limit, a list could take hours.
+- Should a list with no backup get that search too? You only asked for it with a backup, so other lists
+  are as they were. About 1 in 150 generated lists had no backup and could still have saved a vial.
 
 ## Rules that must always hold
 1. The fractions of a cross's offspring are exact, and add up to one before the classes that die are
@@ -32,6 +33,8 @@
 16. The list never plans a backup while passing over a start that I could make today from flies in
     hand, if that start takes fewer vials in all and makes no goal later. Rule 10 comes first, so
     that's only a start on a working day, with one for taking out parents that look like a kept class.
+17. A flip is refused from the vial's first day of collecting, with no way round it. Offspring could go
+    in with the parents, which would break rule 3.
 
 ## Other rules
 - An unwanted class is any other that lives, even one that's kept under another name.

@@ -144,7 +144,7 @@ a flip, but counts on the fresh vial once it's logged.
 - **No flies are taken from those in hand,** and `hold` doesn't limit a flip.
 - **Flip from the vial's day 3, and before its first day of collecting.** That's through day 16 at
   18°C, 11 at 22°C, 8 at 25°C and 6 at 29°C. A later flip is refused, since offspring could go in with
-  the parents, and the fresh vial would then give the following generation.
+  the parents, and the fresh vial would then give the following generation. There's no way round that.
 - **A vial is flipped only once,** and not if it was discarded by that day, or the scheme no longer has
   its cross with its parents. `undo` takes a flip back.
 
@@ -192,7 +192,7 @@ isn't always the best possible, and it has no margin but your `yield=`.
 - **The search for a start has a limit.** It tries every combination of crosses and numbers of vials, up
   to about 1,000 for a scheme of four crosses over two months, and fewer for a larger one. Past that, it
   takes one cross at a time, and adds a vial for as long as each improves the plan. With a hundred
-  linked crosses, such a list can take ten seconds.
+  linked crosses, a list with a backup can take ten seconds.
 
 ## What's proved and what's tested
 The proofs are about the scheme and the log once they've been read. They take the times in the table
