@@ -69,6 +69,7 @@ fn trial(scheme: Scheme, cross: Size, vials: Size) -> Batch {
 }
 
 // Gives a start the first of a plan's needs that its cross would fall short of without new vials.
+// If there's none, it keeps its need of no flies, and the list gives no reason for it.
 fn with_need(scheme: Scheme, supplies: [Supply], plan: Plan, start: Batch) -> Batch {
   keeps = scheme.crosses[start.cross].keeps
   var unspoken = Map.of(keeps, keep => (keep, supplies[keep]))
