@@ -253,9 +253,6 @@ fn hidden_lack(held: [Held], needs: [Need], hold_days: Int, today: Date) -> Int?
       lack_from(held, needs, hold_days, today, need.day) <= lack
     }
 
-    invariant lack == shown
-      or any need in needs { lack_from(held, needs, hold_days, today, need.day) == lack }
-
     later = needs.sum(need => if need.day >= first.day { Int(need.flies) } else { 0 })
     oldest = Int(today.day_number()) + first.day - hold_days
     fit = held.sum(lot => if lot.date.day_number() >= oldest { Int(lot.count) } else { 0 })

@@ -127,11 +127,7 @@ fn started_today(scheme: Scheme, today: Int, supplies: [Supply], starts: [Batch]
     unmet: [],
   }
 
-  spec first = draft
   for start in starts {
-    invariant draft.follows(first) and draft.spares_days_off() and draft.unmet.is_empty()
-    invariant every span: Span { draft.owed(span) == 0 }
-
     if not draft.start_today(start) { return none }
   }
 

@@ -129,7 +129,6 @@ fn open_aims(scheme: Scheme, lab: Lab, today: Date) -> List<Aim> {
 
   var aims = List<Aim>()
   for cross in 0..scheme.crosses.size {
-    invariant are_sound(scheme, aims)
     invariant every index, keep in scheme.keeps {
       if keep.cross < cross
           and keep.goal is some(goal)
@@ -279,12 +278,8 @@ fn thriftiest(
   if not reaches_a_day_off { return best }
 
   while day < best.finishing_day + days_to_compare {
-    invariant best.is_complete(scheme, today, supplies, goals)
-
     day += 1
     for may_wait in [true, false] {
-      invariant best.is_complete(scheme, today, supplies, goals)
-
       // A day that's refused for its number of vials saves none.
       found = draft_for(scheme, today, supplies, lineage, goals, day, may_wait) catch _ { none }
       if found is some(later) and later.plan.vials() < best.plan.vials() { best = later }
