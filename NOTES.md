@@ -4,8 +4,8 @@
 - Is it all right that the search behind rule 16 has a limit? Combinations of starts multiply, so past
   the number that README.md gives, it tries one cross at a time, and could miss a start that only pays
   off with several vials at once. Without a limit, a list could take hours.
-- Should a list with no backup get that search too? You only asked for it with a backup, so other lists
-  are as they were. About 1 in 150 generated lists had no backup and could still have saved a vial.
+- Should a list with no backup get that search too? You only asked for it with a backup. Up to 1 in 150
+  generated lists had no backup, and could still have saved a vial by a start from parents in hand.
 
 ## Rules that must always hold
 1. The fractions of a cross's offspring are exact, and add up to one before the classes that die are
