@@ -170,8 +170,10 @@ The plan puts every start and expected date on a working day. That may delay a g
   days off cost a vial don't make it behind, and don't turn the next vial into a backup.
 - **If a kept class's markers fit a parent,** its cross is only started when there's a working day for
   taking the parents out, from the vial's day 3 and before its first flies.
-- **A finish up to 14 days later is taken if it saves a vial.** If days off make a batch larger, the
-  plan may even wait until after a holiday.
+- **If a day off falls between today and a goal's date,** a finish up to 14 days later is taken if it
+  saves a vial. That's only so among the plans that are tried, and one that needs another start today,
+  from parents in hand, can be missed. If days off make a batch larger, the plan may even wait until
+  after a holiday.
 
 The reminders to take parents out and to collect a stock's virgins begin three working days ahead,
 but the first not before the vial's day 3, and the second no further ahead than `hold` days, or three
@@ -188,6 +190,8 @@ isn't always the best possible, and it has no margin but your `yield=`.
 - **Parents in hand can still be left to grow old,** if no backup is planned, or using them today would
   save no vial or make a goal later. They may also wait for a day that saves a vial, and be too few then.
   If you start a vial unasked, the plan counts on it.
+- **A list with no backup isn't searched,** though a start from parents in hand could sometimes save a
+  vial there too.
 - **Goals are planned one after another,** so a plan that weighed them together might take fewer vials.
 - **The search for a start has a limit.** It tries every combination of crosses and numbers of vials, up
   to about 1,000 for a scheme of four crosses over two months, and fewer for a larger one. Past that, it
