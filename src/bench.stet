@@ -317,9 +317,9 @@ fn Day.starting(self) -> List<Text> {
     lines.push("{@batch_title(batch)}, {if batch.vials > 1 { "each " } else { "" }}with")
     lines.push("  {cross.virgins.count.with_noun("virgin", "virgins")} {@source(cross.virgins)}")
     lines.push("  {cross.males.count.with_noun("male", "males")} {@source(cross.males)}")
-    if batch.is_backup(@scheme, @lab, @date) and batch.expected < batch.need.flies {
-      need = batch.need
-      outlook = "{need.flies} needed by {@name(need.day)}, and {batch.expected} expected"
+    if batch.is_backup(@scheme, @lab, @date) and batch.reason is some(reason) {
+      need = reason.need
+      outlook = "{need.flies} needed by {@name(need.day)}, and {reason.expected} expected"
       lines.push("  {@scheme.keeps[need.keep].name} is falling short: {outlook}.")
     }
   }

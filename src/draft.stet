@@ -26,14 +26,14 @@ fn draft_for(
   today: Int,
   supplies: [Supply],
   lineage: [Size],
-  goals: [Need],
+  goals: [Goal],
   day: Int,
   may_wait: Bool,
 ) -> Draft? {
   from scheme
   proved require are_for(scheme, supplies)
     and scheme.is_lineage(lineage)
-    and are_from(scheme, goals, lineage)
+    and are_given_by(scheme, goals, lineage)
   claim if succeeds and result is some(draft) { draft.is_complete(scheme, today, supplies, goals) }
 
   if not scheme.calendar.is_working(today + day) { return none }
@@ -44,7 +44,7 @@ fn draft_for(
     today,
     finishing_day: day,
     supplies: Map.of(keeps, keep => (Int(keep), supplies[keep])),
-    unmet: goals.map(goal => Need { ..goal, day }),
+    unmet: goals.map(goal => Need { keep: goal.keep, day, flies: goal.flies }),
   }
 
   spec first = draft
@@ -164,25 +164,26 @@ fn Draft.provide(edit self, cross: Size, needs: [Need], may_wait: Bool) -> Bool 
   claim if succeeds and result { @spares_days_off() }
   claim if succeeds and result { @has_provided(old self, cross, needs) }
 
-  batch = needs.map(need => @batch_for(cross, need, may_wait)).max_by(each => each.vials)
+  usual = needs.map(need => @estimate(need, may_wait)).max_by(each => each.vials)
     else panic("a day is only provided for if it has a need")
-  @check_size(cross, batch.vials)
-  if batch.vials > 0 {
-    var shortfall = Shortfall(@scheme, cross, @today, batch.need.day)
+  @check_size(cross, usual.vials)
+  if usual.vials > 0 {
+    reason = usual.reason
+    var shortfall = Shortfall(@scheme, cross, @today, reason.need.day)
     for need in needs {
       shortfall.add(need.keep, @shortage(need), need.flies * fly - @expected(need, may_wait))
     }
 
-    var vials = if may_wait { @start_as_parents_come(batch, edit shortfall) } else { 0 }
+    var vials = if may_wait { @start_as_parents_come(cross, reason, edit shortfall) } else { 0 }
     if shortfall.wants_vials() {
       start = shortfall.best_start() else return false
-      timed = Batch { ..batch, day: start.day, vials: start.vials }
+      timed = Batch { cross, day: start.day, vials: start.vials, reason }
       vials += timed.vials
       @check_size(cross, vials)
       @start_just_in_time(timed)
     }
 
-    if vials > batch.vials { @has_extra_vials = true }
+    if vials > usual.vials { @has_extra_vials = true }
   }
 
   if not needs.all(need => @shortage(need) <= 0) { return false }
@@ -220,11 +221,13 @@ fn Draft.reserve(edit self, needs: [Need]) {
   @plan.needs.extend(needs)
 }
 
-// Sizes a batch for one need, as if its vials lost nothing to days off.
-fn Draft.batch_for(self, cross: Size, need: Need, may_wait: Bool) -> Batch {
+// How many new vials one need takes, if they lose nothing to days off.
+data Estimate { vials: Size, reason: Reason }
+
+fn Draft.estimate(self, need: Need, may_wait: Bool) -> Estimate {
   expected = @expected(need, may_wait)
   vials = max(need.flies * fly - expected, 0).ceil_div(@new_vial_gives(need.keep))
-  Batch { cross, day: need.day, vials, need, expected: expected / fly }
+  Estimate { vials, reason: Reason { need, expected: expected / fly } }
 }
 
 // No vial is started just to beat flies that are already on their way.
@@ -257,25 +260,30 @@ fn Draft.new_vial_gives(self, keep: Size) -> Int {
 
 // Starts what it can of a batch with parents that are in hand or on their way, rather than let them
 // grow old waiting for the rest. Returns how many vials that is.
-fn Draft.start_as_parents_come(edit self, batch: Batch, edit shortfall: Shortfall) -> Int {
+fn Draft.start_as_parents_come(
+  edit self,
+  index: Size,
+  reason: Reason,
+  edit shortfall: Shortfall,
+) -> Int {
   proved require @spares_days_off()
-  claim @has_provided(old self, batch.cross, []) and @spares_days_off()
+  claim @has_provided(old self, index, []) and @spares_days_off()
   claim identical(shortfall.scheme, old shortfall.scheme)
     and shortfall.cross == old shortfall.cross
     and shortfall.today == old shortfall.today
 
-  cross = @scheme.crosses[batch.cross]
+  cross = @scheme.crosses[index]
   if cross.virgins.keep is none and cross.males.keep is none { return 0 }
 
   together = shortfall.best_start()
   var started = 0
-  for day in shortfall.first_start()..=batch.need.day - cross.temperature.usual_day {
-    invariant @has_provided(old self, batch.cross, []) and @spares_days_off()
+  for day in shortfall.first_start()..=reason.need.day - cross.temperature.usual_day {
+    invariant @has_provided(old self, index, []) and @spares_days_off()
 
     if not shortfall.wants_vials() { break }
     possible = @vials_with_parents(cross, day)
     if possible == 0
-        or not @scheme.can_start(@scheme.calendar, batch.cross, @today + day)
+        or not @scheme.can_start(@scheme.calendar, index, @today + day)
         or shortfall.is_too_early(day) {
       continue
     }
@@ -284,7 +292,7 @@ fn Draft.start_as_parents_come(edit self, batch: Batch, edit shortfall: Shortfal
     wanted = shortfall.unhurried_vials(day) else continue
     if together is some(start) and started + wanted > start.vials { continue }
 
-    early = Batch { ..batch, day, vials: min(wanted, possible) }
+    early = Batch { cross: index, day, vials: min(wanted, possible), reason }
     @reserve(parents_of(@scheme, early))
     @add(early)
     shortfall.count_on(Start { day, vials: early.vials })

@@ -12,12 +12,12 @@ fn thriftiest(
   today: Int,
   supplies: [Supply],
   lineage: [Size],
-  goals: [Need],
+  goals: [Goal],
 ) -> Draft {
   from scheme
   proved require are_for(scheme, supplies)
     and scheme.is_lineage(lineage)
-    and are_from(scheme, goals, lineage)
+    and are_given_by(scheme, goals, lineage)
   claim if succeeds { result.is_complete(scheme, today, supplies, goals) }
 
   var best = soonest(scheme, today, supplies, lineage, goals)
@@ -44,12 +44,12 @@ fn soonest(
   today: Int,
   supplies: [Supply],
   lineage: [Size],
-  goals: [Need],
+  goals: [Goal],
 ) -> Draft {
   from scheme
   proved require are_for(scheme, supplies)
     and scheme.is_lineage(lineage)
-    and are_from(scheme, goals, lineage)
+    and are_given_by(scheme, goals, lineage)
   claim if succeeds { result.is_complete(scheme, today, supplies, goals) }
 
   patient = soonest_patient(scheme, today, supplies, lineage, goals)
@@ -74,12 +74,12 @@ fn soonest_patient(
   today: Int,
   supplies: [Supply],
   lineage: [Size],
-  goals: [Need],
+  goals: [Goal],
 ) -> Draft {
   from scheme
   proved require are_for(scheme, supplies)
     and scheme.is_lineage(lineage)
-    and are_from(scheme, goals, lineage)
+    and are_given_by(scheme, goals, lineage)
   claim if succeeds { result.is_complete(scheme, today, supplies, goals) }
 
   var best: Draft? = none, misses = 0, day = 0

@@ -33,7 +33,7 @@ fn best_starts(scheme: Scheme, today: Int, supplies: [Supply], aims: [Aim]) -> L
   proved require are_for(scheme, supplies) and are_sound(scheme, aims)
 
   crosses = Set.of(aims.flat_map(aim => copy aim.lineage))
-    .filter(cross => started_today(scheme, today, supplies, [trial(scheme, cross, 1)]) is not none)
+    .filter(cross => started_today(scheme, today, supplies, [trial(cross, 1)]) is not none)
   if crosses.is_empty() { return [] }
 
   var best = plan_for(scheme, today, supplies, aims), chosen = List<Batch>()
@@ -42,7 +42,7 @@ fn best_starts(scheme: Scheme, today: Int, supplies: [Supply], aims: [Aim]) -> L
   for cross in crosses {
     for others in if tries_left > 0 { copy tried } else { [copy chosen] } {
       for vials in 1..best.vials() - others.sum(start => start.vials) {
-        starts = others + [trial(scheme, cross, vials)]
+        starts = others + [trial(cross, vials)]
 
         // A plan that's refused for its number of vials saves none.
         found = plan_after(scheme, today, supplies, aims, starts) catch _ { none }
@@ -59,28 +59,24 @@ fn best_starts(scheme: Scheme, today: Int, supplies: [Supply], aims: [Aim]) -> L
     }
   }
 
-  chosen.map(start => with_need(scheme, supplies, best, start))
+  chosen.map(start => Batch { ..start, reason: reason_for(scheme, supplies, best, start.cross) })
 }
 
-// Vials to start today, before it's known which need they'll meet.
-fn trial(scheme: Scheme, cross: Size, vials: Size) -> Batch {
-  need = Need { keep: scheme.crosses[cross].keeps[0], day: 0, flies: 0 }
-  Batch { cross, day: 0, vials, need, expected: 0 }
-}
+// Vials to try starting today. They can only be given a reason once there's a plan.
+fn trial(cross: Size, vials: Size) -> Batch { Batch { cross, day: 0, vials, reason: none } }
 
-// Gives a start the first of a plan's needs that its cross would fall short of without new vials.
-// If there's none, it keeps its need of no flies, and the list gives no reason for it.
-fn with_need(scheme: Scheme, supplies: [Supply], plan: Plan, start: Batch) -> Batch {
-  keeps = scheme.crosses[start.cross].keeps
+// Finds the first of a plan's needs that a cross would fall short of without new vials.
+fn reason_for(scheme: Scheme, supplies: [Supply], plan: Plan, cross: Size) -> Reason? {
+  keeps = scheme.crosses[cross].keeps
   var unspoken = Map.of(keeps, keep => (keep, supplies[keep]))
   for need in plan.needs.filter(each => keeps.has(each.keep)).sorted_by(each => each.day) {
     edit supply = unspoken[need.keep]
     usable = supply.usable_on(need.day)
-    if usable < need.flies * fly { return Batch { ..start, need, expected: usable / fly } }
+    if usable < need.flies * fly { return Reason { need, expected: usable / fly } }
     supply.reserve(need.day, need.flies * fly)
   }
 
-  start
+  none
 }
 
 // Says that a plan takes fewer vials than another, and makes no goal later.

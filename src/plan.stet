@@ -22,8 +22,12 @@ import ./supply { Supply, fly, is_usable }
 // So many flies of a kept class are needed on a day.
 pub data Need { keep: Size, day: Int, flies: Size }
 
-// Vials of one cross to start on one day. Without them, `need` would get only `expected` flies.
-pub data Batch { cross: Size, day: Int, vials: Size, need: Need, expected: Int }
+// Why vials are started: without them, `need` would get only `expected` flies, which is too few.
+pub data Reason { need: Need, expected: Int }
+
+// Vials of one cross to start on one day. Only a head start can have no reason, since it's chosen
+// for the vials that it saves, and not to meet a need.
+pub data Batch { cross: Size, day: Int, vials: Size, reason: Reason? }
 
 pub data Plan {
   batches: List<Batch> = [],
@@ -34,8 +38,11 @@ pub data Plan {
 
 pub fn Plan.vials(self) -> Int { @batches.sum(batch => batch.vials) }
 
+// So many flies of a kept class are wanted. It has no day until the plan chooses one.
+data Goal { keep: Size, flies: Size }
+
 // The open goals of one cross, which are planned together, and the crosses that they come from.
-data Aim { goals: List<Need>, lineage: List<Size> }
+data Aim { goals: List<Goal>, lineage: List<Size> }
 
 // Says that no vial is to be started in the past, and that the parents of each are among the needs.
 pub spec fn Plan.has_parents(self, scheme: Scheme) -> Bool {
@@ -89,10 +96,11 @@ pub fn make(scheme: Scheme, lab: Lab, today: Date) -> Plan {
   plan_after(scheme, day, supplies, aims, starts) else panic("these starts have been tried")
 }
 
-// Says whether an earlier vial of a batch's cross is finished or behind.
+// Says whether an earlier vial of a batch's cross is finished or behind. That goes by the class
+// that the batch is for, or by the cross's first if it has no reason.
 pub fn Batch.is_backup(self, scheme: Scheme, lab: Lab, today: Date) -> Bool {
   cross = scheme.crosses[@cross]
-  keep = scheme.keeps[@need.keep]
+  keep = scheme.keeps[@reason?.need.keep else cross.keeps[0]]
   lab.vials_of(cross)
     .any(vial => forecast.is_spent_or_behind(scheme.calendar, cross, keep, vial, today))
 }
@@ -101,7 +109,7 @@ fn open_aims(scheme: Scheme, lab: Lab, today: Date) -> List<Aim> {
   claim are_sound(scheme, result)
   claim every index, keep in scheme.keeps {
     if keep.goal is some(goal) and holding.total(holding.in_hand(scheme, lab, keep, today)) < goal {
-      any aim in result { aim.goals.has(Need { keep: index, day: 0, flies: goal }) }
+      any aim in result { aim.goals.has(Goal { keep: index, flies: goal }) }
     }
   }
 
@@ -111,7 +119,7 @@ fn open_aims(scheme: Scheme, lab: Lab, today: Date) -> List<Aim> {
       if keep.cross < cross
           and keep.goal is some(goal)
           and holding.total(holding.in_hand(scheme, lab, keep, today)) < goal {
-        any aim in aims { aim.goals.has(Need { keep: index, day: 0, flies: goal }) }
+        any aim in aims { aim.goals.has(Goal { keep: index, flies: goal }) }
       }
     }
 
@@ -193,16 +201,16 @@ fn merged(batches: [Batch]) -> List<Batch> {
   found
 }
 
-fn open_goals(scheme: Scheme, lab: Lab, today: Date, cross: Size) -> List<Need> {
-  claim every need in result {
-    need.keep < scheme.keeps.size and scheme.keeps[need.keep].cross == cross
+fn open_goals(scheme: Scheme, lab: Lab, today: Date, cross: Size) -> List<Goal> {
+  claim every goal in result {
+    goal.keep < scheme.keeps.size and scheme.keeps[goal.keep].cross == cross
   }
 
   claim every index, keep in scheme.keeps {
     if keep.cross == cross
         and keep.goal is some(goal)
         and holding.total(holding.in_hand(scheme, lab, keep, today)) < goal {
-      result.has(Need { keep: index, day: 0, flies: goal })
+      result.has(Goal { keep: index, flies: goal })
     }
   }
 
@@ -210,6 +218,6 @@ fn open_goals(scheme: Scheme, lab: Lab, today: Date, cross: Size) -> List<Need> 
     keep = scheme.keeps[index]
     goal = try keep.goal
     if holding.total(holding.in_hand(scheme, lab, keep, today)) >= goal { return none }
-    Need { keep: index, day: 0, flies: goal }
+    Goal { keep: index, flies: goal }
   })
 }

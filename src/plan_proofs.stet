@@ -15,6 +15,13 @@ spec fn are_from(scheme: Scheme, needs: [Need], crosses: [Size]) -> Bool {
   }
 }
 
+// Says the same of some goals.
+spec fn are_given_by(scheme: Scheme, goals: [Goal], crosses: [Size]) -> Bool {
+  every goal in goals {
+    scheme.keeps.get(goal.keep) is some(keep) and crosses.has(keep.cross)
+  }
+}
+
 // Says that no two needs are for the same class.
 spec fn are_apart(needs: [Need]) -> Bool {
   every i in 0..needs.size {
@@ -81,7 +88,7 @@ spec fn Draft.is_complete(
   scheme: Scheme,
   today: Int,
   supplies: [Supply],
-  goals: [Need],
+  goals: [Goal],
 ) -> Bool {
   opaque
   identical(@scheme, scheme)
@@ -115,7 +122,7 @@ spec fn Plan.leaves(self, scheme: Scheme, today: Int, before: [Supply], after: [
 // Says that each aim's lineage is whole, and gives all of its goals.
 spec fn are_sound(scheme: Scheme, aims: [Aim]) -> Bool {
   every aim in aims {
-    scheme.is_lineage(aim.lineage) and are_from(scheme, aim.goals, aim.lineage)
+    scheme.is_lineage(aim.lineage) and are_given_by(scheme, aim.goals, aim.lineage)
   }
 }
 
