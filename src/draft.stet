@@ -295,7 +295,7 @@ fn Draft.start_as_parents_come(
     early = Batch { cross: index, day, vials: min(wanted, possible), reason }
     @reserve(parents_of(@scheme, early))
     @add(early)
-    shortfall.count_on(Start { day, vials: early.vials })
+    shortfall.count_on(NewVials { day, vials: early.vials })
     started += early.vials
   }
 

@@ -16,7 +16,7 @@ import ./holding
 import ./lab { Lab }
 import ./refusal { Refusal }
 import ./scheme { Cross, Parent, Scheme }
-import ./shortfall { Shortfall, Start }
+import ./shortfall { Shortfall, NewVials }
 import ./supply { Supply, fly, is_usable }
 
 // So many flies of a kept class are needed on a day.

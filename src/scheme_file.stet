@@ -20,7 +20,7 @@ const expected_days_off =
 pub data Mistake { line: Int, message: Text, classes: List<Class> = [] }
 
 // A cross whose parents are still being read.
-data Draft {
+data PartialCross {
   name: Text,
   line: Int,
   temperature: Temperature,
@@ -32,7 +32,7 @@ data Draft {
 type Reader {
   scheme: Scheme = Scheme(),
   chromosomes: Map<Text, Chromosome> = Map(),
-  draft: Draft? = none,
+  partial: PartialCross? = none,
   hold_days: HoldDays? = none,
   line: Int = 0,
 
@@ -43,10 +43,10 @@ type Reader {
   chromosome_lines: Map<Text, Int> = Map(),
   keep_lines: List<Int> = [],
 }
-  claim if @draft is some(draft) {
-    @scheme.crosses.all(cross => cross.name != draft.name)
-      and (if draft.virgins is some(virgins) { @scheme.can_use(virgins, :female) })
-      and if draft.males is some(males) { @scheme.can_use(males, :male) }
+  claim if @partial is some(partial) {
+    @scheme.crosses.all(cross => cross.name != partial.name)
+      and (if partial.virgins is some(virgins) { @scheme.can_use(virgins, :female) })
+      and if partial.males is some(males) { @scheme.can_use(males, :male) }
   }
 
 pub fn parse(text: Str) -> Scheme {
@@ -56,7 +56,7 @@ pub fn parse(text: Str) -> Scheme {
     reader.read_line(unicode.words(line.cut('#').0))
   }
 
-  reader.check_no_draft()
+  reader.check_no_partial_cross()
   reader.check_hidden_markers()
   reader.check_keeps_are_wanted()
   reader.scheme
@@ -203,7 +203,7 @@ fn Reader.markers(edit self, list: Str, is_dominant: Bool) -> List<Text> {
 }
 
 fn Reader.read_cross(edit self, words: [Str]) {
-  @check_no_draft()
+  @check_no_partial_cross()
   name = words.first() else fail @mistake("expected: cross NAME")
   if @scheme.find_cross(name) is not none { fail @mistake("there's already a cross named {name}") }
 
@@ -224,7 +224,7 @@ fn Reader.read_cross(edit self, words: [Str]) {
     }
   }
 
-  @draft = Draft {
+  @partial = PartialCross {
     name,
     line: @line,
     temperature: degrees else :standard,
@@ -243,20 +243,20 @@ fn Reader.genotype(self, text: Str) -> Genotype {
 
 fn Reader.read_parent(edit self, sex: Sex, words: [Str]) {
   misplaced = @mistake("each cross has one line for its virgins and one for its males")
-  var draft = @draft.take() else fail misplaced
+  var partial = @partial.take() else fail misplaced
   parent = @parent(words)
   if parent.genotype.sex() != sex {
     fail @mistake("{parent.genotype} isn't {sex.name}: a male has a Y, as in w/Y")
   }
 
-  edit slot = if sex == :female { draft.virgins } else { draft.males }
+  edit slot = if sex == :female { partial.virgins } else { partial.males }
   if slot is not none { fail misplaced }
   slot = parent
 
-  if draft.virgins is some(virgins) and draft.males is some(males) {
-    @scheme.add_cross(draft.name, draft.temperature, draft.flies_per_vial, virgins, males)
+  if partial.virgins is some(virgins) and partial.males is some(males) {
+    @scheme.add_cross(partial.name, partial.temperature, partial.flies_per_vial, virgins, males)
   } else {
-    @draft = draft
+    @partial = partial
   }
 }
 
@@ -278,7 +278,7 @@ fn Reader.parent(self, words: [Str]) -> Parent {
 }
 
 fn Reader.read_keep(edit self, text: Str) {
-  @check_no_draft()
+  @check_no_partial_cross()
   cross = Size.of(@scheme.crosses.size - 1) else fail @mistake("keep has to follow a cross")
   malformed = @mistake("expected `keep NAME: GENOTYPE`, or `keep NUMBER NAME: GENOTYPE`")
   (head, some(tail)) = text.cut(':') else fail malformed
@@ -309,11 +309,11 @@ fn Reader.read_keep(edit self, text: Str) {
   @keep_lines.push(@line)
 }
 
-fn Reader.check_no_draft(self) {
-  if @draft is some(draft) {
+fn Reader.check_no_partial_cross(self) {
+  if @partial is some(partial) {
     fail Mistake {
-      line: draft.line,
-      message: "{draft.name} needs virgins and males, before any keep",
+      line: partial.line,
+      message: "{partial.name} needs virgins and males, before any keep",
     }
   }
 }

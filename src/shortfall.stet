@@ -21,7 +21,8 @@ pub type Shortfall {
     identical(@scheme, old @scheme) and @cross == old @cross and @today == old @today
   }
 
-pub data Start { day: Size, vials: Size }
+// So many vials of the cross, started on one day.
+pub data NewVials { day: Size, vials: Size }
 
 pub fn Shortfall.new(scheme: Scheme, cross: Size, today: Int, due: Int) -> Shortfall {
   from scheme
@@ -42,7 +43,7 @@ pub fn Shortfall.add(edit self, index: Size, missing: Int, wanted: Int) {
 
 pub fn Shortfall.wants_vials(self) -> Bool { @gaps.any(gap => gap.wanted > 0) }
 
-pub fn Shortfall.count_on(edit self, start: Start) {
+pub fn Shortfall.count_on(edit self, start: NewVials) {
   for at in 0..@gaps.size {
     @gaps[at].missing -= start.vials * @gives(@gaps[at], start.day, @due)
     @gaps[at].wanted -= start.vials * @peak(@gaps[at], start.day)
@@ -133,20 +134,20 @@ fn Shortfall.fewest_vials(self) -> Int? {
 // No vial is added just to be quicker. So a start has to take no more vials than it would with more
 // time, unless no other start could do better for this day. That exception is why there's always a
 // plan, since days off can keep a vial's best day from ever being the one that's needed.
-pub fn Shortfall.best_start(self) -> Start? {
+pub fn Shortfall.best_start(self) -> NewVials? {
   claim if result is some(start) { @scheme.is_workable(@cross, @today + start.day) }
 
   if @due < @temperature.usual_day { return none }
 
   fewest = try @fewest_vials()
-  var best: Start? = none
+  var best: NewVials? = none
   for age in @temperature.usual_day..=min(@oldest_age(), @due) {
     day = @due - age
     if not @scheme.can_start(@scheme.calendar, @cross, @today + day) { continue }
     vials = @vials_for(gap => gap.missing, gap => @gives(gap, day, @due)) else continue
-    if vials == fewest { return Start { day, vials } }
+    if vials == fewest { return NewVials { day, vials } }
     if not (best is some(later) and later.vials <= vials) and @unhurried_vials(day) == vials {
-      best = Start { day, vials }
+      best = NewVials { day, vials }
     }
   }
 
