@@ -11,7 +11,6 @@ const max_vials = 100_000
 type Draft {
   scheme: read Scheme,
   today: Int,  // This is a day's number, as the calendar takes it.
-  finishing_day: Int,
   supplies: Map<Int, Supply>,
   unmet: List<Need>,
   plan: Plan = Plan {},
@@ -21,30 +20,30 @@ type Draft {
     0 <= index < @scheme.keeps.size and supply.hold_days == @scheme.max_age(@scheme.keeps[index])
   }
 
+// Returns none if the goals can't be met on the day, and fails if that takes too many vials. With
+// `may_wait`, no vial is started just to beat flies that are already on their way.
 fn draft_for(
   scheme: Scheme,
   today: Int,
   supplies: [Supply],
-  lineage: [Size],
-  goals: [Goal],
+  aim: Aim,
   day: Int,
   may_wait: Bool,
 ) -> Draft? {
   from scheme
-  proved require are_for(scheme, supplies)
-    and scheme.is_lineage(lineage)
-    and are_given_by(scheme, goals, lineage)
-  claim if succeeds and result is some(draft) { draft.is_complete(scheme, today, supplies, goals) }
+  proved require are_for(scheme, supplies) and aim.is_sound(scheme)
+  claim if succeeds and result is some(draft) {
+    draft.is_complete(scheme, today, supplies, aim.goals)
+  }
 
   if not scheme.calendar.is_working(today + day) { return none }
 
-  keeps = lineage.flat_map(cross => copy scheme.crosses[cross].keeps)
+  keeps = aim.lineage.flat_map(cross => copy scheme.crosses[cross].keeps)
   var draft = Draft {
     scheme,
     today,
-    finishing_day: day,
     supplies: Map.of(keeps, keep => (Int(keep), supplies[keep])),
-    unmet: goals.map(goal => Need { keep: goal.keep, day, flies: goal.flies }),
+    unmet: aim.goals.map(goal => Need { keep: goal.keep, day, flies: goal.flies }),
   }
 
   spec first = draft
@@ -59,8 +58,8 @@ fn draft_for(
     }
   }
 
-  prove every goal in goals { needed(first.unmet, all_days(goal.keep)) >= goal.flies }
-  if not draft.work_back(lineage, may_wait) { return none }
+  prove every goal in aim.goals { needed(first.unmet, all_days(goal.keep)) >= goal.flies }
+  if not draft.work_back(aim.lineage, may_wait) { return none }
 
   prove every span: Span {
     needed(draft.plan.needs, span)
@@ -230,7 +229,6 @@ fn Draft.estimate(self, need: Need, may_wait: Bool) -> Estimate {
   Estimate { vials, reason: Reason { need, expected: expected / fly } }
 }
 
-// No vial is started just to beat flies that are already on their way.
 fn Draft.expected(self, need: Need, may_wait: Bool) -> Int {
   supply = @supplies[need.keep]
   if may_wait { supply.peak_from(need.day) } else { supply.usable_on(need.day) }
@@ -420,25 +418,4 @@ fn parents_of(scheme: Scheme, batch: Batch) -> List<Need> {
   }
 
   needs
-}
-
-// Hands on what a draft has left, for the goals that follow.
-fn Draft.put_back(self, edit supplies: List<Supply>) {
-  claim supplies.size == old supplies.size
-  claim every index, supply in supplies {
-    supply == (@supplies.get(index) else (old supplies)[index])
-  }
-
-  for keep, rest in @supplies {
-    invariant every index, supply in supplies {
-      supply
-        == if @supplies.has(index) and not _rest.has(index) {
-          @supplies[index]
-        } else {
-          (old supplies)[index]
-        }
-    }
-
-    supplies[keep] = rest
-  }
 }

@@ -102,7 +102,7 @@ fn plan_after(
 
   head = try started_today(scheme, today, supplies, starts)
   var rest = copy supplies
-  head.put_back(edit rest)
+  put_back(head.supplies, edit rest)
   prove head.plan.leaves(scheme, today, supplies, rest)
   later = plan_for(scheme, today, rest, aims)
   Plan { batches: merged(head.plan.batches + later.batches), needs: head.plan.needs + later.needs }
@@ -118,7 +118,6 @@ fn started_today(scheme: Scheme, today: Int, supplies: [Supply], starts: [Batch]
   var draft = Draft {
     scheme,
     today,
-    finishing_day: 0,
     supplies: Map.of(keeps, keep => (Int(keep), supplies[keep])),
     unmet: [],
   }

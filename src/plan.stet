@@ -16,7 +16,7 @@ import ./holding
 import ./lab { Lab }
 import ./refusal { Refusal }
 import ./scheme { Cross, Parent, Scheme }
-import ./shortfall { Shortfall, NewVials }
+import ./shortfall { NewVials, Shortfall }
 import ./supply { Supply, fly, is_usable }
 
 // So many flies of a kept class are needed on a day.
@@ -144,16 +144,38 @@ fn plan_for(scheme: Scheme, today: Int, forecasts: [Supply], aims: [Aim]) -> Pla
     invariant plan.leaves(scheme, today, forecasts, supplies)
     invariant plan.meets(aims[..at])
 
-    draft = thriftiest(scheme, today, supplies, aim.lineage, aim.goals)
+    search = Search { scheme, today, supplies, aim }
+    Draft { plan: more, supplies: unspent, .. } = search.winner().draft
     spec before = supplies
-    draft.put_back(edit supplies)
-    prove draft.plan.leaves(scheme, today, before, supplies)
-    plan.batches.extend(draft.plan.batches)
-    plan.needs.extend(draft.plan.needs)
+    put_back(unspent, edit supplies)
+    prove more.leaves(scheme, today, before, supplies)
+    plan.batches.extend(more.batches)
+    plan.needs.extend(more.needs)
   }
 
   plan.batches = merged(plan.batches)
   plan
+}
+
+// Hands on what a draft has left, for the goals that follow.
+fn put_back(unspent: Map<Int, Supply>, edit supplies: List<Supply>) {
+  claim supplies.size == old supplies.size
+  claim every index, supply in supplies {
+    supply == (unspent.get(index) else (old supplies)[index])
+  }
+
+  for keep, rest in unspent {
+    invariant every index, supply in supplies {
+      supply
+        == if unspent.has(index) and not _rest.has(index) {
+          unspent[index]
+        } else {
+          (old supplies)[index]
+        }
+    }
+
+    supplies[keep] = rest
+  }
 }
 
 // Puts batches in order of day, with one for each cross on each day.

@@ -15,13 +15,6 @@ spec fn are_from(scheme: Scheme, needs: [Need], crosses: [Size]) -> Bool {
   }
 }
 
-// Says the same of some goals.
-spec fn are_given_by(scheme: Scheme, goals: [Goal], crosses: [Size]) -> Bool {
-  every goal in goals {
-    scheme.keeps.get(goal.keep) is some(keep) and crosses.has(keep.cross)
-  }
-}
-
 // Says that no two needs are for the same class.
 spec fn are_apart(needs: [Need]) -> Bool {
   every i in 0..needs.size {
@@ -119,11 +112,19 @@ spec fn Plan.leaves(self, scheme: Scheme, today: Int, before: [Supply], after: [
   }
 }
 
-// Says that each aim's lineage is whole, and gives all of its goals.
-spec fn are_sound(scheme: Scheme, aims: [Aim]) -> Bool {
-  every aim in aims {
-    scheme.is_lineage(aim.lineage) and are_given_by(scheme, aim.goals, aim.lineage)
+// Says that an aim's lineage is whole, and gives all of its goals.
+spec fn Aim.is_sound(self, scheme: Scheme) -> Bool {
+  scheme.is_lineage(@lineage) and every goal in @goals {
+    scheme.keeps.get(goal.keep) is some(keep) and @lineage.has(keep.cross)
   }
+}
+
+spec fn are_sound(scheme: Scheme, aims: [Aim]) -> Bool {
+  every aim in aims { aim.is_sound(scheme) }
+}
+
+spec fn Search.is_met_by(self, finish: Finish) -> Bool {
+  finish.draft.is_complete(@scheme, @today, @supplies, @aim.goals)
 }
 
 spec fn Plan.meets(self, aims: [Aim]) -> Bool {
