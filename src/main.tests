@@ -351,6 +351,19 @@ test "flies that are lost can't be parents" with scenarios {
   })
 }
 
+test "a day's flies from one vial can add up to more than one entry holds" with scenarios {
+  with_example(() => {
+    log_all([(0, "start driver"), (10, "collect 1 driver-males 1")])
+    log_all([(11, "collect 1 driver-males 100000"), (11, "collect 1 driver-males 100000")])
+    expect on(11, "collect 1 driver-males 2").stdout.ends_with("You have 200003 in hand.\n")
+    for (left, taken) in [(100_003, "1 99999"), (3, "100000")] {
+      expect on(11, "lose driver-males 100000").stdout.ends_with("You have {left} in hand.\n")
+      expect entries_in(scenarios.read_file("vials.json")).last() is some(:lost(loss))
+        and loss.flies.map(flies => "{flies.count}").join(" ") == taken
+    }
+  })
+}
+
 test "females that were logged toward a goal aren't virgins once they're bred from" with scenarios {
   with_example(() => {
     write_file("crosses.txt", balance_alone())
