@@ -1,7 +1,8 @@
 // The daily bench list.
 import time { Date }
 import zone
-import ./holding { Held }
+import ./holding
+import ./journal { Flies }
 import ./lab { Lab }
 import ./plan { Batch, Need, Plan }
 import ./scheme { Cross, Parent, Scheme, laying_days }
@@ -234,7 +235,7 @@ fn Day.count(self, vial: Vial, index: Size) -> Text {
 //
 // A fly that's fit for a start is fit for all earlier ones. So the lack is the most by which the
 // starts from any one day on outnumber the flies that last until that day.
-fn hidden_lack(held: [Held], needs: [Need], hold_days: Int, today: Date) -> Int? {
+fn hidden_lack(held: [Flies], needs: [Need], hold_days: Int, today: Date) -> Int? {
   // Collecting what the count asks for leaves no start with parents that are too old.
   claim every need in needs {
     lack_from(held, needs, hold_days, today, need.day)
@@ -264,7 +265,7 @@ fn hidden_lack(held: [Held], needs: [Need], hold_days: Int, today: Date) -> Int?
 }
 
 // The flies that are needed from a day on, less those that won't be past their hold on that day.
-spec fn lack_from(held: [Held], needs: [Need], hold_days: Int, today: Date, day: Int) -> Int {
+spec fn lack_from(held: [Flies], needs: [Need], hold_days: Int, today: Date, day: Int) -> Int {
   opaque
   oldest = today.day_number() + day - hold_days
   needs.sum(need => if need.day >= day { Int(need.flies) } else { 0 })

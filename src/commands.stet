@@ -206,7 +206,7 @@ fn pick(
 
   prove every at, flies in picked {
     every lot: LotId {
-      if lot.date < flies.date { number_from(picked, lot) == holding.number_held(held, lot) }
+      if lot.date < flies.date { number_from(picked, lot) == number_from(held, lot) }
     }
   } by {
     holding.none_older_is_left(held, picked, at, lot)

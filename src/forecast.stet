@@ -2,7 +2,8 @@
 // Rates are rounded up, so that three days at a third of a fly do make a whole one.
 import time { Date }
 import ./calendar { Calendar }
-import ./holding { Held }
+import ./holding
+import ./journal { Flies }
 import ./lab { Lab }
 import ./offspring
 import ./scheme { Cross, Keep, Scheme }
@@ -191,7 +192,7 @@ pub fn supply_of(scheme: Scheme, lab: Lab, keep: Keep, today: Date) -> Supply {
   supply
 }
 
-spec fn held_from(all: [Held], today: Date, day: Int) -> Int {
+spec fn held_from(all: [Flies], today: Date, day: Int) -> Int {
   all.sum(held => if held.date.day_number() == today.day_number() + day {
     Int(held.count)
   } else {

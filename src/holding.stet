@@ -2,19 +2,8 @@
 import time { Date }
 import ./journal { Flies, LotId, number_from }
 import ./lab { Lab }
-import ./scheme { Count, Keep, Scheme }
-import ./vial { Vial }
-
-// What's left of one of a vial's lots.
-pub data Held { vial: Int, date: Date, genotype: Text, may_have_mated: Bool, count: Size }
-
-pub spec fn Held.lot(self) -> LotId {
-  LotId { vial: @vial, date: @date, genotype: @genotype, may_have_mated: @may_have_mated }
-}
-
-pub spec fn number_held(all: [Held], lot: LotId) -> Int {
-  all.sum(held => if held.lot() == lot { Int(held.count) } else { 0 })
-}
+import ./scheme { Count, Keep, Scheme, max_flies }
+import ./vial { Lot, Vial }
 
 // Says that a lot is of a kept class, from its own cross, and is fit for its purpose on a date. A
 // parent has to be young enough, and a mother a virgin. An end product needn't be either.
@@ -28,7 +17,7 @@ pub spec fn is_fit(scheme: Scheme, lab: Lab, keep: Keep, date: Date, lot: LotId)
     and (keep.goal is not none or (age <= scheme.hold_days and not lot.may_have_mated))
 }
 
-pub fn in_hand(scheme: Scheme, lab: Lab, keep: Keep, date: Date) -> List<Held> {
+pub fn in_hand(scheme: Scheme, lab: Lab, keep: Keep, date: Date) -> List<Flies> {
   // Flies that are too old, or weren't collected yet, are never offered as parents.
   claim every held in result {
     held.date.day_number() <= date.day_number()
@@ -42,7 +31,7 @@ pub fn in_hand(scheme: Scheme, lab: Lab, keep: Keep, date: Date) -> List<Held> {
 
   // Each fly that's fit, and hasn't been used or lost, is counted once. No other is counted.
   claim every lot: LotId {
-    number_held(result, lot) == if is_fit(scheme, lab, keep, date, lot) { lab.left(lot) } else { 0 }
+    number_from(result, lot) == if is_fit(scheme, lab, keep, date, lot) { lab.left(lot) } else { 0 }
   }
 
   // The oldest come first.
@@ -54,10 +43,10 @@ pub fn in_hand(scheme: Scheme, lab: Lab, keep: Keep, date: Date) -> List<Held> {
   genotype = keep.genotype().key()
   max_age = scheme.max_age(keep)
   is_goal = keep.goal is not none
-  var found = List<Held>()
+  var found = List<Flies>()
   for _, vial in lab.vials {
     invariant every lot: LotId {
-      number_held(found, lot)
+      number_from(found, lot)
         == if not _rest.has(lot.vial) and is_fit(scheme, lab, keep, date, lot) {
           lab.left(lot)
         } else {
@@ -77,13 +66,13 @@ fn is_young(collected: Date, date: Date, max_age: Int?) -> Bool {
   age >= 0 and not (max_age is some(days) and age > days)
 }
 
-fn left_in(vial: Vial, genotype: Text, date: Date, max_age: Int?, is_goal: Bool) -> List<Held> {
+fn left_in(vial: Vial, genotype: Text, date: Date, max_age: Int?, is_goal: Bool) -> List<Flies> {
   claim every held in result {
     is_young(held.date, date, max_age) and (is_goal or not held.may_have_mated)
   }
 
   claim every id: LotId {
-    number_held(result, id)
+    number_from(result, id)
       == if id.vial == vial.start.vial
           and id.genotype == genotype
           and is_young(id.date, date, max_age)
@@ -94,10 +83,10 @@ fn left_in(vial: Vial, genotype: Text, date: Date, max_age: Int?, is_goal: Bool)
           }
   }
 
-  var found = List<Held>()
+  var found = List<Flies>()
   for at, lot in vial.lots {
     invariant every id: LotId {
-      number_held(found, id)
+      number_from(found, id)
         == if id.vial == vial.start.vial
             and id.genotype == genotype
             and is_young(id.date, date, max_age)
@@ -109,33 +98,61 @@ fn left_in(vial: Vial, genotype: Text, date: Date, max_age: Int?, is_goal: Bool)
     }
 
     if lot.may_have_mated and not is_goal { continue }
-    if is_young(lot.date, date, max_age) and lot.genotype == genotype and lot.gone < lot.collected {
-      found.push(Held {
-        vial: vial.start.vial,
-        date: lot.date,
-        genotype,
-        may_have_mated: lot.may_have_mated,
-        count: lot.collected - lot.gone,
-      })
+    if is_young(lot.date, date, max_age) and lot.genotype == genotype {
+      add_what_is_left(edit found, vial.start.vial, lot)
     }
   }
 
   found
 }
 
+// Several collections in a day can make a lot larger than one Flies holds, and then it takes more.
+fn add_what_is_left(edit found: List<Flies>, vial: Int, lot: Lot) {
+  proved require lot.gone <= lot.collected
+  claim every flies in found {
+    (old found).has(flies)
+      or (flies.date == lot.date and flies.may_have_mated == lot.may_have_mated)
+  }
+
+  claim every id: LotId {
+    number_from(found, id)
+      == number_from(old found, id) + if id.vial == vial { lot.left_of(id) } else { 0 }
+  }
+
+  var left = lot.collected - lot.gone
+  while left > 0 {
+    invariant left >= 0 and every id: LotId {
+      number_from(found, id)
+        == number_from(old found, id)
+          + if id.vial == vial { Lot { ..lot, gone: lot.gone + left }.left_of(id) } else { 0 }
+    }
+
+    count = min(left, max_flies)
+    found.push(Flies {
+      vial,
+      date: lot.date,
+      genotype: lot.genotype,
+      count,
+      may_have_mated: lot.may_have_mated,
+    })
+
+    left -= count
+  }
+}
+
 // Says that a lot is from the day that was named, if one was.
 pub spec fn is_from_day(lot: LotId, day: Date?) -> Bool { day is none or day == lot.date }
 
 // Returns the flies that were collected on a day, or all of them if it's none.
-pub fn from_day(all: [Held], day: Date?) -> List<Held> {
+pub fn from_day(all: [Flies], day: Date?) -> List<Flies> {
   claim every lot: LotId {
-    number_held(result, lot) == if is_from_day(lot, day) { number_held(all, lot) } else { 0 }
+    number_from(result, lot) == if is_from_day(lot, day) { number_from(all, lot) } else { 0 }
   }
 
   all.filter(held => day is none or day == held.date)
 }
 
-pub fn total(all: [Held]) -> Int {
+pub fn total(all: [Flies]) -> Int {
   claim result == all.sum(held => held.count)
 
   all.sum(held => Int(held.count))
@@ -143,7 +160,7 @@ pub fn total(all: [Held]) -> Int {
 
 // If the list has the oldest first, taking from its front leaves no fly that's older than one
 // taken.
-pub proof fn none_older_is_left(all: [Held], picked: [Flies], at: Int, lot: LotId) {
+pub proof fn none_older_is_left(all: [Flies], picked: [Flies], at: Int, lot: LotId) {
   require every i in 0..all.size {
     every j in 0..i { all[j].date <= all[i].date }
   }
@@ -154,18 +171,18 @@ pub proof fn none_older_is_left(all: [Held], picked: [Flies], at: Int, lot: LotI
 
   require 0 <= at < picked.size and lot.date < picked[at].date
 
-  claim number_from(picked, lot) == number_held(all, lot)
+  claim number_from(picked, lot) == number_from(all, lot)
 
-  prove number_held(all[at..], lot) == 0
+  prove number_from(all[at..], lot) == 0
   prove number_from(picked[at..], lot) == 0
 }
 
 // Takes `count` flies from the front of the list, or returns none if there are too few.
-pub fn oldest(all: [Held], count: Count) -> List<Flies>? {
+pub fn oldest(all: [Flies], count: Count) -> List<Flies>? {
   claim (result is none) == (all.sum(held => held.count) < count)
   claim if result is some(picked) { picked.sum(flies => flies.count) == count }
   claim if result is some(picked) {
-    every lot: LotId { number_from(picked, lot) <= number_held(all, lot) }
+    every lot: LotId { number_from(picked, lot) <= number_from(all, lot) }
   }
 
   // Nothing is taken from a lot until those before it are used up.
@@ -181,17 +198,10 @@ pub fn oldest(all: [Held], count: Count) -> List<Flies>? {
       and 0 < missing
       and missing == count - all[..at].sum(each => each.count)
 
-    invariant every lot: LotId { number_from(picked, lot) == number_held(all[..at], lot) }
+    invariant every lot: LotId { number_from(picked, lot) == number_from(all[..at], lot) }
 
     taken = min(missing, held.count)
-    picked.push(Flies {
-      vial: held.vial,
-      date: held.date,
-      genotype: held.genotype,
-      count: taken,
-      may_have_mated: held.may_have_mated,
-    })
-
+    picked.push(Flies { ..held, count: taken })
     missing -= taken
     if missing == 0 { return picked }
   }
