@@ -1,7 +1,7 @@
 // The daily bench list.
 import time { Date }
 import zone
-import ./holding
+import ./holding { is_within_hold }
 import ./journal { Flies }
 import ./lab { Lab }
 import ./plan { Batch, Need, Plan }
@@ -255,8 +255,13 @@ fn hidden_lack(held: [Flies], needs: [Need], hold_days: Int, today: Date) -> Int
     }
 
     later = needs.sum(need => if need.day >= first.day { Int(need.flies) } else { 0 })
-    oldest = Int(today.day_number()) + first.day - hold_days
-    fit = held.sum(lot => if lot.date.day_number() >= oldest { Int(lot.count) } else { 0 })
+    used = Int(today.day_number()) + first.day
+    fit = held.sum(lot => if is_within_hold(hold_days, lot.date.day_number(), used) {
+      Int(lot.count)
+    } else {
+      0
+    })
+
     prove later - fit == lack_from(held, needs, hold_days, today, first.day)
     lack = max(lack, later - fit)
   }

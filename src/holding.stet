@@ -61,21 +61,28 @@ pub fn in_hand(scheme: Scheme, lab: Lab, keep: Keep, date: Date) -> List<Flies> 
   found.sorted_by(held => (held.date, held.may_have_mated))
 }
 
-fn is_young(collected: Date, date: Date, max_age: Int?) -> Bool {
-  age = Int(date.day_number()) - collected.day_number()
-  age >= 0 and not (max_age is some(days) and age > days)
+// Says that flies that are collected on one day aren't too old on another. `hold_days` is none for
+// flies that never are.
+pub fn is_within_hold(hold_days: Int?, collected: Int, used: Int) -> Bool {
+  not (hold_days is some(days) and used - collected > days)
+}
+
+// Says whether flies that are collected on one day can be used on another.
+pub fn is_usable(hold_days: Int?, collected: Int, used: Int) -> Bool {
+  collected <= used and is_within_hold(hold_days, collected, used)
 }
 
 fn left_in(vial: Vial, genotype: Text, date: Date, max_age: Int?, is_goal: Bool) -> List<Flies> {
   claim every held in result {
-    is_young(held.date, date, max_age) and (is_goal or not held.may_have_mated)
+    is_usable(max_age, held.date.day_number(), date.day_number())
+      and (is_goal or not held.may_have_mated)
   }
 
   claim every id: LotId {
     number_from(result, id)
       == if id.vial == vial.start.vial
           and id.genotype == genotype
-          and is_young(id.date, date, max_age)
+          and is_usable(max_age, id.date.day_number(), date.day_number())
           and (is_goal or not id.may_have_mated) {
             vial.left(id)
           } else {
@@ -89,7 +96,7 @@ fn left_in(vial: Vial, genotype: Text, date: Date, max_age: Int?, is_goal: Bool)
       number_from(found, id)
         == if id.vial == vial.start.vial
             and id.genotype == genotype
-            and is_young(id.date, date, max_age)
+            and is_usable(max_age, id.date.day_number(), date.day_number())
             and (is_goal or not id.may_have_mated) {
               vial.lots[..at].sum(each => each.left_of(id))
             } else {
@@ -98,7 +105,7 @@ fn left_in(vial: Vial, genotype: Text, date: Date, max_age: Int?, is_goal: Bool)
     }
 
     if lot.may_have_mated and not is_goal { continue }
-    if is_young(lot.date, date, max_age) and lot.genotype == genotype {
+    if is_usable(max_age, lot.date.day_number(), date.day_number()) and lot.genotype == genotype {
       add_what_is_left(edit found, vial.start.vial, lot)
     }
   }

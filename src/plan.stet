@@ -12,12 +12,12 @@ import ./budget {
   Span, all_days, given, is_collected_for, needed, one_vial_gives, one_vial_takes, taken,
 }
 import ./forecast
-import ./holding
+import ./holding { is_usable }
 import ./lab { Lab }
 import ./refusal { Refusal }
 import ./scheme { Cross, Parent, Scheme }
 import ./shortfall { NewVials, Shortfall }
-import ./supply { Supply, fly, is_usable }
+import ./supply { Supply, fly }
 
 // So many flies of a kept class are needed on a day.
 pub data Need { keep: Size, day: Int, flies: Size }

@@ -1,8 +1,8 @@
 // How many new vials a cross takes to make up what's missing on a day. With days off, that depends
 // on when they start. Days count from today, which is 0, and amounts are in a Supply's units.
 import ./forecast
+import ./holding { is_usable }
 import ./scheme { Scheme }
-import ./supply { is_usable }
 import ./temperature { Temperature }
 
 // `missing` is what a class lacks on the day. `wanted` is less if flies that are on their way are

@@ -1,6 +1,7 @@
 // The flies of one class that are in hand or expected, by the day on which they're collected.
 // Days count from today, which is 0. Amounts are in thousandths of a fly, since a vial may be
 // expected to give less than one fly of a class in a day.
+import ./holding { is_usable }
 
 pub const fly = 1000
 
@@ -53,11 +54,6 @@ pub fn Supply.add(edit self, day: Int, amount: Int) {
   } else {
     @portions.insert(at, Portion { day, amount })
   }
-}
-
-// Says whether flies that are collected on one day can be used on another.
-pub fn is_usable(hold_days: Int?, collected: Int, used: Int) -> Bool {
-  collected <= used and not (hold_days is some(days) and used - collected > days)
 }
 
 pub fn Supply.usable_on(self, day: Int) -> Int {
