@@ -105,7 +105,7 @@ fn worth_sorting(scheme: Scheme, wanted: Set<Size>, vial: Vial, date: Date) -> L
   }
 
   if vial.stage(date) != :emerging { return [] }
-  cross = scheme.crosses.find_where(each => vial.is_of(each)) else return []
+  cross = vial.cross_in(scheme) else return []
   keeps = scheme.crosses[cross].keeps
   prove every keep in keeps { vial.can_be_sorted_for(scheme, scheme.keeps[keep]) } by {
     own_markers_sort_it(vial, scheme, keep)
@@ -363,7 +363,7 @@ fn Day.chore(self, vial: Vial) -> Text? {
     return "discard it, since the following generation could emerge."
   }
 
-  if not @scheme.crosses.any(cross => vial.is_of(cross)) {
+  if vial.cross_in(@scheme) is none {
     return "not followed, since the scheme no longer has this cross with these parents."
   }
 
@@ -377,7 +377,7 @@ fn Day.chore(self, vial: Vial) -> Text? {
 fn Day.coming_up(self) -> List<Text> {
   var events = List<(Int, Text)>()
   for _, vial in @lab.vials {
-    if vial.stage(@date) == :developing and @scheme.crosses.any(cross => vial.is_of(cross)) {
+    if vial.stage(@date) == :developing and vial.cross_in(@scheme) is not none {
       first = @scheme.calendar.first_working(
         vial.first_date().day_number(),
         vial.last_date().day_number(),

@@ -107,7 +107,7 @@ pub fn flip(scheme: Scheme, lab: Lab, date: Date, number: Int, at: Temperature?)
   }
 
   source = lab.vial(number)
-  if not scheme.crosses.any(cross => source.is_of(cross)) {
+  if source.cross_in(scheme) is none {
     reason = "the scheme no longer has its cross with its parents"
     fail Refusal { message: "vial {number} can't be flipped, since {reason}" }
   }

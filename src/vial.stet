@@ -95,6 +95,11 @@ pub fn Vial.is_of(self, cross: Cross) -> Bool {
     and @start.father == cross.males.genotype.key()
 }
 
+// The index of the cross that still follows this vial, if the scheme has one.
+pub fn Vial.cross_in(self, scheme: Scheme) -> Size? {
+  scheme.crosses.find_where(cross => @is_of(cross))
+}
+
 // Says that a vial was started with the parents of a kept class's cross, and that among all the
 // flies that those parents can give, the class's markers fit it and no other.
 pub spec fn Vial.can_be_sorted_for(self, scheme: Scheme, keep: Keep) -> Bool {

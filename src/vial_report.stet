@@ -18,7 +18,7 @@ pub fn of_lab(scheme: Scheme, lab: Lab, date: Date) -> Text {
       "{vial.age(date)}",
     ]
 
-    if scheme.crosses.find_where(cross => vial.is_of(cross)) is some(cross) {
+    if vial.cross_in(scheme) is some(cross) {
       yields = scheme.keeps
         .filter(keep => keep.cross == cross)
         .map(keep => { "{vial.yield_of(keep.genotype().key())} {keep.name}" })
