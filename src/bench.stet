@@ -1,12 +1,14 @@
-// The daily bench list.
+// Lays out the daily bench list. What's on it is decided by plan.stet, visits.stet and
+// warnings.stet.
 import time { Date }
 import zone
-import ./holding { is_within_hold }
-import ./journal { Flies }
+import ./holding
 import ./lab { Lab }
-import ./plan { Batch, Need, Plan }
-import ./scheme { Cross, Parent, Scheme, laying_days }
-import ./vial { Vial, has_only_offspring, is_last_day, own_markers_sort_it }
+import ./plan { Batch, Plan }
+import ./scheme { Parent, Scheme, laying_days }
+import ./vial { Vial, is_last_day }
+import ./visits { Visit }
+import ./warnings { Warning, was_left_on_a_day_off, was_left_yesterday }
 
 // How many working days ahead to mention work that takes more than a day, or can be done on any of
 // them.
@@ -20,10 +22,13 @@ const day_off_warning =
 
 const missed_day_warning = "Nothing was logged yesterday, so females may have mated. Clear them out, and keep only newer ones."
 
-type Day { scheme: read Scheme, lab: read Lab, date: Date, plan: Plan }
+table words_for(warning: Warning) -> Str {
+  :mated_on_a_day_off => day_off_warning
+  :mated_yesterday    => missed_day_warning
+  :fits_a_parent      => parent_warning
+}
 
-// A vial to collect from, and the kept classes to look for in it.
-pub data Visit { vial: Vial, keeps: List<Size> }
+type Day { scheme: read Scheme, lab: read Lab, date: Date, plan: Plan }
 
 // `lab` has no entries after `date`.
 pub fn list(scheme: Scheme, lab: Lab, date: Date) -> Text {
@@ -54,66 +59,6 @@ fn aimless(scheme: Scheme) -> List<Text> {
   ["{names.join(", ")}: no goal needs {whose} flies. Set one with `keep NUMBER NAME: GENOTYPE`."]
 }
 
-// Parents are worth collecting until all that descends from them is done, since spare ones save a
-// generation when a later cross fails.
-fn wanted_keeps(scheme: Scheme, plan: Plan) -> Set<Size> {
-  var wanted = Set<Size>()
-  for need in plan.needs {
-    keep = scheme.keeps[need.keep]
-    if keep.goal is none { continue }
-    wanted.add(need.keep)
-    for cross in scheme.lineage(keep.cross) {
-      wanted.extend(scheme.crosses[cross].parents().filter_map(parent => parent.keep))
-    }
-  }
-
-  wanted
-}
-
-// Nobody is sent to a vial that could hold the following generation, or given markers that would
-// pick the wrong flies out of it.
-pub spec fn Visit.is_safe(self, scheme: Scheme, date: Date) -> Bool {
-  opaque
-  has_only_offspring(@vial.start, date) and every keep in @keeps {
-    keep < scheme.keeps.size and @vial.can_be_sorted_for(scheme, scheme.keeps[keep])
-  }
-}
-
-pub fn visits(scheme: Scheme, lab: Lab, plan: Plan, date: Date) -> List<Visit> {
-  claim every visit in result { visit.is_safe(scheme, date) }
-
-  wanted = wanted_keeps(scheme, plan)
-  var found = List<Visit>()
-  for _, vial in lab.vials {
-    keeps = worth_sorting(scheme, wanted, vial, date)
-    if not keeps.is_empty() { found.push(Visit { vial, keeps }) }
-  }
-
-  found
-}
-
-fn worth_sorting(scheme: Scheme, wanted: Set<Size>, vial: Vial, date: Date) -> List<Size> {
-  claim result.is_empty() or Visit { vial, keeps: result }.is_safe(scheme, date)
-
-  // No wanted class is passed over in a vial that's giving it.
-  claim every index, keep in scheme.keeps {
-    if wanted.has(index)
-        and vial.stage(date) == :emerging
-        and vial.is_of(scheme.crosses[keep.cross]) {
-      result.has(index)
-    }
-  }
-
-  if vial.stage(date) != :emerging { return [] }
-  cross = vial.cross_in(scheme) else return []
-  keeps = scheme.crosses[cross].keeps
-  prove every keep in keeps { vial.can_be_sorted_for(scheme, scheme.keeps[keep]) } by {
-    own_markers_sort_it(vial, scheme, keep)
-  }
-
-  keeps.filter(keep => wanted.has(keep))
-}
-
 fn section(title: Str, lines: [Text]) -> Text {
   if lines.is_empty() { "" } else { "\n{title}\n  {lines.join("\n  ")}\n" }
 }
@@ -140,7 +85,7 @@ fn Day.in_hand(self, keep: Size) -> Int {
 
 fn Day.collecting(self) -> List<Text> {
   var lines = List<Text>()
-  for visit in visits(@scheme, @lab, @plan, @date) { lines += @describe(visit) }
+  for visit in visits.on_day(@scheme, @lab, @plan, @date) { lines += @describe(visit) }
 
   furthest = max(Int(@scheme.hold_days), days_of_notice)
   for batch in @plan.batches {
@@ -199,19 +144,8 @@ fn Day.describe_class(self, vial: Vial, index: Size) -> List<Text> {
     "    {@count(vial, index)}",
   ]
 
-  if keep.is_virgins() {
-    if @sat_through_a_day_off(vial) {
-      lines.push("    {day_off_warning}")
-    } else if @was_missed_yesterday(vial) {
-      lines.push("    {missed_day_warning}")
-    }
-  }
-
-  // Taking the parents out isn't logged, so only a flip or a collection shows that they're gone.
-  if @scheme.crosses[keep.cross].has_parent_like(keep)
-      and not vial.is_flipped_by(@date)
-      and not vial.lots.any(lot => lot.date <= @date) {
-    lines.push("    {parent_warning}")
+  for warning in warnings.for_class(@scheme, vial, keep, @date) {
+    lines.push("    {words_for(warning)}")
   }
 
   lines
@@ -226,94 +160,8 @@ fn Day.count(self, vial: Vial, index: Size) -> Text {
   given = vial.yield_of(keep.genotype().key())
   line = "{holding.total(held)} in hand, {purpose}. This vial has given {given}."
   if keep.goal is not none { return line }
-  more = hidden_lack(held, needs, @scheme.hold_days, @date) else return line
+  more = warnings.hidden_lack(held, needs, @scheme.hold_days, @date) else return line
   "{line} Some will be too old, so collect {more} more."
-}
-
-// Returns how many parents the starts would lack if each, by date, took the oldest that are still
-// fit. It's none unless that's more than the count already shows.
-//
-// A fly that's fit for a start is fit for all earlier ones. So the lack is the most by which the
-// starts from any one day on outnumber the flies that last until that day.
-fn hidden_lack(held: [Flies], needs: [Need], hold_days: Int, today: Date) -> Int? {
-  // Collecting what the count asks for leaves no start with parents that are too old.
-  claim every need in needs {
-    lack_from(held, needs, hold_days, today, need.day)
-      <= (result else max(needs.sum(each => each.flies) - held.sum(each => each.count), 0))
-  }
-
-  // It never asks for more than that takes.
-  claim if result is some(more) {
-    more > 0 and any need in needs { lack_from(held, needs, hold_days, today, need.day) == more }
-  }
-
-  shown = max(needs.sum(need => need.flies) - holding.total(held), 0)
-  var lack = shown
-  for at, first in needs {
-    invariant every need in needs[..at] {
-      lack_from(held, needs, hold_days, today, need.day) <= lack
-    }
-
-    later = needs.sum(need => if need.day >= first.day { Int(need.flies) } else { 0 })
-    used = Int(today.day_number()) + first.day
-    fit = held.sum(lot => if is_within_hold(hold_days, lot.date.day_number(), used) {
-      Int(lot.count)
-    } else {
-      0
-    })
-
-    prove later - fit == lack_from(held, needs, hold_days, today, first.day)
-    lack = max(lack, later - fit)
-  }
-
-  if lack > shown { lack } else { none }
-}
-
-// The flies that are needed from a day on, less those that won't be past their hold on that day.
-spec fn lack_from(held: [Flies], needs: [Need], hold_days: Int, today: Date, day: Int) -> Int {
-  opaque
-  oldest = today.day_number() + day - hold_days
-  needs.sum(need => if need.day >= day { Int(need.flies) } else { 0 })
-    - held.sum(lot => if lot.date.day_number() >= oldest { Int(lot.count) } else { 0 })
-}
-
-fn Day.sat_through_a_day_off(self, vial: Vial) -> Bool {
-  claim result == was_left_on_a_day_off(@scheme, vial, @date)
-
-  for age in vial.start.temperature.earliest_day..vial.age(@date) {
-    if not @scheme.calendar.is_working(vial.day_at(age))
-        and not vial.lots.any(lot => age <= vial.age(lot.date) <= vial.age(@date)) {
-      return true
-    }
-  }
-
-  false
-}
-
-// Says that flies could emerge in a vial on an earlier day off, and that it hasn't been collected
-// from on that day or since.
-spec fn was_left_on_a_day_off(scheme: Scheme, vial: Vial, date: Date) -> Bool {
-  any day in vial.start.date.day_number() + vial.start.temperature.earliest_day..date.day_number() {
-    not scheme.calendar.works_on(day)
-      and every lot in vial.lots { not (day <= lot.date.day_number() <= date.day_number()) }
-  }
-}
-
-fn Day.was_missed_yesterday(self, vial: Vial) -> Bool {
-  claim result == was_left_yesterday(vial, @date)
-
-  age = vial.age(@date)
-  age > vial.start.temperature.earliest_day
-    and not vial.lots.any(lot => age - 1 <= vial.age(lot.date) <= age)
-}
-
-// Says that a vial could have had flies yesterday, and hasn't been collected from then or today.
-spec fn was_left_yesterday(vial: Vial, date: Date) -> Bool {
-  yesterday = date.day_number() - 1
-  vial.start.date.day_number() + vial.start.temperature.earliest_day <= yesterday
-    and every lot in vial.lots {
-      lot.date.day_number() != yesterday and lot.date.day_number() != date.day_number()
-    }
 }
 
 fn Day.starting(self) -> List<Text> {

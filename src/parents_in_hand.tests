@@ -4,6 +4,7 @@ import ./bench
 import ./plan { Plan }
 import ./sample_bench { Bench }
 import ./samples { day }
+import ./visits
 
 fn Bench.on(self, today: Int) -> Text { bench.list(@scheme, @lab, day(today)).trim_end() }
 
@@ -50,7 +51,7 @@ test "following the list from there meets the goal by that date, with no restart
   var lab = Bench(four_crosses)
   for today in 0..=77 {
     if today % 7 >= 5 { continue }
-    for visit in bench.visits(lab.scheme, lab.lab, lab.plan(today), day(today)) {
+    for visit in visits.on_day(lab.scheme, lab.lab, lab.plan(today), day(today)) {
       vial = visit.vial
       is_yielding = vial.age(day(today)) >= vial.start.temperature.usual_day
       count = if vial.start.cross == "a" {

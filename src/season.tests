@@ -1,11 +1,11 @@
 // Follows the bench list day by day, through generated schemes, as a researcher would.
 import random
-import ./bench
 import ./holding
 import ./plan { Plan }
 import ./sample_bench { Bench }
 import ./samples { day }
 import ./temperature { Temperature }
+import ./visits
 
 type Few = Int where 1 <= it <= 6
 type Hold = Int where 2 <= it <= 14
@@ -59,7 +59,7 @@ fn Bench.plan(self, today: Int) -> Plan { plan.make(@scheme, @lab, day(today)) }
 // Collects what the list says to, and then starts what it says to. The log would refuse a vial that
 // was too old, or a parent that wasn't in hand. `flies` says what a vial gives on a yielding day.
 fn Bench.work(edit self, today: Int, flies: fn(Int) -> Int) {
-  for visit in bench.visits(@scheme, @lab, @plan(today), day(today)) {
+  for visit in visits.on_day(@scheme, @lab, @plan(today), day(today)) {
     number = visit.vial.start.vial
     is_yielding = visit.vial.age(day(today)) >= visit.vial.start.temperature.usual_day
     for keep in visit.keeps {

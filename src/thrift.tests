@@ -6,6 +6,7 @@ import ./bench
 import ./plan { Plan }
 import ./sample_bench { Bench }
 import ./samples { day }
+import ./visits
 
 fn one_of(edit rng: random.Rng, choices: [Int]) -> Int { choices[rng.below(choices.size)] }
 
@@ -72,7 +73,7 @@ test "with weekends off, waiting to begin never saves a vial within 14 days of t
 // Collects what the list says to. By each day, a vial has given what the scheme expects of it,
 // rounded to the nearest fly. Males wait over days off, and virgins don't.
 fn Bench.collect_as_listed(edit self, today: Int) {
-  for visit in bench.visits(@scheme, @lab, @plan(today), day(today)) {
+  for visit in visits.on_day(@scheme, @lab, @plan(today), day(today)) {
     temperature = visit.vial.start.temperature
     age = visit.vial.age(day(today))
     for index in visit.keeps {
