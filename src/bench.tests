@@ -1,8 +1,6 @@
 import ./sample_bench { Bench }
 import ./samples { both_crosses, day, example_text, scheme_of }
 
-fn Bench.on(self, today: Int) -> Text { list(@scheme, @lab, day(today)).trim_end() }
-
 fn both_sides_started() -> Bench {
   var bench = Bench(example_text())
   bench.start(0, "reporter")

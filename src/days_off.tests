@@ -1,10 +1,5 @@
-// Whole bench lists around days off, as the owner gave them. Day 0 is Monday, 5 January 2026.
-import ./bench
-import ./plan
+// Whole bench lists around days off.
 import ./sample_bench { Bench }
-import ./samples { day }
-
-fn Bench.on(self, today: Int) -> Text { bench.list(@scheme, @lab, day(today)).trim_end() }
 
 const one_cross = """
   off Sat Sun
@@ -31,10 +26,10 @@ const two_crosses = """
 
 // Vial 1 is started on day 0, and gives `count` flies on each of some days.
 fn collected(text: Str, name: Str, count: u8, days: [Int]) -> Bench {
-  var lab = Bench(text)
-  lab.start(0, "a")
-  for on in days { lab.collect(on, 1, name, count) }
-  lab
+  var bench = Bench(text)
+  bench.start(0, "a")
+  for on in days { bench.collect(on, 1, name, count) }
+  bench
 }
 
 test "a goal that would be met at the weekend is expected on Monday" {
@@ -53,10 +48,10 @@ test "a goal that would be met at the weekend is expected on Monday" {
 }
 
 test "reminders and checks go by working days" {
-  var lab = Bench(two_crosses)
-  lab.start(0, "a")
-  lab.start(3, "a")
-  expect lab.on(4) == """
+  var bench = Bench(two_crosses)
+  bench.start(0, "a")
+  bench.start(3, "a")
+  expect bench.on(4) == """
     Bench list for Fri 2026-01-09
 
     Tidy
@@ -142,7 +137,7 @@ test "flies that a holiday loses don't make the next vial a backup" {
 }
 
 test "a vial can be left over a holiday if its last day is the first day back" {
-  lab = Bench("""
+  bench = Bench("""
     chromosome CyO on 2 dominant=Curly lethal
     off Sat Sun
 
@@ -153,7 +148,7 @@ test "a vial can be left over a holiday if its last day is the first day back" {
 
     off 2026-01-19 to 2026-01-30
     """)
-  expect lab.on(11) == """
+  expect bench.on(11) == """
     Bench list for Fri 2026-01-16
 
     Start
@@ -167,7 +162,7 @@ test "a vial can be left over a holiday if its last day is the first day back" {
 }
 
 test "a finish that's a day later is taken if it saves a vial" {
-  lab = Bench("""
+  bench = Bench("""
     hold 3
     off Sat Sun
     cross a
@@ -183,7 +178,7 @@ test "a finish that's a day later is taken if it saves a vial" {
       males   3 from mb
       keep 5 sons: +/Y
     """)
-  expect lab.on(2) == """
+  expect bench.on(2) == """
     Bench list for Wed 2026-01-07
 
     Collect
@@ -204,7 +199,7 @@ test "a finish that's a day later is taken if it saves a vial" {
 }
 
 test "a flip doesn't bring on more vials to finish before the weekend" {
-  var lab = Bench("""
+  var bench = Bench("""
     hold 3
     off Sat Sun
     cross a yield=40
@@ -222,8 +217,8 @@ test "a flip doesn't bring on more vials to finish before the weekend" {
       males   3 from mb
       keep 50 sons: +/Y
     """)
-  for _ in 0..4 { lab.start(4, "a") }
-  expect plan.make(lab.scheme, lab.lab, day(7)).vials() == 8
-  lab.flip(7, 1)
-  expect plan.make(lab.scheme, lab.lab, day(7)).vials() <= 8
+  for _ in 0..4 { bench.start(4, "a") }
+  expect bench.plan(7).vials() == 8
+  bench.flip(7, 1)
+  expect bench.plan(7).vials() <= 8
 }

@@ -620,7 +620,8 @@ test "entries for earlier days, in any order, lose nothing and give each day's o
   })
 }
 
-// What the ticket's rules need to know of a vial. Its flies can emerge when it's `first` days old.
+// What decides whether a vial can be flipped or discarded. Its flies can emerge when it's `first`
+// days old.
 data Label { started: Int, first: Int, flipped: Int? = none, discarded: Int? = none }
 
 type EarlyVial = Int where 1 <= it <= 4

@@ -1,14 +1,6 @@
-// Lists that have to use the parents in hand, as the owner gave them. Day 0 is Monday, 5 January
-// 2026.
-import ./bench
-import ./plan { Plan }
+// Lists that have to use the parents in hand.
 import ./sample_bench { Bench }
 import ./samples { day }
-import ./visits
-
-fn Bench.on(self, today: Int) -> Text { bench.list(@scheme, @lab, day(today)).trim_end() }
-
-fn Bench.plan(self, today: Int) -> Plan { plan.make(@scheme, @lab, day(today)) }
 
 const four_crosses = """
   hold 3
@@ -33,25 +25,26 @@ const four_crosses = """
   """
 
 test "with weekends off, 8 virgins go into the next cross, and the first isn't restarted" {
-  var lab = Bench(four_crosses)
-  lab.start(0, "a")
-  lab.start(0, "a")
+  var bench = Bench(four_crosses)
+  bench.start(0, "a")
+  bench.start(0, "a")
   for (on, count) in [(7, 0), (8, 1), (9, 1), (10, 2)] {
-    for vial in 1..=2 { lab.collect(on, vial, "fa", count) }
+    for vial in 1..=2 { bench.collect(on, vial, "fa", count) }
   }
 
-  list = lab.on(10)
+  list = bench.on(10)
   expect list.contains("Start\n  1 vial of b at 22°C, with\n    5 virgins from fa (8 in hand)\n")
   expect list.ends_with("sons: 0 of 40, expected by Mon 2026-03-23")
-  expect lab.plan(10).vials() == 4
+  expect bench.plan(10).vials() == 4
 }
 
-// The owner's counts from each vial of `a`, and a little more than their yield from the others.
+// Each vial of `a` gives its yield in whole flies, as above, and the others a little more than
+// theirs.
 test "following the list from there meets the goal by that date, with no restart of the first cross" {
-  var lab = Bench(four_crosses)
+  var bench = Bench(four_crosses)
   for today in 0..=77 {
     if today % 7 >= 5 { continue }
-    for visit in visits.on_day(lab.scheme, lab.lab, lab.plan(today), day(today)) {
+    for visit in bench.visits(today) {
       vial = visit.vial
       is_yielding = vial.age(day(today)) >= vial.start.temperature.usual_day
       count = if vial.start.cross == "a" {
@@ -63,17 +56,15 @@ test "following the list from there meets the goal by that date, with no restart
       }
 
       for keep in visit.keeps {
-        lab.collect(today, vial.start.vial, lab.scheme.keeps[keep].name, count)
+        bench.collect(today, vial.start.vial, bench.scheme.keeps[keep].name, count)
       }
     }
 
-    for batch in lab.plan(today).batches.filter(each => each.day == 0) {
-      for _ in 0..batch.vials { lab.start(today, lab.scheme.crosses[batch.cross].name) }
-    }
+    bench.start_as_planned(today, bench.plan(today))
   }
 
-  expect lab.lab.vials_of(lab.scheme.crosses[0]).size == 2
-  expect lab.on(77).ends_with(", done")
+  expect bench.lab.vials_of(bench.scheme.crosses[0]).size == 2
+  expect bench.on(77).ends_with(", done")
 }
 
 const three_crosses = """
@@ -115,27 +106,21 @@ test "virgins from a vial's last day are used, though their offspring won't all 
     """
 }
 
-fn Bench.starts(self, today: Int) -> List<Text> {
-  @plan(today).batches.map(batch => {
-    "{batch.vials} {@scheme.crosses[batch.cross].name} on {today + batch.day}"
-  })
-}
-
 fn with_five_virgins(text: Str) -> Bench {
-  var lab = Bench(text)
-  lab.start(0, "a")
-  lab.collect(17, 1, "fa", 5)
-  lab
+  var bench = Bench(text)
+  bench.start(0, "a")
+  bench.collect(17, 1, "fa", 5)
+  bench
 }
 
 test "a start from parents in hand says what's falling short, if it's a backup itself" {
-  var lab = Bench(three_crosses)
-  lab.start(0, "a")
-  lab.collect(10, 1, "fa", 5)
-  lab.start(10, "b")
-  lab.discard(15, 2)
-  lab.collect(17, 1, "fa", 5)
-  expect lab.on(17).split_text("\n\n").get(2) == """
+  var bench = Bench(three_crosses)
+  bench.start(0, "a")
+  bench.collect(10, 1, "fa", 5)
+  bench.start(10, "b")
+  bench.discard(15, 2)
+  bench.collect(17, 1, "fa", 5)
+  expect bench.on(17).split_text("\n\n").get(2) == """
     Start
       1 backup vial of b at 25°C, with
         5 virgins from fa (5 in hand)
@@ -150,14 +135,14 @@ test "parents in hand aren't started on a day off, or if they couldn't be taken 
 }
 
 test "once a start from parents in hand is logged, the rest of its plan stands" {
-  var lab = with_five_virgins(three_crosses)
-  expect lab.starts(17) == ["1 b on 17", "1 c on 30", "1 c on 33"]
-  lab.start(17, "b")
-  expect lab.starts(17) == ["1 c on 30", "1 c on 33"]
+  var bench = with_five_virgins(three_crosses)
+  expect bench.starts(17) == ["1 b on 17", "1 c on 30", "1 c on 33"]
+  bench.start(17, "b")
+  expect bench.starts(17) == ["1 c on 30", "1 c on 33"]
 }
 
 test "two goals that share parents don't both start from the same five" {
-  lab = with_five_virgins("""
+  bench = with_five_virgins("""
     {three_crosses}
     cross d yield=30
       virgins 5 from fa
@@ -168,5 +153,5 @@ test "two goals that share parents don't both start from the same five" {
       males   3 stock +/Y
       keep 40 nephews: +/Y
     """)
-  expect lab.starts(17).filter(start => start.ends_with(" on 17")) == ["1 a on 17", "1 b on 17"]
+  expect bench.starts(17).filter(start => start.ends_with(" on 17")) == ["1 a on 17", "1 b on 17"]
 }

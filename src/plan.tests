@@ -18,12 +18,6 @@ const two_sides = """
     keep 8 product: +
   """
 
-fn Bench.starts(self, today: Int) -> List<Text> {
-  make(@scheme, @lab, day(today)).batches.map(batch => {
-    "{batch.vials} {@scheme.crosses[batch.cross].name} on {today + batch.day}"
-  })
-}
-
 test "the slow side starts first, so that both parents are ready together" {
   var bench = Bench(two_sides)
   expect bench.starts(0) == ["1 slow on 0", "1 quick on 11", "1 both on 22"]

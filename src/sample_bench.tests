@@ -1,10 +1,14 @@
 // A researcher's scheme and log, for tests that work through several days without a machine.
+// Day 0 is Monday, 5 January 2026.
+import ./bench
 import ./commands { Logged, Overrides }
 import ./journal { Tally }
 import ./lab { Lab }
+import ./plan { Plan }
 import ./samples { day, scheme_of }
 import ./scheme { Scheme }
 import ./temperature { Temperature }
+import ./visits { Visit }
 
 pub data Bench { scheme: Scheme, lab: Lab }
 
@@ -25,3 +29,26 @@ pub fn Bench.collect(edit self, on: Int, vial: Int, name: Str, count: Tally) {
 }
 
 pub fn Bench.discard(edit self, on: Int, vial: Int) { @log(commands.discard(day(on), vial)) }
+
+// The bench list for a day.
+pub fn Bench.on(self, today: Int) -> Text { bench.list(@scheme, @lab, day(today)).trim_end() }
+
+pub fn Bench.plan(self, today: Int) -> Plan { plan.make(@scheme, @lab, day(today)) }
+
+// The batches of a day's plan, each as in "2 driver on 10".
+pub fn Bench.starts(self, today: Int) -> List<Text> {
+  @plan(today).batches.map(batch => {
+    "{batch.vials} {@scheme.crosses[batch.cross].name} on {today + batch.day}"
+  })
+}
+
+pub fn Bench.visits(self, today: Int) -> List<Visit> {
+  visits.on_day(@scheme, @lab, @plan(today), day(today))
+}
+
+// Logs the vials that today's plan has for today.
+pub fn Bench.start_as_planned(edit self, today: Int, planned: Plan) {
+  for batch in planned.batches.filter(each => each.day == 0) {
+    for _ in 0..batch.vials { @start(today, @scheme.crosses[batch.cross].name) }
+  }
+}

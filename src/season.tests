@@ -1,11 +1,9 @@
 // Follows the bench list day by day, through generated schemes, as a researcher would.
 import random
 import ./holding
-import ./plan { Plan }
 import ./sample_bench { Bench }
 import ./samples { day }
 import ./temperature { Temperature }
-import ./visits
 
 type Few = Int where 1 <= it <= 6
 type Hold = Int where 2 <= it <= 14
@@ -54,12 +52,10 @@ fn scheme_text(sketches: Sketches, hold: Hold, many_goals: Bool) -> Text {
   text
 }
 
-fn Bench.plan(self, today: Int) -> Plan { plan.make(@scheme, @lab, day(today)) }
-
 // Collects what the list says to, and then starts what it says to. The log would refuse a vial that
 // was too old, or a parent that wasn't in hand. `flies` says what a vial gives on a yielding day.
 fn Bench.work(edit self, today: Int, flies: fn(Int) -> Int) {
-  for visit in visits.on_day(@scheme, @lab, @plan(today), day(today)) {
+  for visit in @visits(today) {
     number = visit.vial.start.vial
     is_yielding = visit.vial.age(day(today)) >= visit.vial.start.temperature.usual_day
     for keep in visit.keeps {
@@ -67,9 +63,7 @@ fn Bench.work(edit self, today: Int, flies: fn(Int) -> Int) {
     }
   }
 
-  for batch in @plan(today).batches.filter(each => each.day == 0) {
-    for _ in 0..batch.vials { @start(today, @scheme.crosses[batch.cross].name) }
-  }
+  @start_as_planned(today, @plan(today))
 }
 
 fn Bench.has_met_goals(self, today: Int) -> Bool {
@@ -122,7 +116,7 @@ test "when vials give what they should, the first day's forecast holds" (
 }
 
 // No plan is sure to finish while vials keep dying, so the troubles end on day 70.
-test "after uneven yields, dead vials and days off, the goals are still met" (
+test "after uneven yields, dead vials and missed days, the goals are still met" (
   sketches: Sketches,
   hold: Hold,
   many_goals: Bool,

@@ -2,11 +2,9 @@
 // by starting a vial unasked. The schemes have a lab's usual numbers, and yields that don't come to
 // whole flies a day.
 import random
-import ./bench
 import ./plan { Plan }
 import ./sample_bench { Bench }
 import ./samples { day }
-import ./visits
 
 fn one_of(edit rng: random.Rng, choices: [Int]) -> Int { choices[rng.below(choices.size)] }
 
@@ -41,8 +39,6 @@ fn drawn_scheme(edit rng: random.Rng, many_goals: Bool) -> Text {
   text
 }
 
-fn Bench.plan(self, today: Int) -> Plan { plan.make(@scheme, @lab, day(today)) }
-
 // The day on which a list expects each goal, which is its own day for one that's met.
 fn Bench.dates(self, planned: Plan, today: Int) -> List<Int> {
   var dates = List<Int>()
@@ -58,12 +54,12 @@ fn Bench.dates(self, planned: Plan, today: Int) -> List<Int> {
 test "with weekends off, waiting to begin never saves a vial within 14 days of the finish" {
   set_time_limit(120s)
   var rng = random.new(u64(each(0..300)))
-  lab = Bench("off Sat Sun\n{drawn_scheme(edit rng, many_goals: false)}")
-  plans = List.filled_by(12, today => lab.plan(today))
+  bench = Bench("off Sat Sun\n{drawn_scheme(edit rng, many_goals: false)}")
+  plans = List.filled_by(12, today => bench.plan(today))
   for today in 0..5 {
-    finish = lab.dates(plans[today], today)[0]
+    finish = bench.dates(plans[today], today)[0]
     for later in today + 1..plans.size {
-      if finish < lab.dates(plans[later], later)[0] <= finish + 14 {
+      if finish < bench.dates(plans[later], later)[0] <= finish + 14 {
         expect plans[later].vials() >= plans[today].vials()
       }
     }
@@ -73,7 +69,7 @@ test "with weekends off, waiting to begin never saves a vial within 14 days of t
 // Collects what the list says to. By each day, a vial has given what the scheme expects of it,
 // rounded to the nearest fly. Males wait over days off, and virgins don't.
 fn Bench.collect_as_listed(edit self, today: Int) {
-  for visit in visits.on_day(@scheme, @lab, @plan(today), day(today)) {
+  for visit in @visits(today) {
     temperature = visit.vial.start.temperature
     age = visit.vial.age(day(today))
     for index in visit.keeps {
@@ -115,17 +111,15 @@ test "no list plans a backup if a start from flies in hand would save a vial, an
   var rng = random.new(u64(each(0..200)))
   days_off = if rng.below(2) == 0 { "off Sat Sun" } else { "" }
   many_goals = rng.below(3) == 0
-  var lab = Bench("{days_off}\n{drawn_scheme(edit rng, many_goals)}")
+  var bench = Bench("{days_off}\n{drawn_scheme(edit rng, many_goals)}")
   for today in 0..70 {
-    if not lab.scheme.calendar.is_working(day(today).day_number()) { continue }
-    lab.collect_as_listed(today)
-    listed = lab.plan(today)
-    if bench.list(lab.scheme, lab.lab, day(today)).contains("backup") {
-      lab.expect_no_better_start(today, 1, listed.vials(), lab.dates(listed, today))
+    if not bench.scheme.calendar.is_working(day(today).day_number()) { continue }
+    bench.collect_as_listed(today)
+    listed = bench.plan(today)
+    if bench.on(today).contains("backup") {
+      bench.expect_no_better_start(today, 1, listed.vials(), bench.dates(listed, today))
     }
 
-    for batch in listed.batches.filter(each => each.day == 0) {
-      for _ in 0..batch.vials { lab.start(today, lab.scheme.crosses[batch.cross].name) }
-    }
+    bench.start_as_planned(today, listed)
   }
 }

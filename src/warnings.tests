@@ -1,13 +1,7 @@
-// Whole bench lists with warnings about parents, as the owner gave them. Day 0 is Monday, 5 January
-// 2026.
-import ./bench
 import ./sample_bench { Bench }
-import ./samples { day }
-
-fn Bench.on(self, today: Int) -> Text { bench.list(@scheme, @lab, day(today)).trim_end() }
 
 fn collected_on_thursday() -> Bench {
-  var lab = Bench("""
+  var bench = Bench("""
     cross a yield=32
       virgins 5 stock +
       males   3 stock +/Y
@@ -17,9 +11,9 @@ fn collected_on_thursday() -> Bench {
       males   3 stock +/Y
       keep 10 sons: +/Y
     """)
-  lab.start(0, "a")
-  lab.collect(10, 1, "fa", 2)
-  lab
+  bench.start(0, "a")
+  bench.collect(10, 1, "fa", 2)
+  bench
 }
 
 test "Saturday's virgins come with a warning if Friday was missed" {
@@ -59,7 +53,7 @@ test "Friday's virgins need no warning after Thursday's collection" {
 
 // There are 2 virgins from each of days 10, 11 and 12, and the males won't be ready until day 15.
 fn waiting_for_males(hold: Int) -> Bench {
-  var lab = Bench("""
+  var bench = Bench("""
     hold {hold}
     cross a yield=32
       virgins 5 stock +
@@ -74,10 +68,10 @@ fn waiting_for_males(hold: Int) -> Bench {
       males   3 from mm
       keep 10 sons: +/Y
     """)
-  lab.start(0, "a")
-  lab.start(5, "m")
-  for on in 10..=12 { lab.collect(on, 1, "fa", 2) }
-  lab
+  bench.start(0, "a")
+  bench.start(5, "m")
+  for on in 10..=12 { bench.collect(on, 1, "fa", 2) }
+  bench
 }
 
 test "a count says how many more to collect if some will be too old for their start" {
