@@ -1,5 +1,6 @@
-import ./sample_bench { Bench }
-import ./samples { both_crosses, day, example_text, scheme_of }
+// What the bench list says to do, and how it's laid out. Its warnings are in warnings.tests.
+import ./sample_bench { Bench, collected, two_generations }
+import ./samples { day, example_text, scheme_of }
 
 fn both_sides_started() -> Bench {
   var bench = Bench(example_text())
@@ -86,36 +87,6 @@ test "a vial is cleared of its parents, collected from, and then thrown out" {
   expect not bench.on(25).contains("Vial 1")
 }
 
-test "markers that fit a parent come with a warning" {
-  var bench = Bench(both_crosses())
-  bench.start(0, "balance")
-  expect bench.on(9) == """
-    Bench list for Wed 2026-01-14
-
-    Collect
-      Vial 1 (balance, day 9), until Thu 2026-01-22
-        mothers (virgins only): females that are Curly
-          0 in hand, 5 needed. This vial has given 0.
-          These markers fit a parent too. If the parents are still in, empty the vial and keep none today.
-        fathers: males that are Curly
-          0 in hand, 3 needed. This vial has given 0.
-
-    Coming up
-      Sat 2026-01-17  start 1 vial of siblings at 25°C
-
-    Goals
-      homozygous: 0 of 10, expected by Tue 2026-02-03
-    """
-}
-
-test "a vial's warning lasts until the day of its first collection, of whatever class or number" {
-  var bench = Bench(both_crosses())
-  bench.start(0, "balance")
-  bench.start(0, "balance")
-  bench.collect(12, 1, each("mothers", "fathers"), each(0, 2))
-  expect [9, 11, 12, 17].map(today => bench.on(today).count("fit a parent too")) == [2, 2, 1, 1]
-}
-
 test "a stock's virgins are collected in the days before their cross" {
   var bench = Bench(example_text())
   bench.start(0, "reporter")
@@ -165,11 +136,6 @@ test "a scheme with no goal says why there's nothing to do" {
     """
 }
 
-// Returns the days, of the first 25, on which the list has some words.
-fn Bench.days_with(self, words: Str) -> List<Int> {
-  List.filled_by(25, today => today).filter(today => @on(today).contains(words))
-}
-
 fn driver_started(days_off: Str) -> Bench {
   var bench = Bench("{days_off}\n{example_text()}")
   bench.start(0, "driver")
@@ -180,6 +146,26 @@ test "the parents are taken out from the third working day before the first flie
   expect driver_started("off Sat Sun").days_with("take the parents out") == [4, 5, 6, 7, 8]
   expect driver_started("off Fri Sat Sun Mon").days_with("take the parents out")
     == [3, 4, 5, 6, 7, 8]
+}
+
+test "reminders and checks go by working days" {
+  var bench = two_generations("off Sat Sun", 8, 5)
+  bench.start(0, "a")
+  bench.start(3, "a")
+  expect bench.on(4) == """
+    Bench list for Fri 2026-01-09
+
+    Tidy
+      Vial 1 (a, day 4): take the parents out, since offspring can emerge on Wed 2026-01-14.
+
+    Coming up
+      Wed 2026-01-14  check vial 1 (a) for its first flies
+      Mon 2026-01-19  check vial 2 (a) for its first flies
+      Mon 2026-01-19  start 1 vial of b at 25°C
+
+    Goals
+      sons: 0 of 5, expected by Thu 2026-01-29
+    """
 }
 
 test "a vial is checked on the first working day that it can be collected from, if there's one" {
@@ -209,70 +195,28 @@ test "a stock's virgins are listed from the third working day before, if they'll
   }
 }
 
-test "virgins come with a warning after a day off, until the vial is collected from" {
-  (logged, warned) = each((11, "13 14 15 16 17"), (12, "14 15 16 17"), (13, ""), (15, "13 14"))
-
-  var bench = Bench("off Sat Sun\n{both_crosses()}")
-  bench.start(0, "balance")
-  bench.collect(logged, 1, each("mothers", "fathers"), each(0, 2))
-  expect bench.days_with("day off may have mated").map(on => "{on}").join(" ") == warned
-}
-
-test "a day off before flies can emerge brings no warning" {
-  (off, warned) = each((8, false), (9, true))
-  var bench = Bench("off {day(off)}\n{both_crosses()}")
-  bench.start(0, "balance")
-  expect bench.on(10).contains("day off may have mated") == warned
-}
-
-test "only virgins get the warning, and it comes before the one about parents" {
-  var bench = Bench("off Wed\n{both_crosses()}")
-  bench.start(0, "balance")
-  expect bench.on(10).split_text("\n\n").get(1) == """
-    Collect
-      Vial 1 (balance, day 10), until Thu 2026-01-22
-        mothers (virgins only): females that are Curly
-          0 in hand, 5 needed. This vial has given 0.
-          Females that emerged on a day off may have mated. Clear them out, and keep only newer ones.
-          These markers fit a parent too. If the parents are still in, empty the vial and keep none today.
-        fathers: males that are Curly
-          0 in hand, 3 needed. This vial has given 0.
-    """
-}
-
-test "virgins come with a warning if yesterday's flies were left, and it's never a second one" {
-  (days_off, logged, warned) = each(
-    ("", 9, "11 12 13 14 15 16 17"),
-    ("", 13, "10 11 12 15 16 17"),
-    ("off Sat Sun", 11, "10"),
-    ("off Sat Sun", 14, "10 11 12 16 17"),
-  )
-
-  var bench = Bench("{days_off}\n{both_crosses()}")
-  bench.start(0, "balance")
-  bench.collect(logged, 1, each("mothers", "fathers"), each(0, 2))
-  expect bench.days_with("Nothing was logged yesterday").map(on => "{on}").join(" ") == warned
-}
-
-test "only virgins get the warning about yesterday, and it comes before the one about parents" {
-  var bench = Bench(both_crosses())
-  bench.start(0, "balance")
-  expect bench.on(10).split_text("\n\n").get(1) == """
-    Collect
-      Vial 1 (balance, day 10), until Thu 2026-01-22
-        mothers (virgins only): females that are Curly
-          0 in hand, 5 needed. This vial has given 0.
-          Nothing was logged yesterday, so females may have mated. Clear them out, and keep only newer ones.
-          These markers fit a parent too. If the parents are still in, empty the vial and keep none today.
-        fathers: males that are Curly
-          0 in hand, 3 needed. This vial has given 0.
-    """
-}
-
 test "a day off's list says that it's one" {
   bench = Bench("off Sat")
   expect bench.on(11) == "Bench list for Fri 2026-01-16\n\nNothing to do today."
   expect bench.on(12) == "Bench list for Sat 2026-01-17 (day off)\n\nNothing to do today."
+}
+
+test "a day off's list shows what to collect, and starts nothing" {
+  bench = collected(two_generations("off Sat Sun", 8, 5), "mothers", 4, [10, 11])
+  expect bench.on(12) == """
+    Bench list for Sat 2026-01-17 (day off)
+
+    Collect
+      Vial 1 (a, day 12), until Thu 2026-01-22
+        mothers (virgins only): all females
+          8 in hand, 8 needed. This vial has given 8.
+
+    Coming up
+      Mon 2026-01-19  start 1 vial of b at 25°C
+
+    Goals
+      sons: 0 of 5, expected by Thu 2026-01-29
+    """
 }
 
 test "from the day of a flip, the parents are taken out of the fresh vial and not the old one" {
@@ -287,40 +231,9 @@ test "from the day of a flip, the parents are taken out of the fresh vial and no
   expect bench.days_with("discard it") == [18, 19, 20, 21, 22, 23, 24]
 }
 
-test "the warning about parents moves with them, and the one about days off stays" {
-  var bench = Bench("off {day(11)}\n{both_crosses()}")
-  bench.start(0, "balance")
-  bench.flip(3, 1)
-  expect bench.on(12).split_text("\n\n").get(1) == """
-    Collect
-      Vial 1 (balance, day 12), until Thu 2026-01-22
-        mothers (virgins only): females that are Curly
-          0 in hand, 5 needed. This vial has given 0.
-          Females that emerged on a day off may have mated. Clear them out, and keep only newer ones.
-        fathers: males that are Curly
-          0 in hand, 3 needed. This vial has given 0.
-      Vial 2 (balance, day 9), until Sun 2026-01-25
-        mothers (virgins only): females that are Curly
-          0 in hand, 5 needed. This vial has given 0.
-          These markers fit a parent too. If the parents are still in, empty the vial and keep none today.
-        fathers: males that are Curly
-          0 in hand, 3 needed. This vial has given 0.
-    """
-}
-
 test "a flip is listed like a second start, apart from the old vial's reminder" {
   var flipped = driver_started("off Sat Sun"), started = driver_started("off Sat Sun")
   flipped.flip(4, 1)
   started.start(4, "driver")
   for today in 9..30 { expect flipped.on(today) == started.on(today) }
-}
-
-test "a flip just before a holiday brings the warning, since its parents are still in" {
-  var bench =
-    Bench("off {day(4)} to {day(19)}\n{both_crosses().replace("balance", "balance at=18")}")
-  bench.start(0, "balance")
-  bench.flip(3, 1)
-  (old_vial, fresh_vial) = bench.on(20).cut_text("Vial 2 (balance, day 17)")
-  expect not old_vial.contains("fit a parent too")
-  expect fresh_vial?.count("fit a parent too") == 1
 }

@@ -1,4 +1,6 @@
-import ./sample_bench { Bench }
+// Which vials the plan starts, and when. finishing_day.tests has the choice between days, and
+// head_start.tests has the starts that do better than a backup.
+import ./sample_bench { Bench, collected, sons, two_generations }
 import ./samples { day }
 
 // Each of these vials should give one wanted fly a day: slow's from day 19 to day 33, and the
@@ -116,34 +118,23 @@ test "a vial that starts early still gets the second vial that its goal needs" {
   expect bench.starts(18) == ["1 a on 18"]
 }
 
-// A vial should give 5 sons a day. Day 0 is a Monday.
-fn sons(days_off: Str, goal: Int) -> Bench {
-  Bench("""
-    {days_off}
-    cross a yield=80
-      virgins 5 stock +
-      males 3 stock +/Y
-      keep {goal} sons: +/Y
-    """)
-}
-
-// A vial of `a` should give 2 virgins a day, and one of `b` 5 sons.
-fn two_generations(days_off: Str, virgins: Int, goal: Int) -> Bench {
-  Bench("""
-    {days_off}
-    cross a yield=32
-      virgins 5 stock +
-      males 3 stock +/Y
-      keep mothers: +
-    cross b yield=80
-      virgins {virgins} from mothers
-      males 3 stock +/Y
-      keep {goal} sons: +/Y
-    """)
-}
-
 test "a cross starts as late as it can for flies that wait until Monday" {
   expect sons("off Sat Sun", 12).starts(0) == ["1 a on 2"]
+}
+
+test "a goal that would be met at the weekend is expected on Monday" {
+  expect sons("off Sat Sun", 12).on(0) == """
+    Bench list for Mon 2026-01-05
+
+    Collect
+      Stock +; +; +: 5 virgins for a by Wed 2026-01-07
+
+    Coming up
+      Wed 2026-01-07  start 1 vial of a at 25°C
+
+    Goals
+      sons: 0 of 12, expected by Mon 2026-01-19
+    """
 }
 
 test "days off cost a vial when no start gives enough virgins" {
@@ -173,6 +164,49 @@ test "virgins are held over a holiday if they last" {
   expect bench.starts(0) == ["1 a on 4", "1 b on 24"]
 }
 
+test "a vial can be left over a holiday if its last day is the first day back" {
+  bench = Bench("""
+    chromosome CyO on 2 dominant=Curly lethal
+    off Sat Sun
+
+    cross a yield=160
+      virgins 5 stock +
+      males   3 stock +/Y; +/CyO
+      keep 30 curly: +; +/CyO
+
+    off 2026-01-19 to 2026-01-30
+    """)
+  expect bench.on(11) == """
+    Bench list for Fri 2026-01-16
+
+    Start
+      1 vial of a at 25°C, with
+        5 virgins from stock +; +; +
+        3 males from stock +/Y; +/CyO; +
+
+    Goals
+      curly: 0 of 30, expected by Mon 2026-02-02
+    """
+}
+
+test "flies that a holiday loses don't make the next vial a backup" {
+  bench = collected(sons("off Sat Sun\noff 2026-01-19 to 2026-01-30", 12), "sons", 5, [10, 11])
+  expect bench.on(11) == """
+    Bench list for Fri 2026-01-16
+
+    Collect
+      Vial 1 (a, day 11), until Thu 2026-01-22
+        sons: all males
+          10 in hand, 12 needed. This vial has given 10.
+
+    Coming up
+      Mon 2026-02-02  start 1 vial of a at 25°C
+
+    Goals
+      sons: 10 of 12, expected by Thu 2026-02-12
+    """
+}
+
 test "parents in hand wait for a day that saves a vial, but only while they last" {
   var bench = two_generations("off Sat Sun", 4, 40)
   bench.start(-10, "a")
@@ -181,23 +215,6 @@ test "parents in hand wait for a day that saves a vial, but only while they last
   expect bench.starts(2) == ["1 b on 4"]
   bench.scheme.hold_days = 1
   expect bench.starts(2) == ["2 b on 2"]
-}
-
-test "a day that needs too many vials is passed over if days off are why" {
-  bench = Bench("""
-    off Sat Sun
-    cross a yield=2
-      virgins 5 stock +
-      males 3 stock +/Y
-      keep 100000 sons: +/Y
-    """)
-  expect bench.starts(2) == ["100000 a on 4"]
-}
-
-test "a scheme is refused if days off make every day need too many vials" {
-  expect two_generations("off Sat Sun", 100_000, 600).starts(0) fails Refusal {
-    message: "a would need over 100000 vials, so check the yields",
-  }
 }
 
 test "days off that the plan doesn't reach change nothing" {
@@ -224,32 +241,4 @@ test "parents can stay in if no kept class looks like one" {
     """
   expect Bench(text).starts(0) == ["1 a on 0"]
   expect Bench("{text}\nkeep 1 brothers: +/Y; +/CyO").starts(0) == ["1 a on 17"]
-}
-
-// With no start possible before today, two vials of `a` were once hurried to save a day.
-test "a holiday that's just over doesn't change the plan" {
-  text = """
-    hold 3
-    cross a at=29 yield=12
-      virgins 8 stock +
-      males 6 stock +/Y
-      keep her: +
-    cross b at=29 yield=24
-      virgins 2 from her
-      males 6 stock +/Y
-      keep him: +/Y
-    cross c yield=32
-      virgins 1 from her
-      males 1 from him
-      keep 28 product: +
-    """
-  expect Bench("off {day(-35)} to {day(-1)}\n{text}").starts(0) == Bench(text).starts(0)
-}
-
-test "a holiday is waited out to save a vial, unless both vials are started anyway" {
-  var bench = sons("off {day(14)} to {day(60)}", 40)
-  expect bench.starts(0) == ["1 a on 61"]
-  bench.start(0, "a")
-  bench.start(0, "a")
-  expect bench.starts(0) == []
 }

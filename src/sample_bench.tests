@@ -52,3 +52,42 @@ pub fn Bench.start_as_planned(edit self, today: Int, planned: Plan) {
     for _ in 0..batch.vials { @start(today, @scheme.crosses[batch.cross].name) }
   }
 }
+
+// Returns the days, of the first 25, on which the list has some words.
+pub fn Bench.days_with(self, words: Str) -> List<Int> {
+  List.filled_by(25, today => today).filter(today => @on(today).contains(words))
+}
+
+// A vial should give 5 sons a day.
+pub fn sons(days_off: Str, goal: Int) -> Bench {
+  Bench("""
+    {days_off}
+    cross a yield=80
+      virgins 5 stock +
+      males 3 stock +/Y
+      keep {goal} sons: +/Y
+    """)
+}
+
+// A vial of `a` should give 2 virgins a day, and one of `b` 5 sons.
+pub fn two_generations(days_off: Str, virgins: Int, goal: Int) -> Bench {
+  Bench("""
+    {days_off}
+    cross a yield=32
+      virgins 5 stock +
+      males 3 stock +/Y
+      keep mothers: +
+    cross b yield=80
+      virgins {virgins} from mothers
+      males 3 stock +/Y
+      keep {goal} sons: +/Y
+    """)
+}
+
+// Starts vial 1, of cross `a`, on day 0, and collects `count` flies from it on each of some days.
+pub fn collected(take empty: Bench, name: Str, count: Tally, days: [Int]) -> Bench {
+  var logged = empty
+  logged.start(0, "a")
+  for on in days { logged.collect(on, 1, name, count) }
+  logged
+}
