@@ -304,27 +304,47 @@ test "the first day's list keeps its dates on working days alone" (
   keeps_its_first_dates(sketch, days_off)
 }
 
-// After the holidays, there's time for the vials to run out, and then for each cross to begin
-// again.
+fn FlyRoom.work(edit self, today: Int, luck: fn(Int, Int) -> Int) {
+  @collect(today, luck)
+  @start_as_listed(today)
+}
+
+// From this day on, the lists are followed exactly, and the vials give what they should.
+const troubles_end = 40
+
+// Follows each day's list until the goals are met, and returns the day after. Before
+// `troubles_end`, `troubled_day` does each working day's work. From `all_clear`, there's time for
+// the vials to run out, and then for each cross to begin again.
+fn FlyRoom.follow_to_goals(edit self, all_clear: Int, troubled_day: fn(edit FlyRoom, Int)) -> Int {
+  var today = 0
+  while not @has_met_goals() {
+    expect today <= all_clear + 34 * (@design.crosses.size + 1)
+    if @days_off.has(today) {
+      @stay_home(today)
+    } else if today < troubles_end {
+      troubled_day(edit self, today)
+    } else {
+      @work(today, (_, due) => due)
+    }
+
+    today += 1
+  }
+
+  today
+}
+
+const holidays_end = 70
+
 test "each working day's list can be followed, and meets the goals around days off" (
   sketch: Sketch,
   days_off: DaysOff,
   seed: u8,
 ) {
   set_time_limit(120s)
-  var room = FlyRoom(Design(sketch, is_whole: false), days_off), rng = random.new(u64(seed))
-  var today = 0
-  while not room.has_met_goals() {
-    expect today <= 70 + 34 * (room.design.crosses.size + 1)
-    if days_off.has(today) {
-      room.stay_home(today)
-    } else {
-      room.collect(today, (_, due) => if today < 40 { rng.below(2 * due + 1) } else { due })
-      room.start_as_listed(today)
-    }
-
-    today += 1
-  }
+  var fly_room = FlyRoom(Design(sketch, is_whole: false), days_off), rng = random.new(u64(seed))
+  _ = fly_room.follow_to_goals(holidays_end, (edit room, today) => {
+    room.work(today, (_, due) => rng.below(2 * due + 1))
+  })
 }
 
 test "each working day's list can be followed, and meets the goals, when vials are flipped" (
@@ -333,49 +353,26 @@ test "each working day's list can be followed, and meets the goals, when vials a
   seed: u8,
 ) {
   set_time_limit(120s)
-  var room = FlyRoom(Design(sketch, is_whole: false), days_off), rng = random.new(u64(seed))
-  var today = 0
-  while not room.has_met_goals() {
-    expect today <= 70 + 34 * (room.design.crosses.size + 1)
-    if days_off.has(today) {
-      room.stay_home(today)
-    } else {
-      if today < 40 { room.flip_some(today, edit rng) }
-      room.collect(today, (_, due) => if today < 40 { rng.below(2 * due + 1) } else { due })
-      room.start_as_listed(today)
-    }
-
-    today += 1
-  }
+  var fly_room = FlyRoom(Design(sketch, is_whole: false), days_off), rng = random.new(u64(seed))
+  _ = fly_room.follow_to_goals(holidays_end, (edit room, today) => {
+    room.flip_some(today, edit rng)
+    room.work(today, (_, due) => rng.below(2 * due + 1))
+  })
 }
 
-// The troubles end on day 40, which leaves time for the vials to run out, and then to begin again.
+// Sundays are missed, and every fifth vial gives nothing.
 test "each day's list can be followed, and meets the goals after a bad start" (
   sketch: Sketch,
   seed: u8,
 ) {
   set_time_limit(120s)
-  var room = FlyRoom(Design(sketch, is_whole: false)), rng = random.new(u64(seed))
-  var today = 0
-  while not room.has_met_goals() {
-    expect today <= 40 + 34 * (room.design.crosses.size + 1)
-    if today >= 40 {
-      room.collect(today, (_, due) => due)
-      room.start_as_listed(today)
-    } else if today % 7 != 6 {
-      room.collect(today, (vial, due) => if (vial + seed) % 5 == 0 {
-        0
-      } else {
-        rng.below(2 * due + 1)
-      })
+  var fly_room = FlyRoom(Design(sketch, is_whole: false)), rng = random.new(u64(seed))
+  day_after = fly_room.follow_to_goals(troubles_end, (edit room, today) => {
+    if today % 7 == 6 { return }
+    room.work(today, (vial, due) => if (vial + seed) % 5 == 0 { 0 } else { rng.below(2 * due + 1) })
+  })
 
-      room.start_as_listed(today)
-    }
-
-    today += 1
-  }
-
-  expect section(room.read(today), "Goals").all(line => line.ends_with(", done"))
+  expect section(fly_room.read(day_after), "Goals").all(line => line.ends_with(", done"))
 }
 
 test "the first day's list either starts a cross, or says that it isn't planned" (sketch: Sketch) {
