@@ -1,24 +1,26 @@
-// These tests run the real main on a simulated machine.
+// These tests run the real main on a simulated machine, one example at a time. logging.tests and
+// saving.tests do so too, with the helpers that are here.
 import server/scenarios { CommandResult, run_command, write_file }
-import ./model_jar { Jar }
 import ./samples { balance_alone, both_crosses, day, example_text }
 
 // The machine's date is day 100, so that the days before it can be logged.
-fn with_example(scene: fn()) {
+pub fn with_example(scene: fn()) {
   scenarios.run(main, autostart: false, files: [("crosses.txt", example_text().bytes)], () => {
     scenarios.move_clock(day(100).start_of_day() + 12h - Clock.now())
     scene()
   })
 }
 
-fn on(offset: Int, command: Str) -> CommandResult { run_command("--date {day(offset)} {command}") }
+pub fn on(offset: Int, command: Str) -> CommandResult {
+  run_command("--date {day(offset)} {command}")
+}
 
-fn log_all(commands: List<(Int, Str)>) {
+pub fn log_all(commands: List<(Int, Str)>) {
   for (offset, command) in commands { expect on(offset, command).stderr == "" }
 }
 
 // Leaves 5 virgins and 4 males in hand on day 20.
-fn collect_both_parents() {
+pub fn collect_both_parents() {
   log_all([
     (0, "start reporter"),
     (9, "start driver"),
@@ -28,8 +30,17 @@ fn collect_both_parents() {
   ])
 }
 
-fn printed(text: Str) -> CommandResult { CommandResult { stdout: "{text}\n" } }
-fn refused(text: Str) -> CommandResult { CommandResult { exit_code: 1, stderr: "flies: {text}\n" } }
+pub fn printed(text: Str) -> CommandResult { CommandResult { stdout: "{text}\n" } }
+
+pub fn refused(text: Str) -> CommandResult {
+  CommandResult { exit_code: 1, stderr: "flies: {text}\n" }
+}
+
+pub fn entries_in(saved: Text?) -> List<Entry> { decode_journal(saved?.bytes).entries }
+
+pub fn write_entries(entries: [Entry]) {
+  write_file("vials.json", encode_journal(Journal { entries }))
+}
 
 const sibling_cross = """
   chromosome CyO on 2 dominant=Curly lethal
@@ -461,67 +472,6 @@ test "a loss of one day's flies is refused if too few of those are in hand" with
   })
 }
 
-type Handful = Int where 1 <= it <= 3
-type FirstVial = Int where 1 <= it <= 2
-
-// Each round writes the scheme and collects, and then may take flies. Two of them share a day.
-data Round { is_goal: Bool, vial: FirstVial, found: Handful, taken: Taking? }
-type Rounds = List<Round> where 4 <= it.size <= 12
-type Taking = breed(Handful) | lose(Handful, DaysAgo?)
-type DaysAgo = Int where 0 <= it <= 3
-
-fn take_flies(edit jar: Jar, today: Int, taking: Taking) {
-  saved = scenarios.read_file("vials.json")
-  match taking {
-    :breed(count) => {
-      ran = on(today, "start second --{if jar.is_female { "virgins" } else { "males" }} {count}")
-      if not jar.is_goal and jar.remove(count, today) {
-        expect ran.exit_code == 0
-        return
-      }
-
-      expect ran.exit_code == 1
-    }
-    :lose(count, days_ago) => {
-      only = days_ago.map(days => today - days)
-      option = if only is some(offset) { " --collected {day(offset)}" } else { "" }
-      ran = on(today, "lose kept {count}{option}")
-      if jar.remove(count, today, only) {
-        expect ran == printed("Lost {count} of kept. You have {jar.in_hand(today)} in hand.")
-        return
-      }
-
-      expect ran.exit_code == 1
-    }
-  }
-
-  expect scenarios.read_file("vials.json") == saved
-}
-
-test "the flies in hand are those in a model jar, whatever their class has been kept for" (
-  rounds: Rounds,
-) with scenarios {
-  set_time_limit(120s)
-  with_example(() => {
-    var jar = Jar { is_female: each(true, false), is_goal: false }
-    write_file("crosses.txt", jar.scheme())
-    log_all([(0, "start first"), (0, "start first")])
-    for at, round in rounds {
-      today = 20 + at / 2
-      jar.is_goal = round.is_goal
-      write_file("crosses.txt", jar.scheme())
-      jar.add(round.found, today)
-      said = on(today, "collect {round.vial} kept {round.found}").stdout
-      expect said.ends_with("You have {jar.in_hand(today)} in hand.\n")
-
-      if round.taken is some(taking) { take_flies(edit jar, today, taking) }
-      in_hand = jar.in_hand(today)
-      count = if jar.is_goal { "kept: {in_hand} of 100" } else { " {in_hand} in hand, " }
-      expect on(today, "today").stdout.contains(count)
-    }
-  })
-}
-
 test "a command for an earlier day gives that day's count, though flies were used since"
     with scenarios {
   with_example(() => {
@@ -569,169 +519,6 @@ test "a journal reads back as it was saved" (saved: Journal) {
   expect decode_journal(encode_journal(saved)) == saved
 }
 
-table Errand      | command: Str {
-  start_stock     | "start driver"
-  start_cross     | "start combine --virgins 2 --males 1"
-  flip_third      | "flip 3"
-  flip_fourth     | "flip 4 --at 29"
-  collect_virgins | "collect 1 reporter-virgins 2"
-  collect_males   | "collect 2 driver-males 1"
-  collect_goal    | "collect 3 labeled 2"
-  lose_virgins    | "lose reporter-virgins 3"
-  lose_males      | "lose driver-males 2"
-  discard_first   | "discard 1"
-  discard_third   | "discard 3"
-  take_back       | "undo"
-}
-
-type BusyDay = Int where 18 <= it <= 35
-type Errands = List<(BusyDay, Errand)> where it.size <= 12
-
-test "entries for earlier days, in any order, lose nothing and give each day's own counts" (
-  errands: Errands,
-) with scenarios {
-  set_time_limit(120s)
-  with_example(() => {
-    collect_both_parents()
-    var earlier = List<Text?>()
-    for (offset, errand) in errands {
-      if errand == :take_back and earlier.is_empty() { continue }
-      before = scenarios.read_file("vials.json")
-      ran = on(offset, errand.command)
-      after = scenarios.read_file("vials.json")
-      if errand == :take_back {
-        expect ran.exit_code == 0 and earlier.pop() == some(after)
-      } else if ran.exit_code == 0 {
-        expect entries_in(after)[..entries_in(after).size - 1] == entries_in(before)
-        earlier.push(before)
-      } else {
-        expect ran.exit_code == 1 and not ran.stderr.contains("damaged") and after == before
-      }
-
-      said = ran.stdout + ran.stderr
-      for (name, vial) in [("reporter-virgins", 1), ("driver-males", 2)] {
-        if said.contains(name) and said.contains("in hand") {
-          expect said.contains("have {parents_in_hand(entries_in(after), vial, offset)} in hand")
-        }
-      }
-    }
-
-    for (offset, _) in errands { expect on(offset, "today").stderr == "" }
-  })
-}
-
-// What decides whether a vial can be flipped or discarded. Its flies can emerge when it's `first`
-// days old.
-data Label { started: Int, first: Int, flipped: Int? = none, discarded: Int? = none }
-
-type EarlyVial = Int where 1 <= it <= 4
-type Age = Int where -1 <= it <= 10
-type Handling = flip | flip_to_warm | discard
-type Handlings = List<(Handling, EarlyVial, Age)> where it.size <= 12
-
-test "flips and discards, in any order, are accepted just when a model allows them" (
-  handlings: Handlings,
-) with scenarios {
-  set_time_limit(120s)
-  with_example(() => {
-    log_all([(0, "start driver"), (0, "start reporter")])
-    var labels: List<Label> = [Label { started: 0, first: 9 }, Label { started: 0, first: 17 }]
-    for (handling, pick, age) in handlings {
-      at = (pick - 1) % labels.size
-      label = labels[at]
-      today = label.started + age
-      if handling == :discard {
-        is_allowed = label.discarded is none and today >= (label.flipped else label.started)
-        expect on(today, "discard {at + 1}").exit_code == if is_allowed { 0 } else { 1 }
-        if is_allowed { labels[at].discarded = today }
-        continue
-      }
-
-      ran = on(today, "flip {at + 1}{if handling == :flip_to_warm { " --at 29" } else { "" }}")
-      is_gone = label.discarded is some(last) and last <= today
-      if label.flipped is not none or is_gone or age < 3 or age >= label.first {
-        expect ran.exit_code == 1
-        expect ran.stderr.contains("already flipped") == (label.flipped is not none)
-        continue
-      }
-
-      first = if handling == :flip_to_warm { 7 } else { label.first }
-      labels[at].flipped = today
-      labels.push(Label { started: today, first })
-      expect ran.stdout.starts_with("Label vial {labels.size}: ")
-      expect ran.stdout.contains("Collect from {day(today + first)} ")
-    }
-
-    for label in labels {
-      expect on(label.started, "vials").stdout.lines().size
-        == 1 + labels.count(each => each.started <= label.started)
-    }
-  })
-}
-
-test "a journal that was edited to flip a vial twice is refused" with scenarios {
-  with_example(() => {
-    log_all([(0, "start driver"), (0, "start driver"), (4, "flip 1"), (5, "flip 2")])
-    var edited = entries_in(scenarios.read_file("vials.json"))
-    if edit edited[3] is :flipped(flip) { flip.vial = 1 }
-    write_file("vials.json", encode_journal(Journal { entries: edited }))
-    expect on(0, "today")
-      == refused("vials.json is damaged: vial 1 was already flipped into vial 3 on 2026-01-09")
-  })
-}
-
-fn entries_in(saved: Text?) -> List<Entry> { decode_journal(saved?.bytes).entries }
-
-// Counts a vial's flies that are at most 10 days old and still there, at the end of a day.
-fn parents_in_hand(entries: [Entry], vial: Int, offset: Int) -> Int {
-  var count = 0
-  for entry in entries.filter(each => each.date() <= day(offset)) {
-    (sign, moved) = match entry {
-      :collected(flies) => (1, List.filled(1, flies))
-      :started(start) => (-1, start.parents)
-      :lost(loss) => (-1, loss.flies)
-      :flipped(_) | :discarded(_) => continue
-    }
-
-    for flies in moved {
-      if flies.vial == vial and flies.date >= day(offset - 10) { count += sign * flies.count }
-    }
-  }
-
-  count
-}
-
-test "a damaged journal is reported by each command on any day, and left as it is" with scenarios {
-  with_example(() => {
-    collect_both_parents()
-    saved = scenarios.read_file("vials.json") else panic("it was just saved")
-    damaged = each("", saved.first_bytes(300), saved.replace("2026-01-24", "2026-03-24"))
-    write_file("vials.json", damaged)
-    command = each(
-      "today",
-      "vials",
-      "start driver",
-      "collect 2 driver-males 1",
-      "lose driver-males 1",
-      "discard 2",
-    )
-
-    expect on(each(0, 20, 100), command).stderr.starts_with("flies: vials.json is damaged: ")
-    expect scenarios.read_file("vials.json") == damaged
-  })
-}
-
-test "a year that's mistyped in the journal doesn't just drop an entry from the list"
-    with scenarios {
-  with_example(() => {
-    collect_both_parents()
-    saved = scenarios.read_file("vials.json") else panic("it was just saved")
-    write_file("vials.json", saved.replace("2026-01-24", "2062-01-24"))
-    expect on(20, "today")
-      == refused("vials.json is damaged: vial 1 may hold the following generation after 2026-02-07")
-  })
-}
-
 test "anything can be logged on a day off, and counts as usual" with scenarios {
   with_example(() => {
     write_file("crosses.txt", "off Sat Sun\n{example_text()}")
@@ -746,28 +533,5 @@ test "a week with too few working days is a mistake in the file" with scenarios 
     write_file("crosses.txt", "off Sat Sun\n\noff Mon Tue Fri\n{example_text()}")
     expect on(0, "today")
       == refused("crosses.txt:3: that leaves fewer than 3 working days in the week")
-  })
-}
-
-test "two commands at once act as if one ran after the other" with scenarios {
-  with_example(() => {
-    collect_both_parents()
-    other = each("start combine", "collect 2 driver-males 1", "undo", "vials")
-    scenarios.check_concurrent("--date {day(20)} start combine", "--date {day(20)} {other}")
-  })
-}
-
-test "a vial that's flipped by two commands at once gets one fresh vial" with scenarios {
-  with_example(() => {
-    log_all([(0, "start driver")])
-    other = each("flip 1", "discard 1", "start driver")
-    scenarios.check_concurrent("--date {day(5)} flip 1", "--date {day(4)} {other}")
-  })
-}
-
-test "whatever fails, the journal is the old one or the new one" with scenarios {
-  with_example(() => {
-    collect_both_parents()
-    scenarios.check_all_or_nothing("--date {day(20)} start combine")
   })
 }
