@@ -5,6 +5,17 @@ import ./samples { day }
 test "a holiday is waited out to save a vial, unless both vials are started anyway" {
   var bench = sons("off {day(14)} to {day(60)}", 40)
   expect bench.starts(0) == ["1 a on 61"]
+  expect bench.on(0) == """
+    Bench list for Mon 2026-01-05
+
+    Nothing to do today.
+
+    Coming up
+      Sat 2026-03-07  start 1 vial of a at 25°C
+
+    Goals
+      sons: 0 of 40, expected by Tue 2026-03-24
+    """
   bench.start(0, "a")
   bench.start(0, "a")
   expect bench.starts(0) == []

@@ -32,9 +32,29 @@ test "with weekends off, 8 virgins go into the next cross, and the first isn't r
     for vial in 1..=2 { bench.collect(on, vial, "fa", count) }
   }
 
-  list = bench.on(10)
-  expect list.contains("Start\n  1 vial of b at 22°C, with\n    5 virgins from fa (8 in hand)\n")
-  expect list.ends_with("sons: 0 of 40, expected by Mon 2026-03-23")
+  expect bench.on(10) == """
+    Bench list for Thu 2026-01-15
+
+    Collect
+      Vial 1 (a, day 10), until Sun 2026-01-18
+        fa (virgins only): all females
+          8 in hand, 5 needed. This vial has given 4.
+      Vial 2 (a, day 10), until Sun 2026-01-18
+        fa (virgins only): all females
+          8 in hand, 5 needed. This vial has given 4.
+
+    Start
+      1 vial of b at 22°C, with
+        5 virgins from fa (8 in hand)
+        3 males from stock +/Y; +; +
+
+    Coming up
+      Wed 2026-02-04  start 1 vial of c at 25°C
+      Wed 2026-02-18  start 2 vials of d at 18°C
+
+    Goals
+      sons: 0 of 40, expected by Mon 2026-03-23
+    """
   expect bench.plan(10).vials() == 4
 }
 
@@ -120,12 +140,26 @@ test "a start from parents in hand says what's falling short, if it's a backup i
   bench.start(10, "b")
   bench.discard(15, 2)
   bench.collect(17, 1, "fa", 5)
-  expect bench.on(17).split_text("\n\n").get(2) == """
+  expect bench.on(17) == """
+    Bench list for Thu 2026-01-22
+
+    Collect
+      Vial 1 (a, day 17), until Thu 2026-01-22
+        fa (virgins only): all females
+          5 in hand, 5 needed. This vial has given 10.
+
     Start
       1 backup vial of b at 25°C, with
         5 virgins from fa (5 in hand)
         3 males from stock +/Y; +; +
         fb is falling short: 6 needed by Wed 2026-02-04, and 0 expected.
+
+    Coming up
+      Wed 2026-02-04  start 1 vial of c at 25°C
+      Sat 2026-02-07  start 1 vial of c at 25°C
+
+    Goals
+      sons: 0 of 40, expected by Fri 2026-02-20
     """
 }
 

@@ -70,6 +70,36 @@ test "classes shows each fraction, and what can be selected" with scenarios {
   })
 }
 
+test "classes shows a class that dies of a lethal on two chromosomes" with scenarios {
+  with_example(() => {
+    write_file(
+      "crosses.txt",
+      """
+        chromosome Sb on 3 dominant=Stubble lethal
+        chromosome TM3 on 3 dominant=Stubble lethal=Sb
+        chromosome GAL4 on 3
+        cross a
+          virgins 5 stock +; +; GAL4/TM3
+          males   3 stock +/Y; +; +/Sb
+          keep 5 plain: +; +; +/GAL4
+        """,
+    )
+    expect run_command("classes") == printed("""
+      Cross a: virgins +; +; GAL4/TM3  x  males +/Y; +; +/Sb
+      #  genotype         of all  of living  looks               selectable
+      1  +; +; +/GAL4     1/8     1/6        female, no markers  yes, kept as plain
+      2  +; +; +/TM3      1/8     1/6        female, Stubble     no, looks like #3
+      3  +; +; GAL4/Sb    1/8     1/6        female, Stubble     no, looks like #2
+      4  +/Y; +; +/GAL4   1/8     1/6        male, no markers    yes
+      5  +/Y; +; +/TM3    1/8     1/6        male, Stubble       no, looks like #6
+      6  +/Y; +; GAL4/Sb  1/8     1/6        male, Stubble       no, looks like #5
+      7  +; +; Sb/TM3     1/8     dies
+      8  +/Y; +; Sb/TM3   1/8     dies
+      Keep plain: females that are not Stubble
+      """)
+  })
+}
+
 test "a class that can't be selected is refused, with the classes to choose from" with scenarios {
   with_example(() => {
     write_file("crosses.txt", "{sibling_cross}\nkeep 9 k: +; UAS/CyO")
@@ -339,6 +369,76 @@ test "vials shows each one's age and yield, as of any day" with scenarios {
       vial  cross     started     at    day  state                       yield
          1  reporter  2026-01-05  18°C   19  collect through 2026-02-07  2 reporter-virgins
          2  driver    2026-01-14  25°C   10  collect through 2026-01-31  0 driver-males
+      """)
+  })
+}
+
+const mixed_crosses = """
+  cross a yield=32
+    virgins 5 stock +
+    males   3 stock +/Y
+    keep fa: +
+  cross b yield=80
+    virgins 4 from fa
+    males   3 stock +/Y
+    keep 10 sons: +/Y
+  cross c
+    virgins 5 stock +
+    males   3 stock +/Y
+    keep 2 daughters: +
+  cross idle
+    virgins 5 stock +
+    males   3 stock +/Y
+  """
+
+test "the list and vials show what's done, too old, no longer followed or not planned"
+    with scenarios {
+  with_example(() => {
+    write_file("crosses.txt", mixed_crosses.replace("cross idle", "cross gone"))
+    log_all([
+      (-4, "start c"),
+      (0, "start a"),
+      (7, "collect 1 daughters 3"),
+      (10, "start gone"),
+      (14, "collect 2 fa 5"),
+      (14, "start b"),
+    ])
+
+    write_file("crosses.txt", mixed_crosses)
+    expect on(15, "today") == printed("""
+      Bench list for Tue 2026-01-20
+
+      Collect
+        Vial 2 (a, day 15), until Thu 2026-01-22
+          fa (virgins only): all females
+            1 in hand, as spares for a restart. This vial has given 5.
+
+      Tidy
+        Vial 1 (c, day 19): discard it, since the following generation could emerge.
+        Vial 3 (gone, day 5): not followed, since the scheme no longer has this cross with these parents.
+
+      Coming up
+        Wed 2026-01-28  check vial 4 (b) for its first flies
+
+      Goals
+        sons: 0 of 10, expected by Fri 2026-01-30
+        daughters: 3 of 2, done
+
+      Not planned
+        idle: no goal needs its flies. Set one with `keep NUMBER NAME: GENOTYPE`.
+      """)
+    expect on(15, "start b --at 29 --virgins 1") == printed("""
+      Label vial 5: b, started 2026-01-20 at 29°C.
+      Collect from 2026-01-27 through 2026-02-02.
+      """)
+    expect on(15, "discard 4") == printed("Discarded vial 4.")
+    expect on(15, "vials") == printed("""
+      vial  cross  started     at    day  state                       yield
+         1  c      2026-01-01  25°C   19  too old                     3 daughters
+         2  a      2026-01-05  25°C   15  collect through 2026-01-22  5 fa
+         3  gone   2026-01-15  25°C    5  not in the scheme
+         4  b      2026-01-19  25°C    1  discarded                   0 sons
+         5  b      2026-01-20  29°C    0  collect from 2026-01-27     0 sons
       """)
   })
 }
