@@ -1,73 +1,115 @@
 # flies
 
-Follows fruit fly breeding schemes over several generations. You describe the crosses, and log the
-vials that you start and the flies that you collect. `flies` prints a daily bench list: which markers
-to select in which vial, what to start so that both parents of the next cross are ready together,
-and which backups to start when a cross is falling short.
+`flies` is a terminal command for people who breed fruit flies over several generations. You describe
+your crosses once, and then log the vials that you start and the flies that you collect. Each day it
+prints a bench list. The list says which markers to select in which vial, what to start so that both
+parents of the next cross are ready together, and which backups to start if a cross is falling short.
 
 Build it with `stet build -o tmp/flies`, and put tmp/flies on your PATH. It works in the current
-folder, where it reads your `crosses.txt` and keeps its log in `vials.json`.
+folder, where it reads your crosses from `crosses.txt` and keeps its log in `vials.json`.
 
-## Try it
-In an empty folder, with a copy of [example/crosses.txt](example/crosses.txt):
+## The daily routine
+1. Run `flies` to print today's bench list.
+2. Collect the flies that it names, and log each count with `flies collect VIAL NAME COUNT`. Log a
+   count of 0 too, since that shows that a vial is failing.
+3. Run `flies` again, since what you collected may change what to start.
+4. Start the vials that it lists, and log each one with `flies start CROSS`.
+5. Take out the parents and throw out the vials that it lists under "Tidy". Log each vial that you throw
+   out with `flies discard VIAL`.
 
-    flies classes driver
-    flies --date 2026-01-05
-    flies --date 2026-01-05 start reporter
-    flies --date 2026-01-05 start reporter
-    flies --date 2026-01-15 start driver
-    flies --date 2026-01-28 collect 1 reporter-virgins 5
-    flies --date 2026-01-28 discard 2
-    flies --date 2026-01-28 collect 3 driver-males 3
-    flies --date 2026-01-30 collect 3 driver-males 0
-    flies --date 2026-01-30
+If you log something by mistake, `flies undo` takes it back. The example, the commands and how to
+describe your crosses are all that you need to begin, and the rest of this page can wait.
 
-The last of those prints:
+## An example
+Copy [example/crosses.txt](example/crosses.txt) into an empty folder. It has two crosses, `reporter` and
+`driver`, whose offspring are the parents of a third, `combine`. These commands use `--date` to play
+through three weeks. Leave that out when you mean today.
 
-    Bench list for Fri 2026-01-30
+The first list starts the slower cross, and shows what will follow:
+
+    $ flies --date 2026-01-05
+    Bench list for Mon 2026-01-05
+
+    Start
+      2 vials of reporter at 18°C, each with
+        5 virgins from stock w; CyO/Sp; TM3/TM6B
+        3 males from stock w/Y; UAS-GFP; +
+
+    Coming up
+      Thu 2026-01-15  start 1 vial of driver at 25°C
+      Sat 2026-01-31  start 2 vials of combine at 25°C
+
+    Goals
+      labeled: 0 of 4, expected by Mon 2026-02-16
+
+Log each vial on the day that you start it, and you get its label:
+
+    $ flies --date 2026-01-05 start reporter
+    Label vial 1: reporter, started 2026-01-05 at 18°C.
+    Collect from 2026-01-22 through 2026-02-07.
+    $ flies --date 2026-01-05 start reporter
+    Label vial 2: reporter, started 2026-01-05 at 18°C.
+    Collect from 2026-01-22 through 2026-02-07.
+    $ flies --date 2026-01-15 start driver
+    Label vial 3: driver, started 2026-01-15 at 25°C.
+    Collect from 2026-01-24 through 2026-02-01.
+
+Ten days later, the driver vial should have its first males, but has none. Log what you found, and print
+the list again:
+
+    $ flies --date 2026-01-25 collect 1 reporter-virgins 2
+    Collected 2 of reporter-virgins from vial 1. You have 2 in hand.
+    $ flies --date 2026-01-25 collect 2 reporter-virgins 2
+    Collected 2 of reporter-virgins from vial 2. You have 4 in hand.
+    $ flies --date 2026-01-25 collect 3 driver-males 0
+    Collected 0 of driver-males from vial 3. You have 0 in hand.
+    $ flies --date 2026-01-25
+    Bench list for Sun 2026-01-25
 
     Collect
-      Vial 1 (reporter, day 25), until Sat 2026-02-07
+      Vial 1 (reporter, day 20), until Sat 2026-02-07
         reporter-virgins (virgins only): females that are Curly, Stubble, not Humeral, not Sternopleural
-          5 in hand, 8 needed. This vial has given 5. Some will be too old, so collect 4 more.
-          Nothing was logged yesterday, so females may have mated. Clear them out, and keep only newer ones.
-      Vial 3 (driver, day 15), until Sun 2026-02-01
+          4 in hand, 8 needed. This vial has given 2.
+      Vial 2 (reporter, day 20), until Sat 2026-02-07
+        reporter-virgins (virgins only): females that are Curly, Stubble, not Humeral, not Sternopleural
+          4 in hand, 8 needed. This vial has given 2.
+      Vial 3 (driver, day 10), until Sun 2026-02-01
         driver-males: males that are Humeral, Sternopleural, not Curly, not Stubble
-          3 in hand, 6 needed. This vial has given 3.
+          0 in hand, 6 needed. This vial has given 0.
 
     Start
       1 backup vial of driver at 25°C, with
         5 virgins from stock w; CyO/Sp; TM3/TM6B
         3 males from stock w/Y; +; GAL4
-        driver-males is falling short: 3 needed by Tue 2026-02-10, and 1 expected.
-      1 vial of combine at 25°C, with
-        4 virgins from reporter-virgins (5 in hand)
-        3 males from driver-males (3 in hand)
+        driver-males is falling short: 3 needed by Thu 2026-02-05, and 1 expected.
 
     Coming up
-      Tue 2026-02-10  start 1 vial of combine at 25°C
+      Fri 2026-01-30  start 1 vial of combine at 25°C
+      Thu 2026-02-05  start 1 vial of combine at 25°C
 
     Goals
-      labeled: 0 of 4, expected by Tue 2026-02-24
+      labeled: 0 of 4, expected by Thu 2026-02-19
 
 ## Commands
 | Command | What it does |
 |-|-|
 | `flies` or `flies today` | Prints the bench list. |
 | `flies classes [CROSS]` | Shows the offspring classes, their fractions, and which can be selected. |
-| `flies start CROSS` | Logs one new vial. `--at`, `--virgins` and `--males` say how it differs from the scheme. |
+| `flies start CROSS` | Logs one new vial, and takes its parents from the oldest in hand. `--at`, `--virgins` and `--males` say how it differs from the scheme. |
 | `flies flip VIAL` | Logs tipping a vial's parents into a fresh one. `--at` gives its temperature, if that isn't the old vial's. |
-| `flies collect VIAL NAME COUNT` | Logs the flies that you kept. Log 0 too, since that shows a vial is failing. |
+| `flies collect VIAL NAME COUNT` | Logs the flies that you kept. |
 | `flies lose NAME COUNT` | Logs collected flies that died or escaped. It takes the oldest in hand, or with `--collected YYYY-MM-DD`, only those collected on that day. |
 | `flies discard VIAL` | Logs a vial that's been thrown out. |
 | `flies undo` | Takes back the last thing that was logged. |
 | `flies vials` | Shows each vial's age and yield. |
 
-`--date` logs something for an earlier day, or shows any day's list. Each day, collect and log first,
-and then print the list again to see what to start. The exit code is 1 if the scheme or the log rules
-a command out, 2 for a bad command line or a file error, and 3 if output was lost.
+`--date` logs something for an earlier day, or shows any day's list. The exit code is 1 if the scheme or
+the log rules a command out, 2 for a bad command line or a file error, and 3 if output was lost.
 
 ## Describing crosses
+Write your crosses in crosses.txt, each after those that give its parents. `flies classes` then shows
+what each cross gives, and which classes you can select.
+
     chromosome w    on X  recessive=white
     chromosome CyO  on 2  dominant=Curly  lethal
     chromosome UAS  on 2  hides=white
@@ -107,6 +149,8 @@ a command out, 2 for a bad command line or a file error, and 3 if output was los
   whole file, wherever it stands.
 - `#` begins a comment. One file can have any number of schemes.
 
+The temperature sets the days on which a vial can be collected from, counting from its start:
+
 | °C | Collect from day | Flies are expected from day | Last day |
 |-|-|-|-|
 | 18 | 17 | 19 | 33 |
@@ -117,9 +161,99 @@ a command out, 2 for a bad command line or a file error, and 3 if output was los
 A vial is taken to stay at one temperature. If you'll move it, log the warmest, so that collection
 stops in time.
 
-The list reminds you to take the parents out before a vial's first day, and you don't log that. If a
-class's markers also fit one of the parents, the list warns you under its count, until you've logged
-a flip of that vial, or any collection from it, even of 0.
+## What's proved and what's tested
+The compiler proves that the following hold for every scheme and log, once they've been read. The proofs
+take the times in the table above, and the markers that you declare, to be true of your flies. They also
+take it that a vial's parents are out once you've logged a flip of it, or a collection from it.
+
+- **Fractions.** Before any class is removed, a cross's fractions add up to one. Each is exactly what
+  the Punnett squares give, with no rounding, and no class is missing or listed twice.
+- **Markers.** A fly shows the markers, and dies of the lethals, that its chromosomes call for. A living
+  class is selectable just when no other living class of its cross has the same sex and markers. When
+  the list sends you to a vial for a class, or `collect` accepts it, its markers fit that class and no
+  other living offspring of the vial's parents.
+- **Parents.** If a class's markers also fit a parent, they come with a warning until the vial is
+  flipped or collected from.
+- **Dates.** A vial's window opens when its first flies can emerge, and closes before the following
+  generation could. Outside it, the list never sends you to the vial, no collection is accepted, and
+  the plan counts on no fly from it. The dates that you're given for collecting are that window's ends.
+- **Flies in hand.** They're exactly what was collected, less what was used or lost. That leaves out
+  parents past their `hold`, mothers that were logged toward a goal, and flies from vials that the
+  scheme no longer follows. `start` and `lose` take just the number asked for from those in hand, oldest
+  first. With `--collected`, a loss takes only that day's.
+- **Flips.** A vial's parents move on to one fresh vial at most. That vial has the old one's cross and
+  parents, and the flip's day and temperature. A flip changes no flies in hand, and no other vial's
+  dates. It's only accepted from the vial's day 3, and before its offspring can emerge.
+- **The plan.** No vial is to be started in the past. The flies in hand, the forecast and the new vials
+  are enough to give each start both of its parents, fit, on its day, and to meet every goal. No fly is
+  given to two uses. "Enough" is by expected yields, in parts of a fly and rounded up, so a real vial
+  can still fall short.
+- **Days off.** Each planned start and each goal's date is on a working day, and no vial is expected to
+  give flies on a day off. A planned vial's virgins aren't counted if they emerge on a day off. Its
+  other flies are counted from the next working day, if its window is still open.
+- **Taking parents out.** If a kept class's markers fit a parent, each planned vial of its cross has a
+  working day for taking the parents out. A vial that you've already started, or flipped into, may
+  have none, and the plan still counts on it.
+- **Mated females.** A vial's virgins come with a warning if it could have had flies yesterday, or on an
+  earlier day off, and no collection from it is logged for that day or since.
+- **Parents that will be too old.** Given a class's flies in hand and its planned starts, the number
+  in "collect 2 more" is just what those starts lack in fit flies. Where there's no number, they lack
+  no more than needed less in hand.
+- **The log.** Logging adds one entry and changes no other, `undo` removes just the last, and nothing
+  else writes a file. After logging, no collection is outside its vial's window, no more of
+  one has been used than was collected, and no vial has been flipped into two.
+
+Those last three rules are also checked by every run that plans from the log or adds to it, so a log that
+was edited to break them is refused. The age of parents is only checked when their vial is started, since
+`hold` may change later.
+
+The rest is only tested, on examples and on generated schemes and logs:
+- **Reading and printing.** Tests cover crosses.txt, the command line and all that's printed, and that a
+  valid command is accepted. The classes are compared with a hand-written model of the genetics.
+- **The rest of the list.** Tests check that it leaves out no vial that you need and gives no needless
+  warning. They also cover its reminders, and which vials it calls backups.
+- **Which vial is which.** Tests cover vials' numbers, which ones the scheme still follows, that a discard
+  takes effect, and that a genotype's name in the log fits no other.
+- **The forecast.** Tests check what a vial that's already started, or flipped, is expected to give.
+- **Finding a good plan.** Tests check that a plan is found, finishes soon and starts few vials. They
+  compare it with the plans that you'd get by beginning later, or by starting vials unasked.
+- **Meeting the goals.** Tests follow schemes from the printed list alone, through uneven yields, failing
+  vials, missed days, days off and flips. They also check that the first day's list keeps its dates if
+  you carry it out as it stands, and the vials give what they should.
+- **Saving.** Tests check that vials.json holds what you logged, through two commands at once, kills,
+  power cuts, a failing disk and backdated entries, and that an earlier day is shown as it was.
+
+## The plan's limits
+The plan isn't always the best possible, and it has no margin but your `yield=`. Before it settles for a
+backup, the list tries the vials that you could start today from parents in hand. It takes such a start
+if that means fewer vials in all, and makes no goal later.
+- **The plan is made afresh for each list,** so its dates and vials can change. Where crosses share
+  parents, a date can move by a generation.
+- **A cross that's always short, even by one fly, is restarted until you lower `yield=`.** Each new vial
+  is expected to give the scheme's yield, whatever the earlier ones gave. Short means on the day that
+  the flies are needed, so a vial that gives its yield unevenly can be short too.
+- **Parents in hand can still be left to grow old,** if no backup is planned, or using them today would
+  save no vial or make a goal later. They may also wait for a day that saves a vial, and be too few then.
+  If you start a vial unasked, the plan counts on it.
+- **A list with no backup isn't searched,** though a start from parents in hand could sometimes save a
+  vial there too.
+- **Goals are planned one after another,** so a plan that weighed them together might take fewer vials.
+- **A later finish that saves a vial can be missed.** If a day off falls between today and a goal's date,
+  a finish up to 14 days later is taken if it saves a vial, but only among the plans that are tried. One
+  that needs another start today, from parents in hand, may not be among them.
+- **The search for a start has a limit.** It tries every combination of crosses and numbers of vials, up
+  to about 1,000 for a scheme of four crosses over two months, and fewer for a larger one. Past that, it
+  takes one cross at a time, and adds a vial for as long as each improves the plan. With a hundred
+  linked crosses, a list with a backup can take ten seconds.
+
+## Fine points
+### Reminders and warnings
+The reminders to take parents out and to collect a stock's virgins begin three working days ahead. The
+first doesn't come before the vial's day 3, and the second comes no further ahead than `hold` days, or
+three if that's more. You don't log either job.
+
+**"These markers fit a parent too"** stands under a class's count until you've logged a flip of that
+vial, or any collection from it, even of 0.
 
 **"Nothing was logged yesterday, so females may have mated"** stands under a virgin class's count if
 the vial could already be collected from yesterday, and no collection from it is logged for yesterday
@@ -132,7 +266,7 @@ within their `hold` that day. The number is all that they then lack. It's left o
 than needed less in hand, and goals and spares never get it. Flies that you collect today age too, so
 for a start that's more than `hold` days off, it stays until younger ones come.
 
-## Flipping a vial
+### Flipping a vial
 Once a vial has eggs, you can tip its parents into a fresh one, and get a second brood without new
 virgins. Log that with `flies flip VIAL`, which prints a label as `start` does. The plan never asks for
 a flip, but counts on the fresh vial once it's logged.
@@ -143,15 +277,16 @@ a flip, but counts on the fresh vial once it's logged.
   to take its parents out, or warns that markers fit one of them.
 - **No flies are taken from those in hand,** and `hold` doesn't limit a flip.
 - **Flip from the vial's day 3, and before its first day of collecting.** That's through day 16 at
-  18°C, 11 at 22°C, 8 at 25°C and 6 at 29°C. A later flip is refused, since offspring could go in with
-  the parents, and the fresh vial would then give the following generation. There's no way round that.
+  18°C, 11 at 22°C, 8 at 25°C and 6 at 29°C. A later flip is always refused, since offspring could go in
+  with the parents.
 - **A vial is flipped only once,** and not if it was discarded by that day, or the scheme no longer has
-  its cross with its parents. `undo` takes a flip back.
+  its cross with its parents. `undo` takes a flip back. You can discard a vial on the day of its flip,
+  but not for an earlier day.
 
 Older versions of `flies` can't open a log that has a flip in it.
 
-## Days off
-Put these in crosses.txt, on any number of lines, anywhere. They add up, and may overlap.
+### Days off
+List your days off anywhere in crosses.txt, on any number of lines. They add up, and may overlap.
 
     off Sat Sun
     off 2026-04-03
@@ -170,104 +305,8 @@ The plan puts every start and expected date on a working day. That may delay a g
   days off cost a vial don't make it behind, and don't turn the next vial into a backup.
 - **If a kept class's markers fit a parent,** its cross is only started when there's a working day for
   taking the parents out, from the vial's day 3 and before its first flies.
-- **If a day off falls between today and a goal's date,** a finish up to 14 days later is taken if it
-  saves a vial. That's only so among the plans that are tried, and one that needs another start today,
-  from parents in hand, can be missed. If days off make a batch larger, the plan may even wait until
-  after a holiday.
+- **If days off make a batch larger,** the plan may wait until after a holiday to save a vial. You can
+  start more vials yourself if you'd rather not wait.
 
-The reminders to take parents out and to collect a stock's virgins begin three working days ahead,
-but the first not before the vial's day 3, and the second no further ahead than `hold` days, or three
-if that's more. A day off's list starts nothing and expects nothing that day, but shows what to collect
-and tidy in case you come in. Anything can be logged on a day off, and counts as usual.
-
-## What the plan does and doesn't do
-Before it settles for a backup, the list tries the vials that you could start today from parents in
-hand. It takes such a start if that means fewer vials in all, and makes no goal later. But the plan
-isn't always the best possible, and it has no margin but your `yield=`.
-- **A cross that's always short, even by one fly, is restarted until you lower `yield=`.** Each new vial
-  is expected to give the scheme's yield, whatever the earlier ones gave. Short means on the day that
-  the flies are needed, so a vial that gives its yield unevenly can be short too.
-- **Parents in hand can still be left to grow old,** if no backup is planned, or using them today would
-  save no vial or make a goal later. They may also wait for a day that saves a vial, and be too few then.
-  If you start a vial unasked, the plan counts on it.
-- **A list with no backup isn't searched,** though a start from parents in hand could sometimes save a
-  vial there too.
-- **Goals are planned one after another,** so a plan that weighed them together might take fewer vials.
-- **The search for a start has a limit.** It tries every combination of crosses and numbers of vials, up
-  to about 1,000 for a scheme of four crosses over two months, and fewer for a larger one. Past that, it
-  takes one cross at a time, and adds a vial for as long as each improves the plan. With a hundred
-  linked crosses, a list with a backup can take ten seconds.
-
-## What's proved and what's tested
-The proofs are about the scheme and the log once they've been read. They take the times in the table
-above, and the markers that you declare, to be true of your flies. They also take it that a vial's
-parents are out once you've logged a flip of it, or a collection from it.
-
-Proved:
-- **Fractions.** Before any class is removed, a cross's fractions add up to one. Each is exactly what
-  the Punnett squares give, with no rounding, and no class is missing or listed twice.
-- **Markers.** A fly shows the markers, and dies of the lethals, that its chromosomes call for. A living
-  class is selectable just when no other living class of its cross has the same sex and markers. When
-  the list sends you to a vial for a class, or `collect` accepts it, its markers fit that class and no
-  other living offspring of the vial's parents.
-- **Parents.** If a class's markers also fit a parent, they come with a warning until the vial is
-  flipped or collected from.
-- **Dates.** A vial's window opens when its first flies can emerge, and closes before the following
-  generation could. Outside it, the list never sends you to the vial, no collection is accepted, and
-  the plan counts on no fly from it. The dates in "Collect from … through …", in "until" and in the
-  state column of `vials` are that window's ends.
-- **Flies in hand.** They're exactly what was collected, less what was used or lost. That leaves out
-  parents past their `hold`, mothers that were logged toward a goal, and flies from vials that the
-  scheme no longer follows. `start` and `lose` take just the number asked for from those in hand, oldest
-  first. With `--collected`, a loss takes only that day's.
-- **Flips.** A vial's parents move on to one fresh vial at most. That vial has the old one's cross and
-  parents, and the flip's day and temperature. A flip changes no flies in hand, and no other vial's
-  dates. It's only accepted from the vial's day 3, and before its offspring can emerge.
-- **The plan.** No vial is to be started in the past. The flies in hand, the forecast and the new vials
-  are enough to give each start both of its parents, fit, on its day, and to meet every goal. No fly is
-  given to two uses. "Enough" is by expected yields, in parts of a fly and rounded up, so a real vial
-  can still fall short.
-- **Days off.** Each planned start and each goal's date is on a working day, and no vial is expected to
-  give flies on a day off. A planned vial's virgins aren't counted if they emerge on a day off. Its
-  other flies are counted from the next working day, if its window is still open.
-- **Taking parents out.** If a kept class's markers fit a parent, each planned vial of its cross has a
-  working day for taking the parents out. A vial that you've already started, or flipped into, may
-  have none, and the plan still counts on it.
-- **Mated females.** Once a vial could have had flies on a day off, its virgins come with a warning on
-  the days after. That lasts until you log a collection of any class, on that day off or since. They
-  also come with one whenever the vial could have had flies yesterday, and has no collection logged for
-  yesterday or today.
-- **Parents that will be too old.** Given a class's flies in hand and its planned starts, the number
-  in "collect 2 more" is just what those starts lack in fit flies. Where there's no number, they lack
-  no more than needed less in hand.
-- **The log.** Logging adds one entry and changes no other, `undo` removes just the last, and nothing
-  else writes a file. After logging, no collection is outside its vial's window, no more of
-  one has been used than was collected, and no vial has been flipped into two.
-
-Checked at run time: every run that plans from the log or adds to it first replays it, and refuses one
-that was edited to break those last three rules. The age of parents is only checked when their vial is
-started, since `hold` may change later.
-
-Only tested:
-- **Reading** crosses.txt, with its days off, and the command line, and that a valid command is accepted.
-- **Printing.** That the fractions, markers, counts, warnings, dates and plan are printed as they were
-  worked out, and all else that's printed. The classes and their markers are compared with a
-  hand-written model of the genetics.
-- **The rest of the list.** That it leaves out no vial that you need, and warns of parents or of a missed
-  day at no other time. Its reminders and their days, and which vials it calls backups.
-- **Discards.** That a discard takes effect, so that the vial can't then be collected from or flipped,
-  and isn't counted on. Also that one can't be logged for a day before the vial's flip.
-- **Which vial is which.** How vials are numbered, which ones the scheme still follows, and that a
-  genotype's name in the log fits no other.
-- **The forecast.** How much a vial that's already started is expected to give on each working day,
-  and that a flip doesn't change that.
-- **That a plan is found,** and that it's quick and starts few vials. They aren't always the fewest.
-  With weekends off, it's compared with the plans that you'd get by beginning on a later day. A list
-  with a backup is compared with those that you'd get by starting vials unasked.
-- **That following the list meets the goals.** Generated schemes are followed from the printed list
-  alone, through uneven yields, failing vials, missed days, days off and flips. The first day's list,
-  carried out as it stands on working days alone, keeps its dates if the vials give what they should.
-  But the plan is made afresh for each list, so its dates and vials can change. Where crosses share
-  parents, a date can move by a generation.
-- **Saving.** That vials.json holds what you logged, through two commands at once, kills, power cuts, a
-  failing disk, and backdated entries in any order. Also showing the log as it was on an earlier day.
+A day off's list starts nothing and expects nothing that day, but shows what to collect and tidy in case
+you come in. Anything can be logged on a day off, and counts as usual.

@@ -3,17 +3,21 @@
 set -eu
 
 project=$(dirname "$0")/..
-flies() { "$PROGRAM" "$@" > out; }
 
 # Prints the indented lines from one that begins with $1 to one that begins with $2.
-block() { sed -n "/^    $1/,/^    $2/s/^\(    \)\{0,1\}//p" "$project/README.md"; }
+block() { sed -n "/^$1/,/^$2/s/^    //p" "$project/README.md"; }
 
+# Each line that begins with $ is a command, and what it prints follows it.
 cp "$project/example/crosses.txt" crosses.txt
-grep '^    flies ' "$project/README.md" > commands
-. ./commands
-block 'Bench list' '  labeled:' | diff - out
+block '## An example' '## Commands' > shown
+grep -q '^\$ flies ' shown
+sed -n 's/^\$ flies //p' shown | while read -r arguments; do
+  echo "\$ flies $arguments"
+  "$PROGRAM" $arguments
+done > printed
+grep . printed | diff shown -
 
 rm vials.json
-block 'chromosome w' '  keep 10' > crosses.txt
-flies
+block '    chromosome w' '      keep 10' > crosses.txt
+"$PROGRAM" > out
 grep -q 'homozygous: 0 of 10, expected by' out
