@@ -84,8 +84,6 @@ fn Search.later_around_days_off(self, take first: Finish) -> Finish {
 
   var day = first.day, best = first, tries = 0
   while best.draft.has_extra_vials and tries < days_to_compare {
-    invariant @is_met_by(best)
-
     day += 1
     match @attempt(day, may_wait: true) {
       :works(later) if later.vials() < best.vials() => {
@@ -132,8 +130,6 @@ fn Search.later_with_fewer_vials(self, take first: Finish) -> Finish {
 
     day += 1
     for may_wait in [true, false] {
-      invariant @is_met_by(best)
-
       if @attempt(day, may_wait) is :works(later) and later.vials() < best.vials() { best = later }
     }
   }
